@@ -1,0 +1,3 @@
+// A scheduling class that wakes a chain of drawing tasks just in time for each screen refresh.
+
+pub module
