@@ -1,0 +1,95 @@
+// Fits evenly spaced refreshes to noisy timestamps, in fixed point.
+//
+// This is an alpha-beta filter. Its gains shrink so that it gives the least-squares line through
+// its first `memory` stamps, and then stay put, so that it follows a clock that drifts. It stores
+// no stamps but the last.
+import ./units { Period, Time, max_period, min_period }
+
+// One nanosecond in fixed point, which has 16 bits of fraction.
+const one = 1 << 16
+
+const memory = 64
+
+// It takes this many stamps to judge the period and the noise.
+const enough_stamps = 8
+
+type FixedPeriod = Int where min_period * one <= it <= max_period * one
+type FixedError = Int where -max_period * one <= it <= max_period * one
+type FixedNoise = Int where 0 <= it <= max_period * one
+type Count = Int where 1 <= it <= memory
+
+pub type Fit {
+  // The fitted time of the last refresh is `offset` after `stamp`. A whole Time wouldn't fit in
+  // fixed point.
+  stamp: Time,
+  offset: FixedError = 0,
+  step: FixedPeriod,
+  noise: FixedNoise = 0,  // A moving average of how far stamps are from their predictions.
+  count: Count = 1,
+}
+
+// How a stamp relates to the fit: it's the next refresh, a later one, or not near any new one.
+pub type Verdict = next | after_gap | stray
+
+// Starts from one stamp and a guess at the period.
+pub fn Fit.new(stamp: Time, period: Period) -> Fit { Fit { stamp, step: period * one } }
+
+pub fn Fit.period(self) -> Period { (@step + one / 2) / one }
+
+pub fn Fit.jitter(self) -> Int {
+  claim 0 <= result <= max_period
+
+  @noise / one
+}
+
+pub fn Fit.is_settled(self) -> Bool { @count >= enough_stamps }
+
+// Predicts the first refresh after a time.
+pub fn Fit.next_after(self, time: Int) -> Int {
+  require 0 <= time <= Int.max_value() - 2 * max_period
+
+  claim time < result <= time + @period() + 1
+
+  (_, phase) = split(@since_refresh(time), @step)
+  time + (@step - phase + one - 1) / one
+}
+
+// Learns from a stamp. A stray one changes nothing.
+pub fn Fit.observe(edit self, stamp: Time) -> Verdict {
+  claim if result is :stray { identical(self, old self) }
+
+  half = @step / 2
+  (periods, phase) = split(@since_refresh(stamp) + half, @step)
+  error = phase - half
+  if periods < 1 or error.abs() > @tolerance() { return :stray }
+
+  // The phase moves by 2(2n - 1) / n(n + 1) of the error, and the period by 6 / n(n + 1) of it.
+  n = min(@count + 1, memory)
+  share = error / (n * (n + 1))
+  @stamp = stamp
+  @offset = -share * ((n - 1) * (n - 2))
+  @step = (@step + 6 * share / periods).clamp(min_period * one, max_period * one)
+  @noise += (error.abs() - @noise) / min(@count, 16)
+  @count = n
+  if periods == 1 { :next } else { :after_gap }
+}
+
+// The largest error that counts as noise. The floor lets a very clean display drift.
+fn Fit.tolerance(self) -> Int {
+  if @is_settled() { min(6 * @noise + @step / 256, @step / 4) } else { @step / 4 }
+}
+
+// The fixed-point time since the last fitted refresh. After 39 hours it's too large for an Int.
+fn Fit.since_refresh(self, time: Int) -> i128 { (i128(time) - @stamp) * one - @offset }
+
+// Splits a fixed-point time into whole periods and what's left over.
+inline fn split(elapsed: i128, step: FixedPeriod) -> (Int, Int) {
+  require -(1 << 80) <= elapsed <= 1 << 80
+
+  claim 0 <= result.1 < step
+
+  // A running display stays within these two cases, which need no division.
+  if 0 <= elapsed < step { return (0, Int(elapsed)) }
+  if step <= elapsed < 2 * step { return (1, Int(elapsed) - step) }
+  (Int(elapsed.floor_div(step)), Int(elapsed.floor_mod(step)))
+}
