@@ -1,0 +1,71 @@
+// Follows a display's refreshes, even when their rate or phase jumps.
+//
+// One odd stamp shouldn't move the fit, but a run of them means that the display has changed. So
+// while stamps surprise the fit, a rival is fitted to them from scratch, and it takes over if it
+// explains them better.
+import ./fit { Fit }
+import ./units { Period, Time, max_period }
+
+// A rival wins if this many of the last 8 stamps were surprises. When a display doubles its rate,
+// every other stamp is one.
+const surprises_to_switch = 4
+
+pub type Rhythm {
+  fit: Fit,
+  rival: Fit? = none,
+  pub readonly last_stamp: Time,
+
+  // A bit for each of the last 8 stamps, newest lowest. It's set unless the stamp was the very next
+  // refresh. A gap counts, because a display that halves its rate gives nothing else.
+  surprises: u8 = 0,
+}
+
+pub fn Rhythm.new(stamp: Time, period: Period) -> Rhythm {
+  Rhythm { fit: Fit(stamp, period), last_stamp: stamp }
+}
+
+pub fn Rhythm.period(self) -> Period { @fit.period() }
+
+// Predicts the first refresh after a time.
+pub fn Rhythm.next_after(self, time: Int) -> Int {
+  require 0 <= time <= Int.max_value() - 2 * max_period
+
+  claim time < result <= time + @period() + 1
+
+  @fit.next_after(time)
+}
+
+// How much earlier than predicted a refresh may be stamped. It's none while the fit is new, or the
+// last two stamps have both surprised it.
+pub fn Rhythm.uncertainty(self) -> Size? {
+  claim if result is some(spread) { spread <= 3 * max_period }
+
+  if not @fit.is_settled() or (@surprises & 0b11) == 0b11 { return none }
+  3 * @fit.jitter()
+}
+
+pub fn Rhythm.observe(edit self, stamp: Time) {
+  claim @last_stamp == stamp
+
+  // A rival starts from the first surprising stamp, since the one before it had the old rhythm.
+  if @surprises == 0 { @rival = none } else { @train_rival(stamp) }
+  @surprises = (@surprises <<% 1) | u8(@fit.observe(stamp) is not :next)
+  @last_stamp = stamp
+
+  if @rival is some(rival)
+      and rival.is_settled()
+      and @surprises.count_ones() >= surprises_to_switch {
+    @fit = rival
+    @surprises = 0
+  }
+}
+
+// A rival has to explain every stamp, or it starts again from the last two.
+fn Rhythm.train_rival(edit self, stamp: Time) {
+  if edit @rival is some(rival) and rival.observe(stamp) is :next { return }
+  @rival = Period.of(stamp - @last_stamp).map(period => {
+    var fit = Fit(@last_stamp, period)
+    _ = fit.observe(stamp)
+    fit
+  })
+}

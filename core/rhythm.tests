@@ -1,0 +1,72 @@
+import random
+
+const second = 1_000_000_000
+
+// Feeds in evenly spaced stamps that follow `start`, and returns the last one's true time.
+fn Rhythm.follow(edit self, start: Int, period: Int, count: Int, noise: Int = 0) -> Int {
+  var rng = random.new(start)
+  for n in 1..=count { @observe(start + n * period + rng.between(-noise, noise)) }
+  start + count * period
+}
+
+fn Rhythm.error_after(self, refresh: Int, period: Int) -> Int {
+  (@next_after(refresh + period / 4) - (refresh + period)).abs()
+}
+
+test "it finds a new rate within 16 refreshes" {
+  before = second / each(24, 60, 120, 240)
+  after = second / each(1, 30, 59, 60, 61, 90, 120, 144, 360, 10_000)
+  var rhythm = Rhythm(0, before)
+  change = rhythm.follow(0, before, 100)
+  end = rhythm.follow(change, after, 16)
+  expect rhythm.period() == after and rhythm.error_after(end, after) == 0
+  expect rhythm.uncertainty() == 0
+}
+
+test "it finds the rate from noisy stamps and a wrong first guess" {
+  period = second / each(30, 60, 144)
+  var rhythm = Rhythm(0, second / each(1, 50, 60, 120, 1000))
+  end = rhythm.follow(0, period, 100, noise: 300_000)
+  expect (rhythm.period() - period).abs() < 5_000 and rhythm.error_after(end, period) < 150_000
+}
+
+test "after the display sleeps, it's unsure until it has the new phase" {
+  period = second / 60
+  var rhythm = Rhythm(0, period)
+  asleep = rhythm.follow(0, period, 100)
+  awake = rhythm.follow(asleep + each(0, 3600 * 60 * period) + each(1..16) * 1_000_000, period, 2)
+  expect rhythm.uncertainty() is none
+  end = rhythm.follow(awake, period, 6)
+  expect rhythm.uncertainty() == 0 and rhythm.error_after(end, period) == 0
+}
+
+test "a stray or a lost stamp now and then changes nothing" {
+  period = second / 60
+  var rhythm = Rhythm(0, period), time = 0
+  has_strays = each(true, false)
+  for _ in 0..20 {
+    time = rhythm.follow(time, period, 10) + period
+    if has_strays { rhythm.observe(time + 3_000_000) }
+    expect rhythm.period() == period and rhythm.error_after(time, period) == 0
+  }
+}
+
+test "it widens its margin when a clean display turns noisy" {
+  period = second / 60
+  var rhythm = Rhythm(0, period)
+  change = rhythm.follow(0, period, 100)
+  _ = rhythm.follow(change, period, 100, noise: 1_000_000)
+  expect rhythm.uncertainty() is some(spread) and 1_000_000 < spread < 2_500_000
+}
+
+test "it recovers from any stamps at all" (gaps: List<u32>, guess: Period) {
+  period = second / 60
+  var rhythm = Rhythm(0, guess), time = 0
+  for gap in gaps {
+    time += gap
+    rhythm.observe(time)
+  }
+
+  end = rhythm.follow(time, period, 600)
+  expect rhythm.error_after(end, period) < 10_000
+}
