@@ -1,0 +1,56 @@
+// Chooses a frame's refresh, and works backward from it to each task's wakeup.
+//
+// The refresh is chosen by how long the tasks probably take, and the wakeups by how long they
+// might. So after a spike the chain starts earlier, but doesn't give up any refreshes.
+import ./history { History }
+import ./rhythm { Rhythm }
+import ./units { Time }
+
+// A frame is aimed at one of this many coming refreshes. Otherwise a task that had stalled for
+// seconds would be planned for, and freeze the screen for as long again once it had recovered.
+pub const max_refreshes_ahead = 4
+
+pub data Task { history: History = History(), wake_at: Int = 0 }
+
+// Returns the first refresh after `floor` that the chain can probably make if it starts now.
+pub fn choose_refresh(tasks: [Task], rhythm: Rhythm, now: Time, floor: Int) -> Int {
+  require floor <= now + rhythm.period()
+
+  claim result > now and result > floor
+  claim result <= now + max_refreshes_ahead * rhythm.period() + 1
+
+  horizon = (max_refreshes_ahead - 1) * rhythm.period()
+  var work = 0
+  for task in tasks {
+    invariant 0 <= work <= horizon
+
+    work = min(work + task.history.expected(), horizon)
+  }
+
+  rhythm.next_after(max(now + work, floor))
+}
+
+// Gives each task the last wakeup that leaves it and the tasks after it their budgets before the
+// deadline. If that time has passed, it's due now.
+pub fn set_wakeups(edit tasks: [Task], now: Time, deadline: Int) {
+  claim every i in 0..tasks.size { tasks[i].history == (old tasks)[i].history }
+  claim every i in 0..tasks.size {
+    tasks[i].wake_at == max(now, deadline - total_budget((old tasks)[i..]))
+  }
+
+  claim every task in tasks { now <= task.wake_at <= max(now, deadline) }
+
+  var time = max(now, deadline)
+  for i in reverse 0..tasks.size {
+    invariant time == max(now, deadline - total_budget((old tasks)[i..]))
+    invariant every k in 0..tasks.size { tasks[k].history == (old tasks)[k].history }
+    invariant every k in i..tasks.size {
+      tasks[k].wake_at == max(now, deadline - total_budget((old tasks)[k..]))
+    }
+
+    time = max(now, time - tasks[i].history.budget)
+    tasks[i].wake_at = time
+  }
+}
+
+pub spec fn total_budget(tasks: [Task]) -> Int { tasks.sum(task => task.history.budget) }
