@@ -1,5 +1,167 @@
 // A scheduling class that wakes a chain of drawing tasks just in time for each screen refresh.
+//
+// The host calls `refresh` from the display's interrupt, and `finish` when a task has done its part
+// of a frame. After either, and when its timer fires, it calls `pick` to learn what should run.
+// Times are nanoseconds on the host's monotonic clock. The scheduler never reads a clock itself.
 
 pub module
 
 must only panic explicitly
+
+import ./core/plan { Task, choose_refresh, set_wakeups }
+import ./core/rhythm { Rhythm }
+import ./core/units { max_period, min_period }
+
+pub type Time = units.Time
+pub type Span = units.Span
+pub type Period = units.Period
+
+// A task's position in the chain. Stage 0 reads the input.
+pub type Stage = Size
+
+// What the processor should do.
+pub type Pick =
+  | wake(Wakeup)  // Preempt any background work, and start this task on its part of a frame.
+  | keep_running(Stage)  // This task has been woken already, and hasn't finished.
+  | background_until(Int)  // Run other work, and set a timer for this time.
+  | background  // Run other work. Nothing is due before the next refresh.
+
+// `refresh_at` is when the frame should reach the screen, so it's the time to animate for.
+pub data Wakeup { stage: Stage, frame: Size, refresh_at: Int }
+
+// A frame to put on the screen. It's late if it was planned for an earlier refresh.
+pub data Frame { number: Size, input_at: Time, shown_at: Time, is_late: Bool }
+
+// A call that fails changes nothing.
+pub type Misuse = clock_went_back | not_running
+
+Misuse is Shown {
+  fn text(self) -> Text {
+    match self {
+      :clock_went_back => "the time is earlier than that of a previous call"
+      :not_running => "a task finished that wasn't running"
+    }
+  }
+}
+
+// How far the chain has got with its one frame. The times are when the stage before finished, when
+// this stage became due, and when the last stage finished.
+type Progress = no_frame | waiting(Stage, Time) | running(Stage, Time) | ready(Time)
+
+// A predicted time, which may be a few periods past the end of the clock.
+type Forecast = Int where 0 <= it <= (1 << 62) + 5 * max_period
+
+pub type Scheduler {
+  tasks: List<Task>,
+  rhythm: Rhythm,
+  margin: Span,
+  clock: Time = 0,
+
+  frame: Size = 0,
+  progress: Progress = :no_frame,
+  input_at: Time = 0,
+  planned_for: Forecast = 0,
+  aim: Forecast = 0,  // This starts as `planned_for`, and moves on with each miss.
+}
+  claim @tasks.size >= 1
+  claim match @progress {
+    :no_frame => true
+    :waiting(stage, since) | :running(stage, since) => stage < @tasks.size and since <= @clock
+    :ready(finished_at) => @input_at <= finished_at
+  }
+
+  claim @input_at <= @clock
+
+// Makes a scheduler for a chain of `stages` tasks. `period` is only a first guess, such as the
+// display mode's. Frames are planned to finish `margin` before their refresh, on top of what's
+// allowed for the noise that's measured in the display and the tasks.
+pub fn Scheduler.new(stages: Size, period: Period, margin: Span = 200_000) -> Scheduler {
+  require stages >= 1
+
+  Scheduler { tasks: List.filled(stages, Task {}), rhythm: Rhythm(0, period), margin }
+}
+
+// The fitted time from one refresh to the next.
+pub fn Scheduler.period(self) -> Period { @rhythm.period() }
+
+// Says what should run now. If a task is due, this wakes it, so act on every answer.
+pub fn Scheduler.pick(edit self, now: Time) -> Pick fails Misuse {
+  if now < @clock { fail :clock_went_back }
+  @clock = now
+
+  match @progress {
+    :no_frame | :ready(_) => :background
+    :running(stage, _) => :keep_running(stage)
+    :waiting(stage, since) => {
+      due = max(@tasks[stage].wake_at, since)
+      if now < due { return :background_until(due) }
+
+      // The host may be so late that the refresh has gone by, though it hasn't been reported yet.
+      if @aim <= now { @aim = @rhythm.next_after(now) }
+      if stage == 0 { @input_at = now }
+      @progress = :running(stage, due)
+      :wake(Wakeup { stage, frame: @frame, refresh_at: @aim })
+    }
+  }
+}
+
+// Records that the running task has done its part of the frame.
+pub fn Scheduler.finish(edit self, now: Time, stage: Stage) fails Misuse {
+  if now < @clock { fail :clock_went_back }
+  :running(current, due) = @progress else fail :not_running
+  if stage != current { fail :not_running }
+  @clock = now
+
+  // The run is timed from when it was due, so later plans allow for a host that's slow to preempt.
+  @tasks[stage].history.record(now - due)
+  @progress = if stage + 1 < @tasks.size { :waiting(stage + 1, now) } else { :ready(now) }
+}
+
+// Records a refresh that the display stamped with `stamp`, and returns the frame to show at it. If
+// there's none, the screen keeps its picture. The first refresh starts the chain.
+pub fn Scheduler.refresh(edit self, now: Time, stamp: Time) -> Frame? fails Misuse {
+  if now < @clock { fail :clock_went_back }
+  @clock = now
+
+  // A refresh is only reported once it has happened, so any excess in its stamp is noise.
+  at = min(stamp, now)
+  if @progress is :no_frame {
+    @rhythm = Rhythm(at, @period())
+    @start_frame(at + @period() / 2)
+    return none
+  }
+
+  // No display is this fast, so the report is a repeat, or has been overtaken by a later one.
+  if at - @rhythm.last_stamp < min_period / 2 { return none }
+  @rhythm.observe(at)
+
+  // A prediction is of this refresh, or an earlier one, if it's less than halfway to the next.
+  half = @period() / 2
+  if @aim > at + half { return none }
+
+  if @progress is :ready(finished_at) and finished_at <= at {
+    is_late = @planned_for < at - half
+    shown = Frame { number: @frame, input_at: @input_at, shown_at: at, is_late }
+    @frame += 1
+    @start_frame(max(at, @aim) + half)
+    return shown
+  }
+
+  // It's a miss. The frame goes on to the next refresh, and no other is started behind it. Its
+  // wakeups stay as they were, since putting them off could starve the chain on a slow host.
+  @aim = @rhythm.next_after(max(now, at + half))
+  none
+}
+
+// Plans a new frame, for a refresh after `floor`.
+fn Scheduler.start_frame(edit self, floor: Int) {
+  require floor <= @clock + @period()
+
+  @aim = choose_refresh(@tasks, @rhythm, @clock, floor)
+  @planned_for = @aim
+
+  // While the rhythm is in doubt, no wait is safe.
+  deadline = if @rhythm.uncertainty() is some(spread) { @aim - spread - @margin } else { @clock }
+  set_wakeups(edit @tasks, @clock, deadline)
+  @progress = :waiting(0, @clock)
+}
