@@ -9,12 +9,14 @@ pub module
 must only panic explicitly
 
 import ./core/plan { Task, choose_refresh, set_wakeups }
+import ./core/report
 import ./core/rhythm { Rhythm }
 import ./core/units { max_period, min_period }
 
 pub type Time = units.Time
 pub type Span = units.Span
 pub type Period = units.Period
+pub type Report = report.Report
 
 // A task's position in the chain. Stage 0 reads the input.
 pub type Stage = Size
@@ -56,6 +58,7 @@ pub type Scheduler {
   rhythm: Rhythm,
   margin: Span,
   clock: Time = 0,
+  pub readonly report: Report = Report(),
 
   frame: Size = 0,
   progress: Progress = :no_frame,
@@ -83,6 +86,9 @@ pub fn Scheduler.new(stages: Size, period: Period, margin: Span = 200_000) -> Sc
 
 // The fitted time from one refresh to the next.
 pub fn Scheduler.period(self) -> Period { @rhythm.period() }
+
+// Returns the report, and starts a new one.
+pub fn Scheduler.take_report(edit self) -> Report { replace(edit @report, Report()) }
 
 // Says what should run now. If a task is due, this wakes it, so act on every answer.
 pub fn Scheduler.pick(edit self, now: Time) -> Pick fails Misuse {
@@ -137,19 +143,20 @@ pub fn Scheduler.refresh(edit self, now: Time, stamp: Time) -> Frame? fails Misu
 
   // A prediction is of this refresh, or an earlier one, if it's less than halfway to the next.
   half = @period() / 2
-  if @aim > at + half { return none }
-
-  if @progress is :ready(finished_at) and finished_at <= at {
+  is_due = @aim <= at + half
+  if is_due and @progress is :ready(finished_at) and finished_at <= at {
     is_late = @planned_for < at - half
     shown = Frame { number: @frame, input_at: @input_at, shown_at: at, is_late }
+    @report.add_frame(at - @input_at, is_late)
     @frame += 1
     @start_frame(max(at, @aim) + half)
     return shown
   }
 
-  // It's a miss. The frame goes on to the next refresh, and no other is started behind it. Its
+  // A frame that was due goes on to the next refresh, and no other is started behind it. Its
   // wakeups stay as they were, since putting them off could starve the chain on a slow host.
-  @aim = @rhythm.next_after(max(now, at + half))
+  if is_due { @aim = @rhythm.next_after(max(now, at + half)) }
+  @report.add_miss()
   none
 }
 

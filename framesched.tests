@@ -157,3 +157,24 @@ test "misuse is refused, and changes nothing" {
   expect scheduler.tick(5999) fails :clock_went_back
   expect scheduler == before
 }
+
+test "the report has the input delay and the misses since it was last taken" {
+  var scheduler = warmed_up()
+  expect scheduler.take_report().shown == 20
+  expect scheduler.report.mean_delay() is none and scheduler.report.worst_delay is none
+
+  scheduler.run(0, 6000, 6100)
+  scheduler.run(1, 6100, 9100)
+  _ = scheduler.tick(10_000)
+  _ = scheduler.tick(20_000)
+  scheduler.run(2, 21_000, 21_400)
+  _ = scheduler.tick(30_000)
+  scheduler.run(0, 30_000, 30_100)
+  scheduler.run(1, 30_100, 33_100)
+  scheduler.run(2, 33_100, 33_500)
+  _ = scheduler.tick(40_000)
+
+  totals = scheduler.report
+  expect (totals.shown, totals.missed, totals.late) == (2, 2, 1)
+  expect totals.worst_delay == 24_000 * us and totals.mean_delay() == 17_000 * us
+}

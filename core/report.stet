@@ -1,0 +1,30 @@
+// Running totals of refreshes and input delay.
+import ./units { Span }
+
+// A frame's input delay runs from the wakeup of its first stage to the refresh that shows it.
+pub type Report {
+  pub readonly shown: Int = 0,   // Refreshes with a new frame.
+  pub readonly missed: Int = 0,  // Refreshes that repeated the old picture.
+  pub readonly late: Int = 0,    // Frames that were shown after the refresh they were planned for.
+  pub readonly worst_delay: Span? = none,
+  total_delay: i128 = 0,
+}
+  claim 0 <= @late <= @shown and @missed >= 0
+  claim 0 <= @total_delay <= @shown * (@worst_delay else 0)
+
+pub fn Report.new() -> Report { Report {} }
+
+// It's none until a frame has been shown.
+pub fn Report.mean_delay(self) -> Span? {
+  if @shown == 0 { return none }
+  Span(@total_delay / @shown)
+}
+
+pub fn Report.add_frame(edit self, delay: Span, is_late: Bool) {
+  @shown += 1
+  if is_late { @late += 1 }
+  @total_delay += delay
+  @worst_delay = max(@worst_delay else 0, delay)
+}
+
+pub fn Report.add_miss(edit self) { @missed += 1 }
