@@ -8,7 +8,7 @@ pub module
 
 must only panic explicitly
 
-import ./core/plan { Task, choose_refresh, set_wakeups }
+import ./core/plan { Task, choose_refresh, set_wakeups, total_budget }
 import ./core/report
 import ./core/rhythm { Rhythm }
 import ./core/units { max_period, min_period }
@@ -92,6 +92,18 @@ pub fn Scheduler.take_report(edit self) -> Report { replace(edit @report, Report
 
 // Says what should run now. If a task is due, this wakes it, so act on every answer.
 pub fn Scheduler.pick(edit self, now: Time) -> Pick fails Misuse {
+  claim never allocates
+  claim terminates
+  claim fails == (now < old @clock)
+  claim if fails { identical(self, old self) }
+  claim @tasks == old @tasks and @report == old @report
+
+  // A task is woken as soon as its time has come, and until then the timer is set for that time.
+  claim if succeeds and old @progress is :waiting(stage, _) {
+    due = @tasks[stage].wake_at
+    if now >= due { result is :wake(_) } else { result == :background_until(due) }
+  }
+
   if now < @clock { fail :clock_went_back }
   @clock = now
 
@@ -113,6 +125,13 @@ pub fn Scheduler.pick(edit self, now: Time) -> Pick fails Misuse {
 
 // Records that the running task has done its part of the frame.
 pub fn Scheduler.finish(edit self, now: Time, stage: Stage) fails Misuse {
+  claim never allocates
+  claim terminates
+  claim succeeds
+    == (now >= old @clock and old @progress is :running(running, _) and running == stage)
+  claim if fails { identical(self, old self) }
+  claim @wakeups() == (old self).wakeups() and @report == old @report
+
   if now < @clock { fail :clock_went_back }
   :running(current, due) = @progress else fail :not_running
   if stage != current { fail :not_running }
@@ -126,6 +145,34 @@ pub fn Scheduler.finish(edit self, now: Time, stage: Stage) fails Misuse {
 // Records a refresh that the display stamped with `stamp`, and returns the frame to show at it. If
 // there's none, the screen keeps its picture. The first refresh starts the chain.
 pub fn Scheduler.refresh(edit self, now: Time, stamp: Time) -> Frame? fails Misuse {
+  spec time = min(stamp, now)
+  spec is_first = old @progress is :no_frame
+  spec is_new = not is_first and time >= old @rhythm.last_stamp + min_period / 2
+
+  claim never allocates
+  claim terminates
+  claim fails == (now < old @clock)
+  claim if fails { identical(self, old self) }
+
+  // A finished frame isn't held past the refresh that it's aimed at.
+  claim if succeeds and is_new and old @progress is :ready(finished_at) {
+    if time >= finished_at and time >= old @aim { result is not none }
+  }
+
+  // Whether this one was hit or missed, the chain is left aiming at a later refresh.
+  claim if succeeds and is_new { @aim > time + @period() / 2 }
+
+  // A frame's wakeups are planned once.
+  claim if succeeds {
+    if is_first or result is not none { @is_planned_at(now) } else { @tasks == old @tasks }
+  }
+
+  // Each new refresh is counted once.
+  claim if succeeds {
+    @report.shown == old @report.shown + Int(result is not none)
+      and @report.missed == old @report.missed + Int(is_new and result is none)
+  }
+
   if now < @clock { fail :clock_went_back }
   @clock = now
 
@@ -164,6 +211,8 @@ pub fn Scheduler.refresh(edit self, now: Time, stamp: Time) -> Frame? fails Misu
 fn Scheduler.start_frame(edit self, floor: Int) {
   require floor <= @clock + @period()
 
+  claim @is_planned_at(@clock)
+
   @aim = choose_refresh(@tasks, @rhythm, @clock, floor)
   @planned_for = @aim
 
@@ -171,4 +220,51 @@ fn Scheduler.start_frame(edit self, floor: Int) {
   deadline = if @rhythm.uncertainty() is some(spread) { @aim - spread - @margin } else { @clock }
   set_wakeups(edit @tasks, @clock, deadline)
   @progress = :waiting(0, @clock)
+}
+
+// The rest is only for claims, here and in proved.stet.
+
+// Each task wakes at the last moment that leaves the margins, and a budget for each task from it
+// on.
+spec fn Scheduler.is_planned_at(self, now: Int) -> Bool {
+  every i, task in @tasks {
+    task.wake_at
+      == if @rhythm.uncertainty() is some(spread) {
+        max(now, @aim - spread - @margin - total_budget(@tasks[i..]))
+      } else {
+        now
+      }
+  }
+}
+
+spec fn Scheduler.wakeups(self) -> [Int] { @tasks.map(task => task.wake_at) }
+
+internal spec fn Scheduler.stages(self) -> Int { @tasks.size }
+internal spec fn Scheduler.frame_number(self) -> Int { @frame }
+
+internal spec fn Scheduler.stages_finished(self) -> Int {
+  match @progress {
+    :no_frame => 0
+    :waiting(stage, _) | :running(stage, _) => stage
+    :ready(_) => @tasks.size
+  }
+}
+
+internal spec fn Scheduler.stages_woken(self) -> Int {
+  @stages_finished() + Int(@progress is :running(_, _))
+}
+
+internal spec fn Scheduler.finished_at(self) -> Int? {
+  if @progress is :ready(time) { time } else { none }
+}
+
+// Whether the last refresh, and any input that the current frame has read, are from `time` or
+// later.
+internal spec fn Scheduler.is_after(self, time: Int) -> Bool {
+  if @progress is :no_frame { return time < 0 }
+  time <= @rhythm.last_stamp and time <= @clock and (@stages_woken() == 0 or time <= @input_at)
+}
+
+internal spec fn Scheduler.aims_from(self, time: Int) -> Bool {
+  @progress is not :no_frame and @aim >= time
 }
