@@ -1,0 +1,97 @@
+// A simulated host: one processor, a display, a chain of tasks and endless background work. It's
+// for trying out a workload, and shows how a real host drives a Scheduler.
+
+pub module
+
+import random
+import ./display { Display, Panel, PerMille, Refresh }
+import ./framesched { Frame, Scheduler, Span, Stage, Time, Wakeup }
+
+// A task takes from `least` to `least + spread`, and now and then `spike` more.
+pub data Workload { least: Span, spread: Span = 0, spike: Span = 0, spikes: PerMille = 0 }
+
+pub type Event = woke(Time, Wakeup) | finished(Time, Stage) | refreshed(Refresh, Frame?)
+
+// What has the processor. Background work may have a timer set to end it.
+type Activity = background(Time?) | task(Stage, Time)
+
+// The public fields can be changed between runs, though there has to be a workload for each stage.
+pub type Machine {
+  pub scheduler: Scheduler,
+  pub display: Display,
+  pub workloads: List<Workload>,
+  pub preempt_delay: Span = 0,  // Background work may hold on for this long after its timer.
+
+  pub readonly now: Time = 0,
+  pub readonly background_time: Span = 0,
+  activity: Activity = :background(none),
+  rng: random.Rng,
+}
+
+// The same seed gives the same run.
+pub fn Machine.new(
+  take scheduler: Scheduler,
+  panel: Panel,
+  workloads: [Workload],
+  seed: Int = 0,
+) -> Machine {
+  Machine { scheduler, display: Display(panel, seed), workloads, rng: random.stream(seed, 1) }
+}
+
+// Runs for a number of refreshes, and tells `watch` of all that happens.
+pub fn Machine.run(edit self, refreshes: Size, watch: fn(Event)) {
+  for _ in 0..refreshes {
+    refresh = @display.next()
+    while @activity_ends_at() is some(time) and time <= refresh.reported_at {
+      @advance_to(time)
+      if @activity is :task(stage, _) {
+        @scheduler.finish(@now, stage) catch _ { panic("the machine runs the task that was woken") }
+        watch(:finished(@now, stage))
+      }
+
+      if @reschedule() is some(wakeup) { watch(:woke(@now, wakeup)) }
+    }
+
+    @advance_to(refresh.reported_at)
+    if refresh.is_lost {
+      watch(:refreshed(refresh, none))
+      continue
+    }
+
+    frame = @scheduler.refresh(@now, refresh.stamp) catch _ { panic("time only goes forward") }
+    watch(:refreshed(refresh, frame))
+    if @reschedule() is some(wakeup) { watch(:woke(@now, wakeup)) }
+  }
+}
+
+fn Machine.activity_ends_at(self) -> Time? {
+  match @activity {
+    :background(timer) => timer
+    :task(_, ends_at) => ends_at
+  }
+}
+
+fn Machine.advance_to(edit self, time: Time) {
+  if @activity is :background(_) { @background_time += time - @now }
+  @now = time
+}
+
+// Does what the scheduler says, and returns the wakeup if there was one.
+fn Machine.reschedule(edit self) -> Wakeup? {
+  pick = @scheduler.pick(@now) catch _ { panic("time only goes forward") }
+  match pick {
+    :wake(wakeup) => {
+      @activity = :task(wakeup.stage, @now + @workloads[wakeup.stage].draw(edit @rng))
+      return wakeup
+    }
+    :keep_running(_) => {}
+    :background_until(due) => @activity = :background(due + @rng.between(0, @preempt_delay))
+    :background => @activity = :background(none)
+  }
+
+  none
+}
+
+fn Workload.draw(self, edit rng: random.Rng) -> Span {
+  @least + rng.between(0, @spread) + if rng.below(1000) < @spikes { @spike } else { 0 }
+}

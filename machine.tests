@@ -1,0 +1,139 @@
+import ./framesched { Report }
+
+const us = 1000
+const ms = 1000 * us
+
+// Together these take 3.4 to 4.7 ms.
+const drag = [
+  Workload { least: 100 * us, spread: 100 * us },
+  Workload { least: 2500 * us, spread: 1000 * us },
+  Workload { least: 800 * us, spread: 200 * us },
+]
+
+fn machine_for(panel: Panel, workloads: [Workload] = drag, seed: Int = 0) -> Machine {
+  var machine = Machine(Scheduler(workloads.size, 16_666_667), panel, workloads, seed)
+  _ = machine.measure(100)
+  machine
+}
+
+fn Machine.measure(edit self, refreshes: Size) -> Report {
+  @run(refreshes, _ => {})
+  @scheduler.take_report()
+}
+
+test "in a perfect world, the delay is the work and the margin, and the rest is background time" {
+  var machine =
+    machine_for(Panel { period: 10 * ms }, [Workload { least: ms }, Workload { least: 3 * ms }])
+  before = machine.background_time
+  totals = machine.measure(100)
+  expect totals.missed == 0 and totals.mean_delay() == 4200 * us and totals.worst_delay == 4200 * us
+  expect machine.background_time - before == 600 * ms
+}
+
+test "with noise everywhere, input is under 6 ms old and hardly a refresh is missed" {
+  period = each(16_683_350, 8_333_333, 6_944_444)
+  var machine =
+    machine_for(Panel { period, noise: 200 * us, report_delay: 30 * us }, seed: each(0..3))
+  machine.preempt_delay = 50 * us
+  totals = machine.measure(3000)
+  expect totals.missed <= 3 and totals.mean_delay() is some(delay) and delay < 6 * ms
+}
+
+test "a spike costs the refreshes that it covers, and no more" {
+  var machine = machine_for(Panel {})
+  machine.workloads[1].least = 500 * ms
+  _ = machine.measure(1)
+  machine.workloads[1] = drag[1]
+  totals = machine.measure(100)
+  expect totals.missed == 29 and totals.late == 1
+  expect machine.measure(100).worst_delay is some(delay) and delay < 6 * ms
+}
+
+test "a chain that's slower than the display settles on every other refresh" {
+  var machine = machine_for(Panel {}, [Workload { least: 20 * ms }])
+  totals = machine.measure(100)
+  expect (totals.shown, totals.missed, totals.late) == (50, 50, 0)
+  expect totals.worst_delay == 20_200 * us
+}
+
+test "a change of rate costs a few refreshes" {
+  var machine = machine_for(Panel { noise: 100 * us })
+  machine.display.panel.period = 1000 * ms / each(24, 30, 50, 90, 120, 144)
+  expect machine.measure(30).missed <= 8
+  totals = machine.measure(200)
+  expect totals.missed == 0 and totals.mean_delay() is some(delay) and delay < 6 * ms
+}
+
+test "a host whose timers are later than the whole chain still gets its frames" {
+  var machine = machine_for(Panel {}, [Workload { least: 100 * us }])
+  machine.preempt_delay = 4 * ms
+  expect machine.measure(1000).missed <= 10
+}
+
+test "reports that lag by more than a period don't stop the frames" {
+  var machine = machine_for(Panel { report_delay: 20 * ms })
+  expect machine.measure(100).shown == 50
+}
+
+test "stray and lost stamps don't spoil the rhythm" {
+  var machine = machine_for(Panel { noise: 200 * us, lost: 20, strays: 20 }, seed: each(0..3))
+  totals = machine.measure(3000)
+  expect totals.missed <= 3 and totals.mean_delay() is some(delay) and delay < 6500 * us
+}
+
+// The proofs only know predicted refreshes. This checks the rules against the display's true ones,
+// and the report against the events, with chains from idle to hopelessly slow.
+test "the rules hold at the display's true refreshes" (seed: u32) {
+  var rng = random.new(seed)
+  period = rng.between(4 * ms, 40 * ms)
+  panel = Panel {
+    period,
+    noise: rng.below(period / 20),
+    lost: rng.below(30),
+    strays: rng.below(30),
+  }
+
+  workloads = List.filled_by(rng.between(1, 5), _ => Workload {
+    least: rng.below(period / 3),
+    spread: rng.below(period / 3),
+    spike: rng.below(5 * period),
+    spikes: rng.below(100),
+  })
+
+  var machine = machine_for(panel, workloads, seed)
+  machine.preempt_delay = rng.below(period / 10)
+  var events = List<Event>()
+  machine.run(200, event => events.push(event))
+
+  var woken = Set<(Stage, Int)>(), inputs = Map<Int, Int>(), finished = 0
+  var frames = List<Frame>(), missed = 0
+  for event in events {
+    match event {
+      :woke(now, wakeup) => {
+        nearest = (wakeup.refresh_at + period / 2) / period
+        expect not woken.has((wakeup.stage, nearest))
+        woken.add((wakeup.stage, nearest))
+        if wakeup.stage == 0 { inputs[wakeup.frame] = now }
+      }
+      :finished(_, _) => finished += 1
+      :refreshed(refresh, shown) => if shown is some(frame) {
+        // The first frame may have begun before the recording did.
+        if frames.last() is some(last) {
+          expect frame.number == last.number + 1 and finished == workloads.size
+          expect inputs.get(frame.number) == frame.input_at and frame.shown_at == refresh.stamp
+        }
+
+        frames.push(frame)
+        finished = 0
+      } else if not refresh.is_lost {
+        missed += 1
+      }
+    }
+  }
+
+  totals = machine.scheduler.report
+  delays = frames.map(frame => frame.shown_at - frame.input_at)
+  expect totals.shown == frames.size and totals.shown >= 30 and totals.missed == missed
+  expect totals.late == frames.count(frame => frame.is_late)
+  expect totals.worst_delay == delays.max() and totals.mean_delay() == delays.sum() / delays.size
+}
