@@ -1,4 +1,4 @@
-import ./framesched { Report }
+import ./framesched { Period, Report }
 
 const us = 1000
 const ms = 1000 * us
@@ -136,4 +136,53 @@ test "the rules hold at the display's true refreshes" (seed: u32) {
   expect totals.shown == frames.size and totals.shown >= 30 and totals.missed == missed
   expect totals.late == frames.count(frame => frame.is_late)
   expect totals.worst_delay == delays.max() and totals.mean_delay() == delays.sum() / delays.size
+}
+
+type Call = pick | finish(u8) | refresh(i32)
+
+test "whatever came before, a steady display soon gets a fresh frame at every refresh" (
+  calls: List<(u32, Call)>,
+  guess: Period,
+) {
+  var scheduler = Scheduler(drag.size, guess), now = 0
+  for (wait, call) in calls {
+    now += wait
+    match call {
+      :pick => _ = scheduler.pick(now)
+      :finish(stage) => scheduler.finish(now, stage % 3) catch :not_running {}
+      :refresh(error) => _ = scheduler.refresh(now, max(now + error, 0))
+    }
+  }
+
+  // Each task now takes 1 ms, on a 100 Hz display.
+  for n in 0..1000 {
+    if n == 900 { _ = scheduler.take_report() }
+    refresh = now + 10 * ms
+    loop {
+      stage = match scheduler.pick(now) {
+        :wake(wakeup) => wakeup.stage
+        :keep_running(running) => running
+        :background_until(due) if due < refresh => {
+          now = due
+          continue
+        }
+        else => break
+      }
+
+      if now + ms > refresh { break }
+      now += ms
+      scheduler.finish(now, stage)
+    }
+
+    now = refresh
+    _ = scheduler.refresh(now, now)
+  }
+
+  expect scheduler.report.shown == 100
+  expect scheduler.report.worst_delay is some(delay) and delay < 3300 * us
+}
+
+test "stamps that are a fifth of a period out still give nearly every frame" {
+  var machine = machine_for(Panel { noise: 3333 * us }, seed: each(0..5))
+  expect machine.measure(3000).missed <= 30
 }

@@ -74,3 +74,12 @@ test "it predicts across the whole range of the clock" {
   time = each(0, 1 << 47, 1 << 62)
   expect steady_fit(period, 20).next_after(time) == (time / period + 1) * period
 }
+
+test "it follows a clock that drifts by 1% in a few minutes" {
+  var fit = steady_fit(hz60, 100), time = 100 * hz60
+  for n in 1..=16_000 {
+    time += hz60 + 10 * n
+    expect (fit.next_after(time - hz60 / 2) - time).abs() < 10_000
+    expect fit.observe(time) == :next
+  }
+}
