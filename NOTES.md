@@ -15,5 +15,24 @@
 4. After a miss, the chain aims at a future refresh and builds no backlog.
 5. A task is woken as late as its recent running times allow, and background work never keeps the
    processor once a task is due.
-6. The report counts every reported refresh, as either shown or missed.
+6. No missed refresh that the display reports is left out of the report.
 7. Scheduling takes no more memory as time goes on, and no timestamp can crash it.
+
+## Other rules
+- The first refresh only starts the chain, and isn't counted. From then on the chain runs for every
+  refresh, and it rests only when refreshes stop.
+- A refresh happens at its stamp, or at `now` if the stamp is later than that. A frame that finishes
+  between the stamp and the report waits for the next refresh.
+- A stamp that's less than 50 us after the last one, or before it, is ignored and isn't counted.
+- Every reported refresh without a new frame is a miss, even one that a slow chain planned to pass
+  over. One that's never reported isn't counted, but makes its frame late.
+- A frame that's ready early is held for the refresh that it was aimed at. If the display sleeps,
+  the waiting frame is shown when it wakes, and its input delay includes the sleep.
+- A late frame's remaining stages keep their wakeups, so they run at once.
+- A running time starts when the task was due, so it includes the host's delay in preempting.
+- A task starts at once until it has run 16 times. So does the whole chain for the first 8 stamps,
+  and while the last two stamps were each stray or followed a gap.
+- A frame's refresh is chosen by the shorter of each task's last two runs, and is one of the next 4.
+  A chain that needs longer is late with every frame.
+- A running task is never stopped, however long it takes.
+- Periods run from 0.1 ms to 1 s, and times from 0 to 2^62 ns, to fit the fixed-point arithmetic.
