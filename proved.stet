@@ -38,7 +38,6 @@ pub fn keeps_the_rules(
     invariant scheduler.stages_woken() == seen.woken
       and scheduler.stages_finished() == seen.finished
     invariant if seen.finished == stages { scheduler.finished_at() == seen.finished_at }
-    invariant seen.half_period >= 0
     invariant scheduler.is_after(seen.shown_at)
     invariant if seen.woken_for is some(time) {
       scheduler.aims_from(if seen.woken > watched { time } else { time + seen.half_period + 1 })

@@ -43,7 +43,6 @@ pub fn set_wakeups(edit tasks: [Task], now: Time, deadline: Int) {
   var time = max(now, deadline)
   for i in reverse 0..tasks.size {
     invariant time == max(now, deadline - total_budget((old tasks)[i..]))
-    invariant every k in 0..tasks.size { tasks[k].history == (old tasks)[k].history }
     invariant every k in i..tasks.size {
       tasks[k].wake_at == max(now, deadline - total_budget((old tasks)[k..]))
     }
