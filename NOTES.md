@@ -30,7 +30,7 @@
   the waiting frame is shown when it wakes, and its input delay includes the sleep.
 - A late frame's remaining stages keep their wakeups, so they run at once.
 - A running time starts when the task was due, so it includes the host's delay in preempting.
-- A task starts at once until it has run 16 times. So does the whole chain for the first 8 stamps,
+- A task starts at once until it has run 16 times. So does the whole chain until it has 8 stamps,
   and while the last two stamps were each stray or followed a gap.
 - A frame's refresh is chosen by the shorter of each task's last two runs, and is one of the next 4.
   A chain that needs longer is late with every frame.

@@ -90,14 +90,15 @@ For each call (framesched.stet and core/):
 - Each wakeup is planned for the last moment that leaves the budgets and the margins, or at once if
   that has passed or the rhythm is in doubt. A budget covers every run in the task's history.
 - `pick` wakes the next task as soon as that moment has come, and until then asks for a timer for it.
-- A finished frame isn't held past the refresh that it's aimed at.
+- A frame that finishes in time isn't held past the refresh that it's aimed at.
 - Each new refresh after the first is counted once, as shown or missed.
 - `pick`, `finish` and `refresh` end, and never allocate. No arithmetic or index in the scheduler
-  can fail, short of a counter reaching 2^63. That its arguments are in range is checked at run time.
+  can fail, short of a counter overflowing. That its arguments are in range is checked at run time.
 
 ## What's only tested
 - That predictions are near the display's true refreshes, and so that no task is woken twice for a
   true one. The fit is compared with least squares in floats, and tried on changes of rate and phase.
+- The fitted period, the margin that's allowed for noise, and when the rhythm is in doubt.
 - That the history holds the last 16 running times, and that the chain picks the first refresh that
   it has time for.
 - The input delay, the count of late frames, and how few refreshes are missed.

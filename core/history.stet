@@ -1,4 +1,4 @@
-// A task's recent running times, in one cache line, and what they say about its next run.
+// A task's recent running times, in 64 bytes, and what they say about its next run.
 import ./units { Span }
 
 pub const history_size = 16
