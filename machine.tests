@@ -186,3 +186,71 @@ test "stamps that are a fifth of a period out still give nearly every frame" {
   var machine = machine_for(Panel { noise: 3333 * us }, seed: each(0..5))
   expect machine.measure(3000).missed <= 30
 }
+
+// Changes of rate, on a clean display.
+
+const second = 1000 * ms
+const rates = [1, 10, 24, 30, 48, 60, 90, 120, 144]
+
+// These take 4.1 ms, unless drawing is given another time.
+fn exact_chain(drawing: Span = 3 * ms) -> List<Workload> {
+  [300 * us, drawing, 800 * us].map(least => Workload { least })
+}
+
+fn Machine.record(edit self, refreshes: Size) -> List<Event> {
+  var events = List<Event>()
+  @run(refreshes, event => events.push(event))
+  events
+}
+
+// What each refresh showed.
+fn screens(events: [Event]) -> List<Frame?> {
+  var shown = List<Frame?>()
+  for event in events {
+    if event is :refreshed(_, frame) { shown.push(frame) }
+  }
+
+  shown
+}
+
+// What's shown at 300 refreshes that follow 100 at another rate. Refresh 1 is at index 0.
+fn after_change(old_rate: Int, new_rate: Int, drawing: Span = 3 * ms) -> List<Frame?> {
+  period = second / old_rate
+  var machine = Machine(Scheduler(3, period), Panel { period }, exact_chain(drawing))
+  _ = machine.measure(100)
+  machine.display.panel.period = second / new_rate
+  screens(machine.record(300))
+}
+
+test "after a change between usual rates, each refresh from the 9th shows a new frame" {
+  shown = after_change(each(rates), each(rates))
+  expect shown[8..].count(frame => frame is none) == 0
+}
+
+test "after a change between usual rates, the delay is the work and the margin from the 30th" {
+  for screen in after_change(each(rates), each(rates))[29..] {
+    expect screen is some(frame) and (frame.shown_at - frame.input_at - 4300 * us).abs() <= us
+  }
+}
+
+test "a slow first guess doesn't hold back the first frame" {
+  var machine = Machine(Scheduler(3, second), Panel { period: second / 120 }, exact_chain())
+  events = machine.record(301)
+  shown = screens(events)
+  expect shown[..8].all(frame => frame is none)
+  expect shown[8] is some(first) and first.number == 0 and not first.is_late
+  expect shown[9..].all(frame => frame is not none)
+  for stage in 0..3 {
+    expect events.count(event => event is :woke(_, w) and (w.frame, w.stage) == (0, stage)) == 1
+  }
+}
+
+test "a chain that needs two of the new refreshes gets every other one" {
+  shown = after_change(1, 120, drawing: 10 * ms)
+  expect shown[..10].any(frame => frame is not none)
+  for i in 8..299 { expect shown[i] is not none or shown[i + 1] is not none }
+}
+
+test "a display that slows from 120 Hz to 10 Hz misses nothing" {
+  expect after_change(120, 10).all(frame => frame is not none)
+}
