@@ -254,3 +254,77 @@ test "a chain that needs two of the new refreshes gets every other one" {
 test "a display that slows from 120 Hz to 10 Hz misses nothing" {
   expect after_change(120, 10).all(frame => frame is not none)
 }
+
+// A period from anywhere in the range, with short ones as likely as long ones.
+fn any_period(edit rng: random.Rng) -> Period {
+  rng.between(100 * us, max(100 * us, second >> rng.below(14)))
+}
+
+// The change comes at any moment, so it finds the frame in hand at any stage. The chain may fit the
+// new period, or need several.
+test "once a new rate is taken up, each frame gets the first refresh that its work allows" (
+  seed: u32,
+) {
+  var rng = random.new(seed)
+  for _ in 0..20 {
+    before = any_period(edit rng)
+    after = any_period(edit rng)
+
+    // A smaller change is followed as drift, so there's no one refresh at which it's taken up.
+    if (after - before).abs() <= before / 250 { continue }
+
+    margin = rng.between(1, after / 10)
+    work = rng.between(3, if rng.below(2) == 0 { after - margin } else { 6 * after })
+    input = rng.between(1, work - 2)
+    drawing = rng.between(1, work - input - 1)
+    runs = [input, drawing, work - input - drawing]
+    workloads = runs.map(least => Workload { least })
+    var machine = Machine(Scheduler(3, before, margin), Panel { period: before }, workloads)
+    var events = machine.record(rng.between(8, 40))
+
+    // The first new refresh may come at any phase of the old ones, short of passing for one.
+    phase = rng.between(before / 100, before - before / 100)
+    machine.display.panel.period = if phase >= 100 * us and rng.below(2) == 0 {
+      phase
+    } else {
+      after
+    }
+
+    events.append(machine.record(1))
+    machine.display.panel.period = after
+    events.append(machine.record(7))
+    expect machine.scheduler.period() == after
+
+    taken_up_at = machine.now
+    events.append(machine.record(40))
+    expect_no_refresh_wasted(events, runs, taken_up_at)
+  }
+}
+
+// Also expects each frame's tasks to run once and in order, with no frame started behind it.
+fn expect_no_refresh_wasted(events: [Event], runs: [Int], from: Time) {
+  // `ready_at` is when the frame in hand would be finished if it never waited after `from`.
+  var number = 0, woken = 0, finished = 0, ready_at = from + runs.sum()
+  for event in events {
+    match event {
+      :woke(now, wakeup) => {
+        expect (wakeup.frame, wakeup.stage) == (number, woken) and finished == woken
+        if now <= from {
+          ready_at = max(now + runs[woken], from) + runs[woken + 1..].sum()
+        }
+
+        woken += 1
+      }
+      :finished(_, _) => finished += 1
+      :refreshed(refresh, shown) => if shown is some(frame) {
+        expect frame.number == number and finished == runs.size
+        number += 1
+        woken = 0
+        finished = 0
+        ready_at = max(refresh.at, from) + runs.sum()
+      } else {
+        expect refresh.at < ready_at
+      }
+    }
+  }
+}
