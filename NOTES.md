@@ -11,12 +11,16 @@
 ## Rules that must always hold
 1. A frame is never shown before all its stages finish.
 2. Frames never appear out of order.
-3. Each task is woken at most once for a given refresh.
+3. Each task is woken at most once for a given refresh. Once a new rate is taken up, a time that a
+   task was told under the old rate no longer stands for a refresh.
 4. After a miss, the chain aims at a future refresh and builds no backlog.
 5. A task is woken as late as its recent running times allow, and background work never keeps the
    processor once a task is due.
 6. No missed refresh that the display reports is left out of the report.
 7. Scheduling takes no more memory as time goes on, and no timestamp can crash it.
+8. On a clean display that changes to any steady rate, a chain that fits the new period with its
+   margin shows a new frame at every refresh after the one at which the new rate is taken up.
+9. Across a change of rate, rules 1, 2 and 4 still hold, and each task is woken once for each frame.
 
 ## Other rules
 - The first refresh only starts the chain, and isn't counted. From then on the chain runs for every
@@ -26,9 +30,15 @@
 - A stamp that's less than 50 us after the last one, or before it, is ignored and isn't counted.
 - Every reported refresh without a new frame is a miss, even one that a slow chain planned to pass
   over. One that's never reported isn't counted, but makes its frame late.
-- A frame that's ready early is held for the refresh that it was aimed at. If the display sleeps,
-  the waiting frame is shown when it wakes, and its input delay includes the sleep.
-- A late frame's remaining stages keep their wakeups, so they run at once.
+- A frame that's ready early is held for the refresh that it's aimed at. If the display sleeps, the
+  waiting frame is shown when it wakes, and its input delay includes the sleep.
+- When a new rate is taken up, a finished frame is shown at that very refresh. Any other is planned
+  again, for the first refresh that its tasks yet to be woken have time for. It keeps its number.
+- A jump in phase isn't a new rate, and nor is a difference in period that's within the stamps' mean
+  error. The frame in hand then keeps its plan.
+- A frame is late only if it's shown after the refresh first planned for it. After a change of rate,
+  that's the new refresh nearest to the time first planned.
+- A late frame's remaining stages keep their wakeups, so they run at once, unless the rate changes.
 - A running time starts when the task was due, so it includes the host's delay in preempting.
 - A task starts at once until it has run 16 times. So does the whole chain until it has 8 stamps,
   and while the last two stamps were each stray or followed a gap.

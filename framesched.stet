@@ -8,7 +8,7 @@ pub module
 
 must only panic explicitly
 
-import ./core/plan { Task, choose_refresh, set_wakeups, total_budget }
+import ./core/plan { Task, choose_refresh, max_refreshes_ahead, set_wakeups, total_budget }
 import ./core/report
 import ./core/rhythm { Rhythm }
 import ./core/units { max_period, min_period }
@@ -28,7 +28,8 @@ pub type Pick =
   | background_until(Int)  // Run other work, and set a timer for this time.
   | background  // Run other work. Nothing is due before the next refresh.
 
-// `refresh_at` is when the frame should reach the screen, so it's the time to animate for.
+// `refresh_at` is when the frame should reach the screen, so it's the time to animate for. If the
+// display changes its rate, the frame may be shown sooner.
 pub data Wakeup { stage: Stage, frame: Size, refresh_at: Int }
 
 // A frame to put on the screen. It's late if it was planned for an earlier refresh.
@@ -64,7 +65,7 @@ pub type Scheduler {
   progress: Progress = :no_frame,
   input_at: Time = 0,
   planned_for: Forecast = 0,
-  aim: Forecast = 0,  // This starts as `planned_for`, and moves on with each miss.
+  aim: Forecast = 0,  // This starts as `planned_for`, and moves with a miss or a new rate.
 }
   claim @tasks.size >= 1
   claim match @progress {
@@ -86,6 +87,9 @@ pub fn Scheduler.new(stages: Size, period: Period, margin: Span = 200_000) -> Sc
 
 // The fitted time from one refresh to the next.
 pub fn Scheduler.period(self) -> Period { @rhythm.period() }
+
+// Whether a new rate was taken up at the last refresh.
+internal fn Scheduler.has_new_rate(self) -> Bool { @rhythm.has_new_rate }
 
 // Returns the report, and starts a new one.
 pub fn Scheduler.take_report(edit self) -> Report { replace(edit @report, Report()) }
@@ -154,17 +158,31 @@ pub fn Scheduler.refresh(edit self, now: Time, stamp: Time) -> Frame? fails Misu
   claim fails == (now < old @clock)
   claim if fails { identical(self, old self) }
 
-  // A finished frame isn't held past the refresh that it's aimed at.
+  // A finished frame isn't held past the refresh that it's aimed at, or that brings a new rate.
   claim if succeeds and is_new and old @progress is :ready(finished_at) {
-    if time >= finished_at and time >= old @aim { result is not none }
+    if time >= finished_at and (time >= old @aim or @has_new_rate()) { result is not none }
   }
 
   // Whether this one was hit or missed, the chain is left aiming at a later refresh.
   claim if succeeds and is_new { @aim > time + @period() / 2 }
 
-  // A frame's wakeups are planned once.
+  // A new rate leaves the chain aiming at one of the next few refreshes, whatever the old one was.
+  claim if succeeds and is_new and @has_new_rate() {
+    @aim <= now + max_refreshes_ahead * @period() + 1
+  }
+
+  // A frame's wakeups are planned when it starts, and again only for a new rate.
   claim if succeeds {
-    if is_first or result is not none { @is_planned_at(now) } else { @tasks == old @tasks }
+    if is_first or result is not none or (is_new and @has_new_rate()) {
+      @is_planned_at(now)
+    } else {
+      @tasks == old @tasks
+    }
+  }
+
+  // A frame that isn't shown keeps its progress, and the refresh that its lateness is judged by.
+  claim if succeeds and not is_first and result is none {
+    @progress == old @progress and @planned_for == old @planned_for
   }
 
   // Each new refresh is counted once.
@@ -188,6 +206,10 @@ pub fn Scheduler.refresh(edit self, now: Time, stamp: Time) -> Frame? fails Misu
   if at - @rhythm.last_stamp < min_period / 2 { return none }
   @rhythm.observe(at)
 
+  // A time that was predicted by the old rate no longer stands for a refresh, so it can't hold back
+  // this frame or the next.
+  if @has_new_rate() { @aim = at }
+
   // A prediction is of this refresh, or an earlier one, if it's less than halfway to the next.
   half = @period() / 2
   is_due = @aim <= at + half
@@ -200,9 +222,14 @@ pub fn Scheduler.refresh(edit self, now: Time, stamp: Time) -> Frame? fails Misu
     return shown
   }
 
-  // A frame that was due goes on to the next refresh, and no other is started behind it. Its
-  // wakeups stay as they were, since putting them off could starve the chain on a slow host.
-  if is_due { @aim = @rhythm.next_after(max(now, at + half)) }
+  if @has_new_rate() {
+    @plan_frame(at + half)
+  } else if is_due {
+    // The frame goes on to the next refresh, and no other is started behind it. Its wakeups stay as
+    // they were, since putting them off could starve the chain on a slow host.
+    @aim = @rhythm.next_after(max(now, at + half))
+  }
+
   @report.add_miss()
   none
 }
@@ -213,13 +240,30 @@ fn Scheduler.start_frame(edit self, floor: Int) {
 
   claim @is_planned_at(@clock)
 
-  @aim = choose_refresh(@tasks, @rhythm, @clock, floor)
+  @progress = :waiting(0, @clock)
+  @plan_frame(floor)
   @planned_for = @aim
+}
+
+// Aims the frame in hand at the first refresh after `floor` that its remaining work allows.
+inline fn Scheduler.plan_frame(edit self, floor: Int) {
+  require floor <= @clock + @period()
+
+  claim @is_planned_at(@clock)
+
+  // A running task may finish at any moment, so no refresh is given up for it.
+  next_stage = match @progress {
+    :no_frame => 0
+    :waiting(stage, _) => stage
+    :running(stage, _) => stage + 1
+    :ready(_) => @tasks.size
+  }
+
+  @aim = choose_refresh(@tasks[next_stage..], @rhythm, @clock, floor)
 
   // While the rhythm is in doubt, no wait is safe.
   deadline = if @rhythm.uncertainty() is some(spread) { @aim - spread - @margin } else { @clock }
   set_wakeups(edit @tasks, @clock, deadline)
-  @progress = :waiting(0, @clock)
 }
 
 // The rest is only for claims, here and in proved.stet.

@@ -2,18 +2,21 @@
 const us = 1000
 const period = 10_000 * us
 
+const resting_period = 100_000 * us
+
 // The warm-up ends with this refresh, and the helpers count time from it.
-const start = 20 * period
+const start = 20 * resting_period
 
 fn at(time: Int) -> Int { start + time * us }
 
 // A scheduler with a margin of 500 that has learned that its tasks take 100, 3000 and 400. Its next
 // frame is number 20.
-fn warmed_up() -> Scheduler {
-  var scheduler = Scheduler(3, period, margin: 500 * us)
-  _ = scheduler.refresh(0, 0)
+fn warmed_up(step: Period = period) -> Scheduler {
+  var scheduler = Scheduler(3, step, margin: 500 * us)
+  first = start - 20 * step
+  _ = scheduler.refresh(first, first)
   for n in 1..=20 {
-    var now = (n - 1) * period
+    var now = first + (n - 1) * step
     for stage, run in [100, 3000, 400] {
       if scheduler.pick(now) is :background_until(due) { now = due }
       _ = scheduler.pick(now)
@@ -21,7 +24,7 @@ fn warmed_up() -> Scheduler {
       scheduler.finish(now, stage)
     }
 
-    _ = scheduler.refresh(n * period, n * period)
+    _ = scheduler.refresh(first + n * step, first + n * step)
   }
 
   scheduler
@@ -177,4 +180,62 @@ test "the report has the input delay and the misses since it was last taken" {
   totals = scheduler.report
   expect (totals.shown, totals.missed, totals.late) == (2, 2, 1)
   expect totals.worst_delay == 24_000 * us and totals.mean_delay() == 17_000 * us
+}
+
+// A resting display has sped up, and the new rate will be taken up at `time`. Frame 20 was planned
+// for 100,000, with its first wakeup at 96,000.
+fn speeding_up(time: Int) -> Scheduler {
+  var scheduler = warmed_up(resting_period)
+  for n in reverse 1..8 { expect scheduler.tick(time - n * 10_000) is none }
+  scheduler
+}
+
+test "a frame that hasn't begun keeps its wakeups through stray stamps, until a rate is taken up" {
+  var scheduler = speeding_up(80_000)
+  expect scheduler.pick(at(70_000)) == :background_until(at(96_000))
+  expect scheduler.tick(80_000) is none
+  expect scheduler.pick(at(80_000)) == :background_until(at(86_000))
+  expect scheduler.pick(at(86_000)) == wake(0, 20, 90_000)
+  scheduler.finish(at(86_100), 0)
+  scheduler.run(1, 86_100, 89_100)
+  scheduler.run(2, 89_100, 89_500)
+  expect scheduler.tick(90_000)
+    == Frame { number: 20, input_at: at(86_000), shown_at: at(90_000), is_late: false }
+}
+
+test "a frame that's part done goes on by the new rate, and is late by its first plan" {
+  var scheduler = speeding_up(97_000)
+  scheduler.run(0, 96_000, 96_100)
+  expect scheduler.pick(at(96_100)) is :wake(_)
+  is_running = each(true, false)
+  if not is_running { scheduler.finish(at(96_900), 1) }
+  expect scheduler.tick(97_000) is none
+  if is_running {
+    expect scheduler.pick(at(97_000)) == :keep_running(1)
+    scheduler.finish(at(99_100), 1)
+  }
+
+  expect scheduler.pick(at(99_100)) == :background_until(at(106_100))
+  expect scheduler.pick(at(106_100)) == wake(2, 20, 107_000)
+  scheduler.finish(at(106_500), 2)
+  expect scheduler.tick(107_000)
+    == Frame { number: 20, input_at: at(96_000), shown_at: at(107_000), is_late: true }
+}
+
+test "a finished frame is shown as the rate is taken up, unless it finished after the stamp" {
+  var scheduler = speeding_up(103_000)
+  scheduler.run(0, 96_000, 96_100)
+  scheduler.run(1, 96_100, 99_100)
+  is_in_time = each(true, false)
+  scheduler.run(2, 99_100, if is_in_time { 103_000 } else { 103_001 })
+  var shown = scheduler.refresh(at(103_050), at(103_000))
+  if not is_in_time {
+    expect shown is none and scheduler.pick(at(103_050)) == :background
+    shown = scheduler.tick(113_000)
+  }
+
+  time = if is_in_time { 103_000 } else { 113_000 }
+  expect shown
+    == Frame { number: 20, input_at: at(96_000), shown_at: at(time), is_late: not is_in_time }
+  expect scheduler.pick(at(time + 6000)) == wake(0, 21, time + 10_000)
 }

@@ -71,7 +71,11 @@ pub fn keeps_the_rules(
         seen.finished_at = now
       }
       :refresh(now, stamp) => {
+        old_period = scheduler.period()
         answer = scheduler.refresh(now, stamp) catch _ { continue }
+
+        // A time that a task was told under the old rate no longer stands for a refresh.
+        if scheduler.has_new_rate() and scheduler.period() != old_period { seen.woken_for = none }
         frame = answer else continue
 
         // A frame is never shown before all its stages finish.

@@ -15,6 +15,10 @@ pub type Rhythm {
   rival: Fit? = none,
   pub readonly last_stamp: Time,
 
+  // Whether the last stamp made it take up a new rate. A jump in phase alone isn't one, and nor is
+  // a difference in period that's within the stamps' noise.
+  pub readonly has_new_rate: Bool = false,
+
   // A bit for each of the last 8 stamps, newest lowest. It's set unless the stamp was the very next
   // refresh. A gap counts, because a display that halves its rate gives nothing else.
   surprises: u8 = 0,
@@ -46,15 +50,20 @@ pub fn Rhythm.uncertainty(self) -> Size? {
 
 pub fn Rhythm.observe(edit self, stamp: Time) {
   claim @last_stamp == stamp
+  claim if @has_new_rate { @period() != (old self).period() }
+
+  old_period = @period()
 
   // A rival starts from the first surprising stamp, since the one before it had the old rhythm.
   if @surprises == 0 { @rival = none } else { @train_rival(stamp) }
   @surprises = (@surprises <<% 1) | u8(@fit.observe(stamp) is not :next)
   @last_stamp = stamp
+  @has_new_rate = false
 
   if @rival is some(rival)
       and rival.is_settled()
       and @surprises.count_ones() >= surprises_to_switch {
+    @has_new_rate = (rival.period() - old_period).abs() > rival.jitter()
     @fit = rival
     @surprises = 0
   }

@@ -70,3 +70,27 @@ test "it recovers from any stamps at all" (gaps: List<u32>, guess: Period) {
   end = rhythm.follow(time, period, 600)
   expect rhythm.error_after(end, period) < 10_000
 }
+
+test "a new rate is taken up once, at its 8th stamp" {
+  before = second / each(1, 60, 240)
+  after = second / each(10, 59, 120)
+  var rhythm = Rhythm(0, before)
+  change = rhythm.follow(0, before, 100)
+  for n in 1..=20 {
+    rhythm.observe(change + n * after)
+    expect rhythm.has_new_rate == (n == 8)
+  }
+}
+
+test "a jump in phase isn't a new rate, even with noise" {
+  period = second / 60
+  noise = each(0, 300_000)
+  var rhythm = Rhythm(0, period)
+  var time = rhythm.follow(0, period, 100, noise) + each(3..14) * 1_000_000
+  for _ in 0..20 {
+    time = rhythm.follow(time, period, 1, noise)
+    expect not rhythm.has_new_rate
+  }
+
+  expect rhythm.error_after(time, period) <= noise
+}
