@@ -40,8 +40,9 @@
   that's the new refresh nearest to the time first planned.
 - A late frame's remaining stages keep their wakeups, so they run at once, unless the rate changes.
 - A running time starts when the task was due, so it includes the host's delay in preempting.
-- A task starts at once until it has run 16 times. So does the whole chain until it has 8 stamps,
-  and while the last two stamps were each stray or followed a gap.
+- A task starts at once until it has run 16 times. So does the whole chain, for a frame that's
+  planned before there are 8 stamps, or when the last two were each stray or followed a gap. A frame
+  that was planned before such stamps keeps its wakeups until a new rate is taken up.
 - A frame's refresh is chosen by the shorter of each task's last two runs, and is one of the next 4.
   A chain that needs longer is late with every frame.
 - A running task is never stopped, however long it takes.

@@ -131,6 +131,17 @@ test "a spurious refresh doesn't let a task run twice for the real one" {
   expect scheduler.pick(at(19_000)) == wake(0, 21, 20_000)
 }
 
+test "a frame that's planned after two stray stamps starts at once" {
+  var scheduler = warmed_up()
+  scheduler.run_as_planned()
+  expect scheduler.tick(11_000) is not none
+  scheduler.run(0, 16_000, 16_100)
+  scheduler.run(1, 16_100, 19_100)
+  scheduler.run(2, 19_100, 19_500)
+  expect scheduler.tick(21_000) is not none
+  expect scheduler.pick(at(21_000)) == wake(0, 22, 30_000)
+}
+
 test "a stamp from the far future is taken as now" {
   var scheduler = warmed_up()
   scheduler.run_as_planned()
