@@ -1,12 +1,10 @@
 # Notes
 
 ## Open questions about the spec
-- **Should a later stage wait when the one before it finishes early?** The spec wakes every task
-  "as late as it safely can", so it waits, and background work gets the gap. Running it at once
-  would leave the input delay the same and miss slightly fewer refreshes.
-- **Is a late frame dropped or shown?** It's finished and shown at the next refresh that it can
-  make, since dropping would freeze the screen whenever drawing is slow.
-- **How many processors are there?** One is assumed, so there's one frame in the chain at a time.
+- **When is a very small change of rate taken up, for rule 8?** One under 0.4% can't be told from
+  drift, and nor can one under 25% within the first 8 stamps. The fit then moves over gradually, and
+  no one refresh takes it up. Meanwhile a chain that all but fills the period can miss every other
+  refresh. It's left so, since reacting sooner would change the answers on a noisy steady display.
 
 ## Rules that must always hold
 1. A frame is never shown before all its stages finish.
@@ -23,6 +21,11 @@
 9. Across a change of rate, rules 1, 2 and 4 still hold, and each task is woken once for each frame.
 
 ## Other rules
+The owner has settled the first three.
+- A later stage waits for its own wakeup, even if the one before it finishes early. Background work
+  gets the gap.
+- A late frame isn't dropped. It's finished, and shown at the next refresh that it can make.
+- There's one processor, so there's one frame in the chain at a time.
 - The first refresh only starts the chain, and isn't counted. From then on the chain runs for every
   refresh, and it rests only when refreshes stop.
 - A refresh happens at its stamp, or at `now` if the stamp is later than that. A frame that finishes

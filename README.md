@@ -68,6 +68,19 @@ One row for each refresh: . background, i input, D drawing, c composing
 That miss is the price of waking late: no history foretells a lone spike. A larger margin trades
 delay for fewer of them. bench/main.stet runs a day at 240 Hz in about 2 s, or 100 ns a frame.
 
+## When the display changes its rate
+**A change from one steady rate to another costs at most 8 refreshes,** if the stamps are clean and
+the chain fits the new period with its margin. The same goes for a wrong first guess. A few odd
+stamps can't be told from noise, so the new rate is taken up at its 8th refresh, and each one after
+that shows a new frame. The frame in hand is shown by the first refresh that its remaining work
+allows, which may be long before the `refresh_at` that its tasks were told.
+
+It can cost more in two cases:
+- A stray or lost stamp during the change, or a second change, can start the count again.
+- A change of under 0.4% is followed gradually, as drift, and so is a modest one before the old rate
+  has had 8 refreshes. A 4 ms chain still loses no more than 8, but one that all but fills the
+  period can miss every other refresh for a few hundred.
+
 ## How it works
 - **The rhythm** (core/fit.stet, core/rhythm.stet) is a least-squares line in fixed point that
   ignores stray stamps. A second fit takes over when the display changes its rate or phase.
@@ -81,7 +94,7 @@ For any number of stages, and any calls at any times (proved.stet):
 - A frame is never shown before all its stages finish, going by the refresh's stamp.
 - Frames appear in order, and none is left out.
 - Each task is woken once for each frame, and the predicted refreshes that it's woken for are more
-  than half a fitted period apart.
+  than half a fitted period apart, unless a new rate was taken up between them.
 - Every wakeup is for a predicted refresh in the future, and no frame starts until the one before
   it is shown, so there's no backlog.
 - Background work isn't picked while a task is running.
@@ -90,7 +103,9 @@ For each call (framesched.stet and core/):
 - Each wakeup is planned for the last moment that leaves the budgets and the margins, or at once if
   that has passed or the rhythm is in doubt. A budget covers every run in the task's history.
 - `pick` wakes the next task as soon as that moment has come, and until then asks for a timer for it.
-- A frame that finishes in time isn't held past the refresh that it's aimed at.
+- A frame that finishes in time isn't held past the refresh that it's aimed at, or at which a new
+  rate is taken up. An unfinished one then keeps its progress, and is planned again for a refresh at
+  most 4 fitted periods ahead.
 - Each new refresh after the first is counted once, as shown or missed.
 - `pick`, `finish` and `refresh` end, and never allocate. No arithmetic or index in the scheduler
   can fail, short of a counter overflowing. That its arguments are in range is checked at run time.
@@ -98,6 +113,8 @@ For each call (framesched.stet and core/):
 ## What's only tested
 - That predictions are near the display's true refreshes, and so that no task is woken twice for a
   true one. The fit is compared with least squares in floats, and tried on changes of rate and phase.
+- When a new rate is taken up, how many refreshes a change costs, and that the frame in hand gets
+  the first refresh that its work allows. These are tried on random rates, phases and chains.
 - The fitted period, the margin that's allowed for noise, and when the rhythm is in doubt.
 - That the history holds the last 16 running times, and that the chain picks the first refresh that
   it has time for.

@@ -255,9 +255,27 @@ test "a display that slows from 120 Hz to 10 Hz misses nothing" {
   expect after_change(120, 10).all(frame => frame is not none)
 }
 
+test "a change that's small enough to pass for drift costs a short chain no more" {
+  period = second / each(2, 10, 60, 144)
+  var machine = Machine(Scheduler(3, period), Panel { period }, exact_chain())
+  _ = machine.measure(100)
+  machine.display.panel.period = period + period * each(-8..=8) / 2000
+  expect machine.measure(500).missed <= 8
+}
+
 // A period from anywhere in the range, with short ones as likely as long ones.
 fn any_period(edit rng: random.Rng) -> Period {
   rng.between(100 * us, max(100 * us, second >> rng.below(14)))
+}
+
+test "after any first guess, each refresh from the 9th shows a new frame" (seed: u32) {
+  var rng = random.new(seed)
+  period = any_period(edit rng)
+  margin = rng.between(1, period / 10)
+  workloads = [Workload { least: rng.between(0, period - margin) }]
+  var machine = Machine(Scheduler(1, any_period(edit rng), margin), Panel { period }, workloads)
+  _ = machine.measure(9)
+  expect machine.measure(40).missed == 0
 }
 
 // The change comes at any moment, so it finds the frame in hand at any stage. The chain may fit the
