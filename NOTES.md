@@ -5,6 +5,9 @@
   drift, and nor can one under 25% within the first 8 stamps. The fit then moves over gradually, and
   no one refresh takes it up. Meanwhile a chain that all but fills the period can miss every other
   refresh. It's left so, since reacting sooner would change the answers on a noisy steady display.
+- **Is it a new rate when the fit corrects its own mistake?** A stray among the first few stamps can
+  leave the period well out on a steady display. That can't be told from a change of rate, so the
+  correction counts as one, and the frame in hand is planned again.
 
 ## Rules that must always hold
 1. A frame is never shown before all its stages finish.
@@ -37,8 +40,8 @@ The owner has settled the first three.
   waiting frame is shown when it wakes, and its input delay includes the sleep.
 - When a new rate is taken up, a finished frame is shown at that very refresh. Any other is planned
   again, for the first refresh that its tasks yet to be woken have time for. It keeps its number.
-- A jump in phase isn't a new rate, and nor is a difference in period that's within the stamps' mean
-  error. The frame in hand then keeps its plan.
+- A jump in phase isn't a new rate, and nor is a difference in period that's within three times the
+  stamps' mean error. The frame in hand then keeps its plan.
 - A frame is late only if it's shown after the refresh first planned for it. After a change of rate,
   that's the new refresh nearest to the time first planned.
 - A late frame's remaining stages keep their wakeups, so they run at once, unless the rate changes.

@@ -83,7 +83,7 @@ test "stray and lost stamps don't spoil the rhythm" {
 
 // The proofs only know predicted refreshes. This checks the rules against the display's true ones,
 // and the report against the events, with chains from idle to hopelessly slow.
-test "the rules hold at the display's true refreshes" (seed: u32) {
+fn expect_rules_hold(seed: u32) {
   var rng = random.new(seed)
   period = rng.between(4 * ms, 40 * ms)
   panel = Panel {
@@ -136,6 +136,12 @@ test "the rules hold at the display's true refreshes" (seed: u32) {
   expect totals.shown == frames.size and totals.shown >= 30 and totals.missed == missed
   expect totals.late == frames.count(frame => frame.is_late)
   expect totals.worst_delay == delays.max() and totals.mean_delay() == delays.sum() / delays.size
+}
+
+test "the rules hold at the display's true refreshes" (seed: u32) { expect_rules_hold(seed) }
+
+test "they hold when a burst of strays leaves the period a little out, and it's corrected" {
+  expect_rules_hold(each(143_819, 449_450, 905_502, 2_258_667_167))
 }
 
 type Call = pick | finish(u8) | refresh(i32)
@@ -253,6 +259,15 @@ test "a chain that needs two of the new refreshes gets every other one" {
 
 test "a display that slows from 120 Hz to 10 Hz misses nothing" {
   expect after_change(120, 10).all(frame => frame is not none)
+}
+
+test "noisy stamps don't hide that a resting display has sped up" {
+  period = second / each(2, 10, 30)
+  panel = Panel { period, noise: 200 * us, report_delay: 30 * us }
+  var machine = Machine(Scheduler(3, period), panel, exact_chain(), seed: each(0..5))
+  _ = machine.measure(100)
+  machine.display.panel.period = second / 120
+  expect machine.measure(200).missed <= 8
 }
 
 test "a change that's small enough to pass for drift costs a short chain no more" {

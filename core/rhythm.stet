@@ -63,7 +63,7 @@ pub fn Rhythm.observe(edit self, stamp: Time) {
   if @rival is some(rival)
       and rival.is_settled()
       and @surprises.count_ones() >= surprises_to_switch {
-    @has_new_rate = (rival.period() - old_period).abs() > rival.jitter()
+    @has_new_rate = (rival.period() - old_period).abs() > 3 * rival.jitter()
     @fit = rival
     @surprises = 0
   }
