@@ -53,3 +53,5 @@ The owner has settled the first three.
   A chain that needs longer is late with every frame.
 - A running task is never stopped, however long it takes.
 - Periods run from 0.1 ms to 1 s, and times from 0 to 2^62 ns, to fit the fixed-point arithmetic.
+- Until 8 stamps agree, a stamp that's over a quarter of a period out, or that makes the period 3%
+  longer than the first guess, sends the fit back to that guess.

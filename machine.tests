@@ -144,6 +144,25 @@ test "they hold when a burst of strays leaves the period a little out, and it's 
   expect_rules_hold(each(143_819, 449_450, 905_502, 2_258_667_167))
 }
 
+// Counts the wakeups that name a true refresh that their task has had already, or has passed. It
+// watches from the very first stamp, since that's when the fit is easiest to mislead.
+fn repeated_wakeups(panel: Panel, seed: Int, refreshes: Size = 40) -> Int {
+  var machine = Machine(Scheduler(drag.size, 16_666_667), panel, drag, seed)
+  var last = List.filled(drag.size, 0), repeats = 0
+  machine.run(refreshes, event => if event is :woke(_, wakeup) {
+    nearest = (wakeup.refresh_at + panel.period / 2) / panel.period
+    if nearest <= last[wakeup.stage] { repeats += 1 }
+    last[wakeup.stage] = nearest
+  })
+
+  repeats
+}
+
+test "strays from the very first stamp don't get a task woken twice for a true refresh" {
+  panel = Panel { noise: 200 * us, strays: each(20, 100), lost: each(0, 30) }
+  expect List.filled_by(1000, seed => seed).filter(seed => repeated_wakeups(panel, seed) > 0) == []
+}
+
 type Call = pick | finish(u8) | refresh(i32)
 
 test "whatever came before, a steady display soon gets a fresh frame at every refresh" (

@@ -3,7 +3,7 @@
 // One odd stamp shouldn't move the fit, but a run of them means that the display has changed. So
 // while stamps surprise the fit, a rival is fitted to them from scratch, and it takes over if it
 // explains them better.
-import ./fit { Fit }
+import ./fit { Fit, Verdict }
 import ./units { Period, Time, max_period }
 
 // A rival wins if this many of the last 8 stamps were surprises. When a display doubles its rate,
@@ -13,6 +13,7 @@ const surprises_to_switch = 4
 pub type Rhythm {
   fit: Fit,
   rival: Fit? = none,
+  first_guess: Period,
   pub readonly last_stamp: Time,
 
   // Whether the last stamp made it take up a new rate. A jump in phase alone isn't one, and nor is
@@ -25,7 +26,7 @@ pub type Rhythm {
 }
 
 pub fn Rhythm.new(stamp: Time, period: Period) -> Rhythm {
-  Rhythm { fit: Fit(stamp, period), last_stamp: stamp }
+  Rhythm { fit: Fit(stamp, period), first_guess: period, last_stamp: stamp }
 }
 
 pub fn Rhythm.period(self) -> Period { @fit.period() }
@@ -56,7 +57,7 @@ pub fn Rhythm.observe(edit self, stamp: Time) {
 
   // A rival starts from the first surprising stamp, since the one before it had the old rhythm.
   if @surprises == 0 { @rival = none } else { @train_rival(stamp) }
-  @surprises = (@surprises <<% 1) | u8(@fit.observe(stamp) is not :next)
+  @surprises = (@surprises <<% 1) | u8(@train_fit(stamp) is not :next)
   @last_stamp = stamp
   @has_new_rate = false
 
@@ -67,6 +68,21 @@ pub fn Rhythm.observe(edit self, stamp: Time) {
     @fit = rival
     @surprises = 0
   }
+}
+
+// Until the fit has settled, it can't tell a stray from a refresh, and one that it learns from can
+// leave it drifting past the true refreshes for dozens of frames. So it starts again from the first
+// guess if it can't explain a stamp, or if its period grows by 3%, as a late stamp makes it do.
+fn Rhythm.train_fit(edit self, stamp: Time) -> Verdict {
+  was_settled = @fit.is_settled()
+  verdict = @fit.observe(stamp)
+  if was_settled or (verdict is not :stray and @period() <= @first_guess + @first_guess / 32) {
+    return verdict
+  }
+
+  // Strays are late, so of the last two stamps, the one that gives the earlier phase is trusted.
+  @fit = Fit(min(stamp, @last_stamp + @first_guess), @first_guess)
+  :stray
 }
 
 // A rival has to explain every stamp, or it starts again from the last two.

@@ -51,6 +51,17 @@ test "a stray or a lost stamp now and then changes nothing" {
   }
 }
 
+test "two stamps after an early stray, predictions are back within a fifth of a period" {
+  period = second / 60
+  stray_at = each(0..8)
+  delay = period * each(1..50) / 100
+  var rhythm = Rhythm(if stray_at == 0 { delay } else { 0 }, period)
+  for n in 1..=20 {
+    rhythm.observe(n * period + if n == stray_at { delay } else { 0 })
+    if n >= stray_at + 2 { expect rhythm.error_after(n * period, period) < period / 5 }
+  }
+}
+
 test "it widens its margin when a clean display turns noisy" {
   period = second / 60
   var rhythm = Rhythm(0, period)
