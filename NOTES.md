@@ -55,3 +55,5 @@ The owner has settled the first three.
 - Periods run from 0.1 ms to 1 s, and times from 0 to 2^62 ns, to fit the fixed-point arithmetic.
 - Until 8 stamps agree, a stamp that's over a quarter of a period out, or that makes the period 3%
   longer than the first guess, sends the fit back to that guess.
+- A new rhythm whose stamps are far noisier than the old one's is taken up at its 16th stamp, and
+  not its 8th, since it may only be a burst of strays.

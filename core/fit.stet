@@ -44,6 +44,12 @@ pub fn Fit.jitter(self) -> Int {
 
 pub fn Fit.is_settled(self) -> Bool { @count >= enough_stamps }
 
+// Whether there's enough evidence to trust this fit over another. One whose usual error the other
+// would call a stray may have been fitted to a burst of strays, so it needs twice the stamps.
+pub fn Fit.can_replace(self, other: Fit) -> Bool {
+  @count >= if @noise <= other.tolerance() { enough_stamps } else { 2 * enough_stamps }
+}
+
 // Predicts the first refresh after a time.
 pub fn Fit.next_after(self, time: Int) -> Int {
   require 0 <= time <= Int.max_value() - 2 * max_period

@@ -62,7 +62,7 @@ pub fn Rhythm.observe(edit self, stamp: Time) {
   @has_new_rate = false
 
   if @rival is some(rival)
-      and rival.is_settled()
+      and rival.can_replace(@fit)
       and @surprises.count_ones() >= surprises_to_switch {
     @has_new_rate = (rival.period() - old_period).abs() > 3 * rival.jitter()
     @fit = rival

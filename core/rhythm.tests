@@ -62,6 +62,23 @@ test "two stamps after an early stray, predictions are back within a fifth of a 
   }
 }
 
+test "a burst of strays doesn't put a worse fit in the place of a good one" {
+  period = second / 60
+  for seed in 0..1000 {
+    var rng = random.new(seed), rhythm = Rhythm(0, period)
+    var time = rhythm.follow(0, period, 20)
+
+    // Five strays are mixed in with the next three good stamps.
+    var is_stray: List<Bool> = [true, true, true, true, true, false, false, false]
+    rng.shuffle(edit is_stray)
+    for is_late in is_stray {
+      time += period
+      rhythm.observe(time + if is_late { rng.between(period / 20, period / 2) } else { 0 })
+      expect rhythm.period() == period and rhythm.error_after(time, period) == 0
+    }
+  }
+}
+
 test "it widens its margin when a clean display turns noisy" {
   period = second / 60
   var rhythm = Rhythm(0, period)
