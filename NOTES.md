@@ -57,3 +57,5 @@ The owner has settled the first three.
   longer than the first guess, sends the fit back to that guess.
 - A new rhythm whose stamps are far noisier than the old one's is taken up at its 16th stamp, and
   not its 8th, since it may only be a burst of strays.
+- A new rhythm is only taken up if 4 of the last 8 stamps were stray, or all 8 were stray or followed
+  a gap.

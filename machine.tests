@@ -144,6 +144,10 @@ test "they hold when a burst of strays leaves the period a little out, and it's 
   expect_rules_hold(each(143_819, 449_450, 905_502, 2_258_667_167))
 }
 
+test "they hold when a few strays come close together on a noisy display" {
+  expect_rules_hold(each(297_753, 365_037))
+}
+
 // Counts the wakeups that name a true refresh that their task has had already, or has passed. It
 // watches from the very first stamp, since that's when the fit is easiest to mislead.
 fn repeated_wakeups(panel: Panel, seed: Int, refreshes: Size = 40) -> Int {

@@ -6,9 +6,9 @@
 import ./fit { Fit, Verdict }
 import ./units { Period, Time, max_period }
 
-// A rival wins if this many of the last 8 stamps were surprises. When a display doubles its rate,
+// A rival wins if this many of the last 8 stamps were strays. When a display doubles its rate,
 // every other stamp is one.
-const surprises_to_switch = 4
+const strays_to_switch = 4
 
 pub type Rhythm {
   fit: Fit,
@@ -20,9 +20,10 @@ pub type Rhythm {
   // a difference in period that's within the stamps' noise.
   pub readonly has_new_rate: Bool = false,
 
-  // A bit for each of the last 8 stamps, newest lowest. It's set unless the stamp was the very next
-  // refresh. A gap counts, because a display that halves its rate gives nothing else.
+  // These have a bit for each of the last 8 stamps, newest lowest. A stamp is a surprise unless
+  // it's the very next refresh, so a stray makes a surprise of the good stamp after it too.
   surprises: u8 = 0,
+  strays: u8 = 0,
 }
 
 pub fn Rhythm.new(stamp: Time, period: Period) -> Rhythm {
@@ -57,16 +58,19 @@ pub fn Rhythm.observe(edit self, stamp: Time) {
 
   // A rival starts from the first surprising stamp, since the one before it had the old rhythm.
   if @surprises == 0 { @rival = none } else { @train_rival(stamp) }
-  @surprises = (@surprises <<% 1) | u8(@train_fit(stamp) is not :next)
+  verdict = @train_fit(stamp)
+  @surprises = (@surprises <<% 1) | u8(verdict is not :next)
+  @strays = (@strays <<% 1) | u8(verdict is :stray)
   @last_stamp = stamp
   @has_new_rate = false
 
-  if @rival is some(rival)
-      and rival.can_replace(@fit)
-      and @surprises.count_ones() >= surprises_to_switch {
+  // A display that halves its rate gives no strays, but every stamp follows a gap.
+  is_lost = @strays.count_ones() >= strays_to_switch or @surprises == 0xff
+  if is_lost and @rival is some(rival) and rival.can_replace(@fit) {
     @has_new_rate = (rival.period() - old_period).abs() > 3 * rival.jitter()
     @fit = rival
     @surprises = 0
+    @strays = 0
   }
 }
 
