@@ -40,8 +40,8 @@ The owner has settled the first three.
   waiting frame is shown when it wakes, and its input delay includes the sleep.
 - When a new rate is taken up, a finished frame is shown at that very refresh. Any other is planned
   again, for the first refresh that its tasks yet to be woken have time for. It keeps its number.
-- A jump in phase isn't a new rate, and nor is a difference in period that's within three times the
-  stamps' mean error. The frame in hand then keeps its plan.
+- A jump in phase isn't a new rate, and nor is a difference in period that's under 0.2%, or within
+  three times the stamps' mean error. The frame in hand then keeps its plan.
 - A frame is late only if it's shown after the refresh first planned for it. After a change of rate,
   that's the new refresh nearest to the time first planned.
 - A late frame's remaining stages keep their wakeups, so they run at once, unless the rate changes.

@@ -158,6 +158,11 @@ pub fn Scheduler.refresh(edit self, now: Time, stamp: Time) -> Frame? fails Misu
   claim fails == (now < old @clock)
   claim if fails { identical(self, old self) }
 
+  // The rhythm learns from each new stamp, and from no other.
+  claim if succeeds and not is_first {
+    if is_new { @rhythm.can_follow(old @rhythm, time) } else { @rhythm == old @rhythm }
+  }
+
   // A finished frame isn't held past the refresh that it's aimed at, or that brings a new rate.
   claim if succeeds and is_new and old @progress is :ready(finished_at) {
     if time >= finished_at and (time >= old @aim or @has_new_rate()) { result is not none }
@@ -283,6 +288,7 @@ spec fn Scheduler.is_planned_at(self, now: Int) -> Bool {
 
 spec fn Scheduler.wakeups(self) -> [Int] { @tasks.map(task => task.wake_at) }
 
+internal spec fn Scheduler.display_rhythm(self) -> Rhythm { @rhythm }
 internal spec fn Scheduler.stages(self) -> Int { @tasks.size }
 internal spec fn Scheduler.frame_number(self) -> Int { @frame }
 

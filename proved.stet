@@ -1,4 +1,5 @@
 // The spec's rules, proved for any series of calls. The package's users can't import this file.
+import ./core/rhythm { is_subset, shift_in, shifting_keeps_subsets }
 import ./framesched { Period, Scheduler, Span, Stage, Time }
 
 pub type Call = pick(Time) | finish(Time, Stage) | refresh(Time, Time)
@@ -17,6 +18,10 @@ data Seen {
   // was shown. Predictions shift a little, so two that are any closer might be of the same refresh.
   woken_for: Int? = none,
   half_period: Int = 0,
+}
+
+fn refreshes_counted(scheduler: Scheduler) -> Int {
+  scheduler.report.shown + scheduler.report.missed
 }
 
 // Plays a host that makes any calls at any times, and returns false if it sees a rule broken. It
@@ -74,7 +79,8 @@ pub fn keeps_the_rules(
         old_period = scheduler.period()
         answer = scheduler.refresh(now, stamp) catch _ { continue }
 
-        // A time that a task was told under the old rate no longer stands for a refresh.
+        // A time that a task was told under the old rate no longer stands for a refresh. The
+        // next function says when a rate may count as new.
         if scheduler.has_new_rate() and scheduler.period() != old_period { seen.woken_for = none }
         frame = answer else continue
 
@@ -96,4 +102,53 @@ pub fn keeps_the_rules(
   }
 
   true
+}
+
+// The same host, watching for new rates. Each one lets a task be woken for the same time again, so
+// the scheduler mustn't find one in a steady display's noise.
+pub fn finds_only_real_rates(
+  stages: Size,
+  period: Period,
+  margin: Span,
+  calls: [Call],
+) -> ProofOnly<Bool> {
+  require stages >= 1
+
+  claim result
+
+  var scheduler = Scheduler(stages, period, margin)
+  spec var is_kept = true
+  spec var stamps_at_this_rate = 0
+  spec var unexpected: u8 = 0  // A bit for each of the last 8 stamps.
+  for call in calls {
+    invariant is_kept
+    invariant scheduler.display_rhythm().rival_stamps() <= stamps_at_this_rate
+    invariant is_subset(scheduler.display_rhythm().recent_surprises(), unexpected)
+
+    match call {
+      :pick(now) => _ = scheduler.pick(now) catch _ { continue }
+      :finish(now, stage) => scheduler.finish(now, stage) catch _ { continue }
+      :refresh(now, stamp) => {
+        spec before = scheduler.display_rhythm()
+        counted = refreshes_counted(scheduler)
+        _ = scheduler.refresh(now, stamp) catch _ { continue }
+        if refreshes_counted(scheduler) == counted { continue }
+        spec stamps_at_this_rate += 1
+        spec is_unexpected = not before.expects(min(stamp, now))
+        proof shifting_keeps_subsets(before.recent_surprises(), unexpected, is_unexpected)
+        spec unexpected = shift_in(unexpected, is_unexpected)
+        if not scheduler.has_new_rate() { continue }
+
+        // The old rate has had 8 stamps, half of the last 8 were beyond its noise, and the period
+        // has moved by over 0.2%.
+        spec is_kept = is_kept
+          and stamps_at_this_rate >= 8
+          and unexpected.count_ones() >= 4
+          and (scheduler.period() - before.period()).abs() > before.period() / 512
+        spec stamps_at_this_rate = 0
+      }
+    }
+  }
+
+  proof_only(is_kept)
 }

@@ -63,6 +63,7 @@ pub fn Fit.next_after(self, time: Int) -> Int {
 // Learns from a stamp. A stray one changes nothing.
 pub fn Fit.observe(edit self, stamp: Time) -> Verdict {
   claim if result is :stray { identical(self, old self) }
+  claim if (old self).expects(stamp) { result is :next }
 
   half = @step / 2
   (periods, phase) = split(@since_refresh(stamp) + half, @step)
@@ -98,4 +99,15 @@ inline fn split(elapsed: i128, step: FixedPeriod) -> (Int, Int) {
   if 0 <= elapsed < step { return (0, Int(elapsed)) }
   if step <= elapsed < 2 * step { return (1, Int(elapsed) - step) }
   (Int(elapsed.floor_div(step)), Int(elapsed.floor_mod(step)))
+}
+
+// The rest is only for claims.
+
+pub spec fn Fit.stamps_seen(self) -> Int { @count }
+
+// Whether a settled fit puts a stamp's distance from the next refresh down to noise. It allows six
+// times the mean error and 0.4% of the period, but no more than a quarter of the period.
+pub spec fn Fit.expects(self, stamp: Int) -> Bool {
+  error = ((stamp - @stamp) * one - @offset - @step).abs()
+  @count >= 8 and error <= 6 * @noise + @step / 256 and error <= @step / 4
 }

@@ -17,7 +17,7 @@ pub type Rhythm {
   pub readonly last_stamp: Time,
 
   // Whether the last stamp made it take up a new rate. A jump in phase alone isn't one, and nor is
-  // a difference in period that's within the stamps' noise.
+  // a difference in period that's under 0.2%, or within the stamps' noise.
   pub readonly has_new_rate: Bool = false,
 
   // These have a bit for each of the last 8 stamps, newest lowest. A stamp is a surprise unless
@@ -25,6 +25,7 @@ pub type Rhythm {
   surprises: u8 = 0,
   strays: u8 = 0,
 }
+  claim is_subset(@strays, @surprises)
 
 pub fn Rhythm.new(stamp: Time, period: Period) -> Rhythm {
   Rhythm { fit: Fit(stamp, period), first_guess: period, last_stamp: stamp }
@@ -52,7 +53,7 @@ pub fn Rhythm.uncertainty(self) -> Size? {
 
 pub fn Rhythm.observe(edit self, stamp: Time) {
   claim @last_stamp == stamp
-  claim if @has_new_rate { @period() != (old self).period() }
+  claim @can_follow(old self, stamp)
 
   old_period = @period()
 
@@ -67,7 +68,10 @@ pub fn Rhythm.observe(edit self, stamp: Time) {
   // A display that halves its rate gives no strays, but every stamp follows a gap.
   is_lost = @strays.count_ones() >= strays_to_switch or @surprises == 0xff
   if is_lost and @rival is some(rival) and rival.can_replace(@fit) {
-    @has_new_rate = (rival.period() - old_period).abs() > 3 * rival.jitter()
+    spec unexpected = shift_in(old @surprises, not (old self).expects(stamp))
+    proof subset_is_smaller(@strays, @surprises)
+    proof subset_is_smaller(@surprises, unexpected)
+    @has_new_rate = (rival.period() - old_period).abs() > max(old_period / 512, 3 * rival.jitter())
     @fit = rival
     @surprises = 0
     @strays = 0
@@ -97,4 +101,49 @@ fn Rhythm.train_rival(edit self, stamp: Time) {
     _ = fit.observe(stamp)
     fit
   })
+}
+
+// The rest is only for claims.
+
+// What one stamp may do. A new rate needs 8 stamps of its own, at least 4 of which the old fit
+// didn't expect, and a period that's really different.
+pub spec fn Rhythm.can_follow(self, before: Rhythm, stamp: Int) -> Bool {
+  unexpected = shift_in(before.surprises, not before.expects(stamp))
+  change = (@period() - before.period()).abs()
+  is_subset(@surprises, unexpected)
+    and @rival_stamps() <= before.rival_stamps() + 1
+    and if @has_new_rate {
+      before.rival_stamps() >= 7
+        and @rival_stamps() == 0
+        and unexpected.count_ones() >= 4
+        and change > before.period() / 512
+        and change > 3 * @fit.jitter()
+    }
+}
+
+pub spec fn Rhythm.expects(self, stamp: Int) -> Bool { @fit.expects(stamp) }
+pub spec fn Rhythm.recent_surprises(self) -> u8 { @surprises }
+
+// How many stamps speak for another rhythm.
+pub spec fn Rhythm.rival_stamps(self) -> Int {
+  if @surprises == 0 { 0 } else if @rival is some(rival) { rival.stamps_seen() } else { 1 }
+}
+
+pub spec fn shift_in(bits: u8, bit: Bool) -> u8 { (bits <<% 1) | u8(bit) }
+pub spec fn is_subset(a: u8, b: u8) -> Bool { (a & ~b) == 0 }
+
+proof fn subset_is_smaller(a: u8, b: u8) {
+  require is_subset(a, b)
+
+  claim a.count_ones() <= b.count_ones()
+}
+
+pub proof fn shifting_keeps_subsets(a: u8, b: u8, bit: Bool) {
+  require is_subset(a, b)
+
+  claim is_subset(shift_in(a, bit), shift_in(b, bit))
+  claim shift_in(a, bit).count_ones() <= shift_in(b, bit).count_ones()
+  claim every c: u8 {
+    if is_subset(c, shift_in(a, bit)) { is_subset(c, shift_in(b, bit)) }
+  }
 }

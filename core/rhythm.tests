@@ -122,3 +122,28 @@ test "a jump in phase isn't a new rate, even with noise" {
 
   expect rhythm.error_after(time, period) <= noise
 }
+
+test "a jump in phase isn't a new rate when the period moves by a nanosecond, or by 0.1%" {
+  period = second / 60
+  after = period + each(-1, 1, period / 1000)
+  var rhythm = Rhythm(0, period)
+  var time = rhythm.follow(0, period, 100) + 5_000_000
+  for _ in 0..20 {
+    time = rhythm.follow(time, after, 1)
+    expect not rhythm.has_new_rate
+  }
+
+  expect rhythm.period() == after
+}
+
+test "a steady display's noise is never taken for a new rate" {
+  period = second / each(24, 60, 144)
+  noise = period / each(1000, 100, 20)
+  for seed in 0..20 {
+    var rng = random.new(seed), rhythm = Rhythm(period + rng.between(-noise, noise), period)
+    for n in 2..1000 {
+      rhythm.observe(n * period + rng.between(-noise, noise))
+      expect not rhythm.has_new_rate
+    }
+  }
+}
