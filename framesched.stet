@@ -82,6 +82,9 @@ pub type Scheduler {
 pub fn Scheduler.new(stages: Size, period: Period, margin: Span = 200_000) -> Scheduler {
   require stages >= 1
 
+  claim result.margin == margin and result.period() == period and result.report == Report()
+  claim every task in result.tasks { task.history.size() == 0 }
+
   Scheduler { tasks: List.filled(stages, Task {}), rhythm: Rhythm(0, period), margin }
 }
 
@@ -106,6 +109,13 @@ pub fn Scheduler.pick(edit self, now: Time) -> Pick fails Misuse {
   claim if succeeds and old @progress is :waiting(stage, _) {
     due = @tasks[stage].wake_at
     if now >= due { result is :wake(_) } else { result == :background_until(due) }
+  }
+
+  // Its run is timed from its wakeup, or from when it could first start if that's later.
+  claim if succeeds and old @progress is :waiting(stage, since) and result is :wake(_) {
+    @progress is :running(_, due) and due == max(@tasks[stage].wake_at, since)
+  } else {
+    @progress == old @progress
   }
 
   if now < @clock { fail :clock_went_back }
@@ -136,6 +146,16 @@ pub fn Scheduler.finish(edit self, now: Time, stage: Stage) fails Misuse {
   claim if fails { identical(self, old self) }
   claim @wakeups() == (old self).wakeups() and @report == old @report
 
+  // The run goes into this task's history, and no other. The next task can start from now.
+  claim if succeeds and old @progress is :running(_, due) {
+    every i, task in @tasks {
+      before = (old @tasks)[i].history
+      if i == stage { task.history.follows(before, now - due) } else { task.history == before }
+    }
+  }
+
+  claim if succeeds and @progress is :waiting(_, since) { since == now }
+
   if now < @clock { fail :clock_went_back }
   :running(current, due) = @progress else fail :not_running
   if stage != current { fail :not_running }
@@ -157,6 +177,8 @@ pub fn Scheduler.refresh(edit self, now: Time, stamp: Time) -> Frame? fails Misu
   claim terminates
   claim fails == (now < old @clock)
   claim if fails { identical(self, old self) }
+
+  claim every i, task in @tasks { task.history == (old @tasks)[i].history }
 
   // The rhythm learns from each new stamp, and from no other.
   claim if succeeds and not is_first {
