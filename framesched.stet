@@ -8,7 +8,9 @@ pub module
 
 must only panic explicitly
 
-import ./core/plan { Task, choose_refresh, max_refreshes_ahead, set_wakeups, total_budget }
+import ./core/plan {
+  Task, choose_refresh, first_in_reach, max_refreshes_ahead, set_wakeups, total_budget,
+}
 import ./core/report
 import ./core/rhythm { Rhythm }
 import ./core/units { max_period, min_period }
@@ -103,12 +105,20 @@ pub fn Scheduler.pick(edit self, now: Time) -> Pick fails Misuse {
   claim terminates
   claim fails == (now < old @clock)
   claim if fails { identical(self, old self) }
-  claim @tasks == old @tasks and @report == old @report
+  claim @tasks == old @tasks and @rhythm == old @rhythm and @report == old @report
 
   // A task is woken as soon as its time has come, and until then the timer is set for that time.
   claim if succeeds and old @progress is :waiting(stage, _) {
     due = @tasks[stage].wake_at
     if now >= due { result is :wake(_) } else { result == :background_until(due) }
+  }
+
+  // The frame keeps its refresh, unless the host is so late that it has gone by.
+  claim if succeeds and result is :wake(wakeup) {
+    wakeup.refresh_at == @aim
+      and @aim == if now < old @aim { old @aim } else { @rhythm.first_after(now) }
+  } else {
+    @aim == old @aim
   }
 
   // Its run is timed from its wakeup, or from when it could first start if that's later.
@@ -145,6 +155,7 @@ pub fn Scheduler.finish(edit self, now: Time, stage: Stage) fails Misuse {
     == (now >= old @clock and old @progress is :running(running, _) and running == stage)
   claim if fails { identical(self, old self) }
   claim @wakeups() == (old self).wakeups() and @report == old @report
+  claim @aim == old @aim and @rhythm == old @rhythm
 
   // The run goes into this task's history, and no other. The next task can start from now.
   claim if succeeds and old @progress is :running(_, due) {
@@ -192,6 +203,22 @@ pub fn Scheduler.refresh(edit self, now: Time, stamp: Time) -> Frame? fails Misu
 
   // Whether this one was hit or missed, the chain is left aiming at a later refresh.
   claim if succeeds and is_new { @aim > time + @period() / 2 }
+
+  // A frame that's planned now gets the first refresh that its remaining work allows, other than
+  // this one and the one that the frame before was aimed at. One that misses gets the very next.
+  claim if succeeds {
+    half = @period() / 2
+    @aim
+      == if is_first or (is_new and @has_new_rate()) {
+        @first_in_reach(now, time + half)
+      } else if result is not none {
+        @first_in_reach(now, max(time, old @aim) + half)
+      } else if is_new and old @aim <= time + half {
+        @rhythm.first_after(max(now, time + half))
+      } else {
+        old @aim
+      }
+  }
 
   // A new rate leaves the chain aiming at one of the next few refreshes, whatever the old one was.
   claim if succeeds and is_new and @has_new_rate() {
@@ -266,6 +293,7 @@ fn Scheduler.start_frame(edit self, floor: Int) {
   require floor <= @clock + @period()
 
   claim @is_planned_at(@clock)
+  claim @aim == @first_in_reach(@clock, floor)
 
   @progress = :waiting(0, @clock)
   @plan_frame(floor)
@@ -277,6 +305,7 @@ inline fn Scheduler.plan_frame(edit self, floor: Int) {
   require floor <= @clock + @period()
 
   claim @is_planned_at(@clock)
+  claim @aim == @first_in_reach(@clock, floor)
 
   // A running task may finish at any moment, so no refresh is given up for it.
   next_stage = match @progress {
@@ -306,6 +335,11 @@ spec fn Scheduler.is_planned_at(self, now: Int) -> Bool {
         now
       }
   }
+}
+
+// The first refresh after `floor` that the tasks yet to be woken have time for.
+spec fn Scheduler.first_in_reach(self, now: Int, floor: Int) -> Int {
+  first_in_reach(@tasks[@stages_woken()..], @rhythm, now, floor)
 }
 
 spec fn Scheduler.wakeups(self) -> [Int] { @tasks.map(task => task.wake_at) }

@@ -55,6 +55,7 @@ pub fn Fit.next_after(self, time: Int) -> Int {
   require 0 <= time <= Int.max_value() - 2 * max_period
 
   claim time < result <= time + @period() + 1
+  claim result == @first_after(time)
 
   (_, phase) = split(@since_refresh(time), @step)
   time + (@step - phase + one - 1) / one
@@ -94,6 +95,7 @@ inline fn split(elapsed: i128, step: FixedPeriod) -> (Int, Int) {
   require -(1 << 80) <= elapsed <= 1 << 80
 
   claim 0 <= result.1 < step
+  claim result.0 == elapsed.floor_div(step) and result.0 * step + result.1 == elapsed
 
   // A running display stays within these two cases, which need no division.
   if 0 <= elapsed < step { return (0, Int(elapsed)) }
@@ -110,4 +112,27 @@ pub spec fn Fit.stamps_seen(self) -> Int { @count }
 pub spec fn Fit.expects(self, stamp: Int) -> Bool {
   error = ((stamp - @stamp) * one - @offset - @step).abs()
   @count >= 8 and error <= 6 * @noise + @step / 256 and error <= @step / 4
+}
+
+// The predicted refreshes are evenly spaced, and each is rounded up to a whole nanosecond. The last
+// one that was fitted is number 0.
+pub spec fn Fit.refresh_at(self, number: Int) -> Int {
+  @stamp + (@offset + number * @step).ceil_div(one)
+}
+
+pub spec fn Fit.number_after(self, time: Int) -> Int {
+  ((time - @stamp) * one - @offset).floor_div(@step) + 1
+}
+
+pub spec fn Fit.first_after(self, time: Int) -> Int { @refresh_at(@number_after(time)) }
+
+// `first_after` passes over no predicted refresh.
+pub proof fn no_refresh_is_skipped(fit: Fit, time: Int, number: Int) {
+  claim fit.first_after(time) > time
+  claim if fit.refresh_at(number) > time { fit.first_after(time) <= fit.refresh_at(number) }
+}
+
+// The period that's reported is the one that's predicted by.
+pub proof fn refreshes_are_a_period_apart(fit: Fit, number: Int) {
+  claim (fit.refresh_at(number + 1) - fit.refresh_at(number) - fit.period()).abs() <= 1
 }

@@ -18,11 +18,13 @@ pub fn choose_refresh(tasks: [Task], rhythm: Rhythm, now: Time, floor: Int) -> I
 
   claim result > now and result > floor
   claim result <= now + max_refreshes_ahead * rhythm.period() + 1
+  claim result == first_in_reach(tasks, rhythm, now, floor)
 
   horizon = (max_refreshes_ahead - 1) * rhythm.period()
   var work = 0
-  for task in tasks {
+  for i, task in tasks {
     invariant 0 <= work <= horizon
+    invariant work == min(expected_work(tasks[..i]), horizon)
 
     work = min(work + task.history.expected(), horizon)
   }
@@ -53,3 +55,14 @@ pub fn set_wakeups(edit tasks: [Task], now: Time, deadline: Int) {
 }
 
 pub spec fn total_budget(tasks: [Task]) -> Int { tasks.sum(task => task.history.budget) }
+
+// Each task is expected to take the shorter of its last two runs.
+pub spec fn expected_work(tasks: [Task]) -> Int {
+  tasks.sum(task => min(task.history.run_at(0), task.history.run_at(1)))
+}
+
+// The first predicted refresh that's after `floor`, and after the work would end if it started now.
+// No more than three periods of work are waited for.
+pub spec fn first_in_reach(tasks: [Task], rhythm: Rhythm, now: Int, floor: Int) -> Int {
+  rhythm.first_after(max(now + min(expected_work(tasks), 3 * rhythm.period()), floor))
+}

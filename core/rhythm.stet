@@ -38,6 +38,7 @@ pub fn Rhythm.next_after(self, time: Int) -> Int {
   require 0 <= time <= Int.max_value() - 2 * max_period
 
   claim time < result <= time + @period() + 1
+  claim result == @first_after(time)
 
   @fit.next_after(time)
 }
@@ -120,6 +121,9 @@ pub spec fn Rhythm.can_follow(self, before: Rhythm, stamp: Int) -> Bool {
         and change > 3 * @fit.jitter()
     }
 }
+
+// The first predicted refresh after a time.
+pub spec fn Rhythm.first_after(self, time: Int) -> Int { @fit.first_after(time) }
 
 pub spec fn Rhythm.expects(self, stamp: Int) -> Bool { @fit.expects(stamp) }
 pub spec fn Rhythm.recent_surprises(self) -> u8 { @surprises }
