@@ -97,7 +97,11 @@ pub fn Scheduler.period(self) -> Period { @rhythm.period() }
 internal fn Scheduler.has_new_rate(self) -> Bool { @rhythm.has_new_rate }
 
 // Returns the report, and starts a new one.
-pub fn Scheduler.take_report(edit self) -> Report { replace(edit @report, Report()) }
+pub fn Scheduler.take_report(edit self) -> Report {
+  claim result == old @report and identical(self, Scheduler { ..old self, report: Report() })
+
+  replace(edit @report, Report())
+}
 
 // Says what should run now. If a task is due, this wakes it, so act on every answer.
 pub fn Scheduler.pick(edit self, now: Time) -> Pick fails Misuse {
@@ -239,6 +243,13 @@ pub fn Scheduler.refresh(edit self, now: Time, stamp: Time) -> Frame? fails Misu
     @progress == old @progress and @planned_for == old @planned_for
   }
 
+  // A frame is late if the refresh first planned for it is over half a period before this one.
+  claim if succeeds and result is some(frame) {
+    frame.shown_at == time and frame.is_late == (time - old @planned_for > @period() / 2)
+  }
+
+  claim if succeeds and (is_first or result is not none) { @planned_for == @aim }
+
   // Each new refresh is counted once.
   claim if succeeds {
     @report.shown == old @report.shown + Int(result is not none)
@@ -345,6 +356,10 @@ spec fn Scheduler.first_in_reach(self, now: Int, floor: Int) -> Int {
 spec fn Scheduler.wakeups(self) -> [Int] { @tasks.map(task => task.wake_at) }
 
 internal spec fn Scheduler.display_rhythm(self) -> Rhythm { @rhythm }
+internal spec fn Scheduler.aimed_at(self) -> Int { @aim }
+internal spec fn Scheduler.first_planned_for(self) -> Int { @planned_for }
+internal spec fn Scheduler.input_read_at(self) -> Int { @input_at }
+internal spec fn Scheduler.has_started(self) -> Bool { @progress is not :no_frame }
 internal spec fn Scheduler.stages(self) -> Int { @tasks.size }
 internal spec fn Scheduler.frame_number(self) -> Int { @frame }
 

@@ -1,9 +1,9 @@
 // The spec's rules, proved for any series of calls. The package's users can't import this file.
 import ./core/history { History, is_budget_for }
 import ./core/rhythm { is_subset, shift_in, shifting_keeps_subsets }
-import ./framesched { Period, Scheduler, Span, Stage, Time }
+import ./framesched { Frame, Period, Report, Scheduler, Span, Stage, Time }
 
-pub type Call = pick(Time) | finish(Time, Stage) | refresh(Time, Time)
+pub type Call = pick(Time) | finish(Time, Stage) | refresh(Time, Time) | take_report
 
 // What a host can tell from its own calls and their answers.
 data Seen {
@@ -76,6 +76,7 @@ pub fn keeps_the_rules(
         seen.finished += 1
         seen.finished_at = now
       }
+      :take_report => _ = scheduler.take_report()
       :refresh(now, stamp) => {
         old_period = scheduler.period()
         answer = scheduler.refresh(now, stamp) catch _ { continue }
@@ -129,6 +130,7 @@ pub fn finds_only_real_rates(
     match call {
       :pick(now) => _ = scheduler.pick(now) catch _ { continue }
       :finish(now, stage) => scheduler.finish(now, stage) catch _ { continue }
+      :take_report => _ = scheduler.take_report()
       :refresh(now, stamp) => {
         spec before = scheduler.display_rhythm()
         counted = refreshes_counted(scheduler)
@@ -152,6 +154,84 @@ pub fn finds_only_real_rates(
   }
 
   proof_only(is_kept)
+}
+
+// The same host, keeping its own record of each frame and each miss since it last took the report.
+pub fn reports_what_happened(
+  stages: Size,
+  period: Period,
+  margin: Span,
+  calls: [Call],
+) -> ProofOnly<Bool> {
+  require stages >= 1
+
+  claim result
+
+  var scheduler = Scheduler(stages, period, margin)
+  var last_refresh: Time? = none, input_at = 0, delays = List<Int>(), missed = 0, late = 0
+  spec var is_kept = true
+  spec var first_plan = 0
+  for call in calls {
+    invariant is_kept and sums_up(scheduler.report, delays, missed, late)
+    invariant scheduler.has_started() == (last_refresh is not none)
+    invariant if last_refresh is some(time) {
+      scheduler.display_rhythm().last_stamp == time and scheduler.first_planned_for() == first_plan
+    }
+
+    invariant if scheduler.stages_woken() > 0 { scheduler.input_read_at() == input_at }
+
+    match call {
+      :pick(now) => {
+        answer = scheduler.pick(now) catch _ { continue }
+        if answer is :wake(wakeup) and wakeup.stage == 0 { input_at = now }
+      }
+      :finish(now, stage) => scheduler.finish(now, stage) catch _ { continue }
+      :take_report => {
+        report = scheduler.take_report()
+        spec is_kept = is_kept and sums_up(report, delays, missed, late)
+        delays.clear()
+        missed = 0
+        late = 0
+      }
+      :refresh(now, stamp) => {
+        answer = scheduler.refresh(now, stamp) catch _ { continue }
+        time = min(stamp, now)
+        if answer is some(frame) {
+          // Input is read when the first task is woken. A frame is late if it's shown at a later
+          // refresh than the one that it was aimed at when it started.
+          spec is_kept = is_kept
+            and frame.input_at == input_at
+            and frame.shown_at == time
+            and frame.is_late == (time - first_plan > scheduler.period() / 2)
+          spec first_plan = scheduler.aimed_at()
+          delays.push(time - input_at)
+          late += Int(frame.is_late)
+        } else if last_refresh is some(last) {
+          if time - last < 50_000 { continue }
+          missed += 1
+        } else {
+          spec first_plan = scheduler.aimed_at()
+        }
+
+        last_refresh = time
+      }
+    }
+  }
+
+  proof_only(is_kept and sums_up(scheduler.report, delays, missed, late))
+}
+
+// `mean_delay` has its own claim, that it's the sum over the count.
+spec fn sums_up(report: Report, delays: [Int], missed: Int, late: Int) -> Bool {
+  report.shown == delays.size
+    and report.missed == missed
+    and report.late == late
+    and report.sum_of_delays() == delays.sum()
+    and if report.worst_delay is some(worst) {
+      delays.has(worst) and every delay in delays { delay <= worst }
+    } else {
+      delays.is_empty()
+    }
 }
 
 // A task's budget after any series of runs, in terms of the runs themselves.

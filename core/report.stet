@@ -16,6 +16,9 @@ pub fn Report.new() -> Report { Report {} }
 
 // It's none until a frame has been shown.
 pub fn Report.mean_delay(self) -> Span? {
+  claim (result is none) == (@shown == 0)
+  claim if result is some(mean) { mean * @shown <= @total_delay < (mean + 1) * @shown }
+
   if @shown == 0 { return none }
   Span(@total_delay / @shown)
 }
@@ -28,3 +31,6 @@ pub fn Report.add_frame(edit self, delay: Span, is_late: Bool) {
 }
 
 pub fn Report.add_miss(edit self) { @missed += 1 }
+
+// This is only for claims.
+pub spec fn Report.sum_of_delays(self) -> Int { @total_delay }
