@@ -65,6 +65,7 @@ pub fn Fit.next_after(self, time: Int) -> Int {
 pub fn Fit.observe(edit self, stamp: Time) -> Verdict {
   claim if result is :stray { identical(self, old self) }
   claim if (old self).expects(stamp) { result is :next }
+  claim if (old self).is_exact() { @keeps_exact(old self, stamp, result) }
 
   half = @step / 2
   (periods, phase) = split(@since_refresh(stamp) + half, @step)
@@ -125,6 +126,39 @@ pub spec fn Fit.number_after(self, time: Int) -> Int {
 }
 
 pub spec fn Fit.first_after(self, time: Int) -> Int { @refresh_at(@number_after(time)) }
+
+// Whether it has met no error at all, so that it predicts whole periods from its stamp.
+pub spec fn Fit.is_exact(self) -> Bool { @offset == 0 and @noise == 0 and @step == @period() * one }
+
+pub spec fn Fit.exact_stamp(self) -> Int { @stamp }
+
+// An exact fit stays so if a stamp is just as predicted, or is far enough out to be ignored.
+spec fn Fit.keeps_exact(self, before: Fit, stamp: Int, verdict: Verdict) -> Bool {
+  period = before.period()
+  elapsed = stamp - before.stamp
+  if elapsed > 0 and elapsed.floor_mod(period) == 0 {
+    self == Fit { ..before, stamp: @stamp, count: @count }
+      and @stamp == stamp
+      and @count == min(before.count + 1, memory)
+      and verdict == if elapsed == period { :next } else { :after_gap }
+  } else if before.count >= 8 and is_stray(elapsed, period) {
+    verdict is :stray
+  } else {
+    true
+  }
+}
+
+// Whether a time is over 0.4% of the period from any multiple of it.
+pub spec fn is_stray(time: Int, period: Period) -> Bool {
+  phase = time.floor_mod(period)
+  256 * min(phase, period - phase) > period
+}
+
+pub proof fn exact_fit_predicts_whole_periods(fit: Fit, time: Int) {
+  require fit.is_exact()
+
+  claim (fit.first_after(time) - fit.exact_stamp()).floor_mod(fit.period()) == 0
+}
 
 // `first_after` passes over no predicted refresh.
 pub proof fn no_refresh_is_skipped(fit: Fit, time: Int, number: Int) {

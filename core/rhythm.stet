@@ -127,6 +127,9 @@ pub spec fn Rhythm.first_after(self, time: Int) -> Int { @fit.first_after(time) 
 
 pub spec fn Rhythm.expects(self, stamp: Int) -> Bool { @fit.expects(stamp) }
 pub spec fn Rhythm.recent_surprises(self) -> u8 { @surprises }
+pub spec fn Rhythm.recent_strays(self) -> u8 { @strays }
+pub spec fn Rhythm.current_fit(self) -> Fit { @fit }
+pub spec fn Rhythm.guessed_period(self) -> Int { @first_guess }
 
 // How many stamps speak for another rhythm.
 pub spec fn Rhythm.rival_stamps(self) -> Int {

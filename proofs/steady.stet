@@ -1,0 +1,122 @@
+// The other proofs only know predicted refreshes. This one is about a display's true ones.
+part of proved
+
+// What a host has heard from a steady display, whose true refreshes are `period` apart.
+data Steady {
+  period: Period,
+  last_stamp: Time,
+  last_true: Time,       // The last stamp that was a true refresh.
+  true_stamps: Int = 1,  // This stops at 8.
+
+  // These have a bit for each of the last 8 stamps.
+  strays: u8 = 0,
+  breaks: u8 = 0,  // A stray, or a stamp after a stray or a lost one.
+}
+
+spec fn Steady.is_true_refresh(self, time: Int) -> Bool {
+  (time - @last_true).floor_mod(@period) == 0
+}
+
+// Returns false for a stamp that the next proof doesn't cover. It covers exact stamps, and after
+// the first 8 of those, up to 3 in any 8 that are over 0.4% of a period out. Stamps may be lost
+// too, so long as one in any 8 comes straight after a true one.
+fn Steady.hear(edit self, stamp: Time) -> Bool {
+  if stamp - @last_stamp < 50_000 { return true }
+  @last_stamp = stamp
+  phase = (stamp - @last_true).floor_mod(@period)
+  @strays = (@strays <<% 1) | u8(phase != 0)
+  @breaks = (@breaks <<% 1) | u8(stamp - @last_true != @period)
+  if phase == 0 {
+    @last_true = stamp
+    @true_stamps = min(@true_stamps + 1, 8)
+  } else if @true_stamps < 8 or 256 * min(phase, @period - phase) <= @period {
+    return false
+  }
+
+  @strays.count_ones() <= 3 and @breaks != 0xff
+}
+
+// Plays a host that makes any calls at any times, on such a display. It knows the period, and the
+// first refresh is at `start`. There's no exception here for a new rate, since none may be found.
+pub fn wakes_once_for_a_true_refresh(
+  stages: Size,
+  period: Period,
+  margin: Span,
+  watched: Stage,
+  start: Time,
+  calls: [Call],
+) -> Bool {
+  require watched < stages
+
+  claim result
+
+  var scheduler = Scheduler(stages, period, margin), woken_for: Int? = none
+  var display = Steady { period, last_stamp: start, last_true: start }
+  _ = scheduler.refresh(start, start) catch _ { return false }
+  for call in calls {
+    invariant display.period == period and is_locked(scheduler, display)
+    invariant display.is_true_refresh(scheduler.aimed_at())
+    invariant if woken_for is some(time) {
+      scheduler.aims_from(if scheduler.stages_woken() > watched { time } else { time + 1 })
+    }
+
+    match call {
+      :pick(now) => {
+        proof predicts_true_refreshes(scheduler, display)
+        :wake(wakeup) = (scheduler.pick(now) catch _ { continue }) else continue
+        if (wakeup.refresh_at - display.last_true).floor_mod(period) != 0 { return false }
+        if wakeup.stage != watched { continue }
+        if woken_for is some(time) and wakeup.refresh_at <= time { return false }
+        woken_for = wakeup.refresh_at
+      }
+      :finish(now, stage) => scheduler.finish(now, stage) catch _ { continue }
+      :take_report => _ = scheduler.take_report()
+      :refresh(now, stamp) => {
+        spec old_aim = scheduler.aimed_at()
+        _ = scheduler.refresh(now, stamp) catch _ { continue }
+        spec before = display
+        if not display.hear(min(stamp, now)) { return true }
+        prove is_locked(scheduler, display)
+        proof predicts_true_refreshes(scheduler, display)
+        proof has_the_same_refreshes(before, display, old_aim)
+        if scheduler.has_new_rate() or scheduler.period() != period { return false }
+      }
+    }
+  }
+
+  true
+}
+
+proof fn predicts_true_refreshes(scheduler: Scheduler, display: Steady) {
+  require is_locked(scheduler, display)
+
+  claim every time: Int {
+    display.is_true_refresh(scheduler.display_rhythm().first_after(time))
+  } by {
+    exact_fit_predicts_whole_periods(scheduler.display_rhythm().current_fit(), time)
+  }
+}
+
+proof fn has_the_same_refreshes(before: Steady, after: Steady, time: Int) {
+  require after.period == before.period,
+    before.is_true_refresh(after.last_true),
+    before.is_true_refresh(time)
+
+  claim after.is_true_refresh(time)
+}
+
+spec fn is_locked(scheduler: Scheduler, display: Steady) -> Bool {
+  rhythm = scheduler.display_rhythm()
+  fit = rhythm.current_fit()
+  scheduler.has_started()
+    and not rhythm.has_new_rate
+    and fit.is_exact()
+    and fit.period() == display.period
+    and rhythm.guessed_period() == display.period
+    and fit.exact_stamp() == display.last_true
+    and display.last_true <= display.last_stamp
+    and rhythm.last_stamp == display.last_stamp
+    and min(fit.stamps_seen(), 8) == display.true_stamps
+    and rhythm.recent_strays() == display.strays
+    and rhythm.recent_surprises() == display.breaks
+}
