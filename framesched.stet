@@ -85,6 +85,7 @@ pub fn Scheduler.new(stages: Size, period: Period, margin: Span = 200_000) -> Sc
   require stages >= 1
 
   claim result.margin == margin and result.period() == period and result.report == Report()
+  claim result.clock == 0
   claim every task in result.tasks { task.history.size() == 0 }
 
   Scheduler { tasks: List.filled(stages, Task {}), rhythm: Rhythm(0, period), margin }
@@ -108,14 +109,18 @@ pub fn Scheduler.pick(edit self, now: Time) -> Pick fails Misuse {
   claim never allocates
   claim terminates
   claim fails == (now < old @clock)
-  claim if fails { identical(self, old self) }
-  claim @tasks == old @tasks and @rhythm == old @rhythm and @report == old @report
+  claim if fails { identical(self, old self) } else { @clock == now }
+  claim @tasks == old @tasks and @report == old @report
+  claim @rhythm == old @rhythm and @margin == old @margin
 
   // A task is woken as soon as its time has come, and until then the timer is set for that time.
   claim if succeeds and old @progress is :waiting(stage, _) {
     due = @tasks[stage].wake_at
     if now >= due { result is :wake(_) } else { result == :background_until(due) }
   }
+
+  // Background work has the processor whenever no task is running or due.
+  claim if succeeds and old @progress is :no_frame | :ready(_) { result is :background }
 
   // The frame keeps its refresh, unless the host is so late that it has gone by.
   claim if succeeds and result is :wake(wakeup) {
@@ -157,9 +162,9 @@ pub fn Scheduler.finish(edit self, now: Time, stage: Stage) fails Misuse {
   claim terminates
   claim succeeds
     == (now >= old @clock and old @progress is :running(running, _) and running == stage)
-  claim if fails { identical(self, old self) }
+  claim if fails { identical(self, old self) } else { @clock == now }
   claim @wakeups() == (old self).wakeups() and @report == old @report
-  claim @aim == old @aim and @rhythm == old @rhythm
+  claim @aim == old @aim and @rhythm == old @rhythm and @margin == old @margin
 
   // The run goes into this task's history, and no other. The next task can start from now.
   claim if succeeds and old @progress is :running(_, due) {
@@ -191,8 +196,8 @@ pub fn Scheduler.refresh(edit self, now: Time, stamp: Time) -> Frame? fails Misu
   claim never allocates
   claim terminates
   claim fails == (now < old @clock)
-  claim if fails { identical(self, old self) }
-
+  claim if fails { identical(self, old self) } else { @clock == now }
+  claim @margin == old @margin
   claim every i, task in @tasks { task.history == (old @tasks)[i].history }
 
   // The rhythm learns from each new stamp, and from no other.
@@ -202,8 +207,13 @@ pub fn Scheduler.refresh(edit self, now: Time, stamp: Time) -> Frame? fails Misu
 
   // A finished frame isn't held past the refresh that it's aimed at, or that brings a new rate.
   claim if succeeds and is_new and old @progress is :ready(finished_at) {
-    if time >= finished_at and (time >= old @aim or @has_new_rate()) { result is not none }
+    if time >= finished_at and (time + @period() / 2 >= old @aim or @has_new_rate()) {
+      result is not none
+    }
   }
+
+  // Nor is it shown at an earlier one, since its tasks were told the time to animate for.
+  claim if succeeds and result is not none { old @aim <= time + @period() / 2 or @has_new_rate() }
 
   // Whether this one was hit or missed, the chain is left aiming at a later refresh.
   claim if succeeds and is_new { @aim > time + @period() / 2 }

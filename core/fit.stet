@@ -38,6 +38,7 @@ pub fn Fit.period(self) -> Period { (@step + one / 2) / one }
 
 pub fn Fit.jitter(self) -> Int {
   claim 0 <= result <= max_period
+  claim result * one <= @noise < (result + 1) * one
 
   @noise / one
 }
@@ -65,6 +66,13 @@ pub fn Fit.next_after(self, time: Int) -> Int {
 pub fn Fit.observe(edit self, stamp: Time) -> Verdict {
   claim if result is :stray { identical(self, old self) }
   claim if (old self).expects(stamp) { result is :next }
+
+  // The mean error moves toward this stamp's error, and never past it.
+  claim if result is :next {
+    error = (old self).error_of(stamp)
+    min(old @noise, error) <= @noise <= max(old @noise, error)
+  }
+
   claim if (old self).is_exact() { @keeps_exact(old self, stamp, result) }
 
   half = @step / 2
@@ -108,10 +116,13 @@ inline fn split(elapsed: i128, step: FixedPeriod) -> (Int, Int) {
 
 pub spec fn Fit.stamps_seen(self) -> Int { @count }
 
+// How far a stamp is from the next refresh, in fixed point.
+spec fn Fit.error_of(self, stamp: Int) -> Int { ((stamp - @stamp) * one - @offset - @step).abs() }
+
 // Whether a settled fit puts a stamp's distance from the next refresh down to noise. It allows six
 // times the mean error and 0.4% of the period, but no more than a quarter of the period.
 pub spec fn Fit.expects(self, stamp: Int) -> Bool {
-  error = ((stamp - @stamp) * one - @offset - @step).abs()
+  error = @error_of(stamp)
   @count >= 8 and error <= 6 * @noise + @step / 256 and error <= @step / 4
 }
 

@@ -46,7 +46,8 @@ pub fn Rhythm.next_after(self, time: Int) -> Int {
 // How much earlier than predicted a refresh may be stamped. It's none while the fit is new, or the
 // last two stamps have both surprised it.
 pub fn Rhythm.uncertainty(self) -> Size? {
-  claim if result is some(spread) { spread <= 3 * max_period }
+  claim if result is some(spread) { spread <= 3 * max_period and spread == 3 * @fit.jitter() }
+  claim (result is none) == (@fit.stamps_seen() < 8 or @surprises % 4 == 3)
 
   if not @fit.is_settled() or (@surprises & 0b11) == 0b11 { return none }
   3 * @fit.jitter()
