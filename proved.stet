@@ -1,7 +1,6 @@
 // The spec's rules, proved for any series of calls. The package's users can't import this file.
 part proofs/steady
 
-import ./core/fit { exact_fit_predicts_whole_periods }
 import ./core/history { History, is_budget_for }
 import ./core/rhythm { is_subset, shift_in, shifting_keeps_subsets }
 import ./framesched { Frame, Period, Report, Scheduler, Span, Stage, Time }

@@ -165,12 +165,6 @@ pub spec fn is_stray(time: Int, period: Period) -> Bool {
   256 * min(phase, period - phase) > period
 }
 
-pub proof fn exact_fit_predicts_whole_periods(fit: Fit, time: Int) {
-  require fit.is_exact()
-
-  claim (fit.first_after(time) - fit.exact_stamp()).floor_mod(fit.period()) == 0
-}
-
 // `first_after` passes over no predicted refresh.
 pub proof fn no_refresh_is_skipped(fit: Fit, time: Int, number: Int) {
   claim fit.first_after(time) > time

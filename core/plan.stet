@@ -23,7 +23,6 @@ pub fn choose_refresh(tasks: [Task], rhythm: Rhythm, now: Time, floor: Int) -> I
   horizon = (max_refreshes_ahead - 1) * rhythm.period()
   var work = 0
   for i, task in tasks {
-    invariant 0 <= work <= horizon
     invariant work == min(expected_work(tasks[..i]), horizon)
 
     work = min(work + task.history.expected(), horizon)

@@ -92,8 +92,6 @@ proof fn predicts_true_refreshes(scheduler: Scheduler, display: Steady) {
 
   claim every time: Int {
     display.is_true_refresh(scheduler.display_rhythm().first_after(time))
-  } by {
-    exact_fit_predicts_whole_periods(scheduler.display_rhythm().current_fit(), time)
   }
 }
 
