@@ -1,12 +1,17 @@
 # Notes
 
 ## Open questions about the spec
+- **Is rule 3 meant of true refreshes, whatever the stamps?** The scheduler only sees stamps, and a
+  run of strays can look just like a change of rate, so it can't always hold. README.md says how
+  often it fails. Holding frames back until 8 stamps agree would make that rarer, but would freeze
+  the screen at the start, so it isn't done.
 - **When is a very small change of rate taken up, for rule 8?** One under 0.4% can't be told from
-  drift, and nor can one under 25% within the first 8 stamps. The fit then moves over gradually, and
-  no one refresh takes it up. Meanwhile a chain that all but fills the period can miss every other
-  refresh. It's left so, since reacting sooner would change the answers on a noisy steady display.
-- **Is it a new rate when the fit corrects its own mistake?** A stray among the first few stamps can
-  leave the period well out on a steady display. That can't be told from a change of rate, so the
+  drift, and one under 25% within the first 8 stamps may not be. The fit then moves over gradually,
+  and no one refresh takes it up. Meanwhile a chain that all but fills the period can miss every
+  other refresh. It's left so, since reacting sooner would change the answers on a noisy steady
+  display.
+- **Is it a new rate when the fit corrects its own mistake?** Several strays close together can
+  still leave the period out on a steady display. That can't be told from a change of rate, so the
   correction counts as one, and the frame in hand is planned again.
 
 ## Rules that must always hold
@@ -47,7 +52,7 @@ The owner has settled the first three.
 - A late frame's remaining stages keep their wakeups, so they run at once, unless the rate changes.
 - A running time starts when the task was due, so it includes the host's delay in preempting.
 - A task starts at once until it has run 16 times. So does the whole chain, for a frame that's
-  planned before there are 8 stamps, or when the last two were each stray or followed a gap. A frame
+  planned before 8 stamps agree, or when the last two were each stray or followed a gap. A frame
   that was planned before such stamps keeps its wakeups until a new rate is taken up.
 - A frame's refresh is chosen by the shorter of each task's last two runs, and is one of the next 4.
   A chain that needs longer is late with every frame.
@@ -57,5 +62,5 @@ The owner has settled the first three.
   longer than the first guess, sends the fit back to that guess.
 - A new rhythm whose stamps are far noisier than the old one's is taken up at its 16th stamp, and
   not its 8th, since it may only be a burst of strays.
-- A new rhythm is only taken up if 4 of the last 8 stamps were stray, or all 8 were stray or followed
-  a gap.
+- A new rhythm is only taken up if 4 of the last 8 stamps were stray, or all 8 were stray or
+  followed a gap.

@@ -83,7 +83,8 @@ It can cost more in two cases:
 
 ## How it works
 - **The rhythm** (core/fit.stet, core/rhythm.stet) is a least-squares line in fixed point that
-  ignores stray stamps. A second fit takes over when the display changes its rate or phase.
+  ignores stray stamps. It starts again if one of its first 8 misleads it. A second fit takes over
+  when the display changes its rate or phase.
 - **A task's budget** (core/history.stet) is the longest of its last 16 runs, plus a quarter of
   their spread.
 - **The plan** (core/plan.stet) starts at the predicted refresh, and takes off the margin, three
@@ -95,28 +96,69 @@ For any number of stages, and any calls at any times (proved.stet):
 - Frames appear in order, and none is left out.
 - Each task is woken once for each frame, and the predicted refreshes that it's woken for are more
   than half a fitted period apart, unless a new rate was taken up between them.
+- A new rate is taken up at most once in 8 stamps, and only if the period moves by over 0.2%. At
+  least 4 of the last 8 stamps must have been unexpected. Once 8 stamps have agreed, that means
+  further from the next predicted refresh than six times the mean error plus 0.4% of the period, or
+  than a quarter of the period.
 - Every wakeup is for a predicted refresh in the future, and no frame starts until the one before
   it is shown, so there's no backlog.
 - Background work isn't picked while a task is running.
+- A frame's input time is when its first task was woken. It's late exactly when it's shown over half
+  a fitted period after the refresh first planned for it.
+- The report has exactly the frames, misses and late frames since it was last taken, and their worst
+  and mean input delay.
+
+On a steady display without noise, whose period is the first guess (proofs/steady.stet):
+- Each wakeup names a true refresh, a later one than that task's last, and no new rate is ever taken
+  up. After 8 exact stamps, up to 3 in any 8 may be stray, if they're over 0.4% of a period out.
+  Stamps may be lost, so long as one in any 8 is for the refresh after the last exact one.
 
 For each call (framesched.stet and core/):
-- Each wakeup is planned for the last moment that leaves the budgets and the margins, or at once if
-  that has passed or the rhythm is in doubt. A budget covers every run in the task's history.
+- A task's history is its last 16 runs, each timed from when it was due and capped at 4.3 s. Once
+  there are 16, its budget is exactly the longest plus a quarter of their spread. So it covers each
+  of them, and is never more than a quarter over the longest.
+- A frame is aimed at the first predicted refresh that its remaining tasks allow, going by the
+  shorter of each one's last two runs, and counting at most 3 periods of work. That refresh is over
+  half a period after the one just reported and, at the same rate, after the last frame's. A frame
+  that misses is aimed at the next one.
+- Each wakeup is planned for the last moment that leaves the budgets, the margin and three times the
+  mean error, or at once if that has passed or the rhythm is in doubt.
 - `pick` wakes the next task as soon as that moment has come, and until then asks for a timer for it.
-- A frame that finishes in time isn't held past the refresh that it's aimed at, or at which a new
-  rate is taken up. An unfinished one then keeps its progress, and is planned again for a refresh at
-  most 4 fitted periods ahead.
-- Each new refresh after the first is counted once, as shown or missed.
+- A frame that finishes in time is shown at the refresh that it's aimed at, and no sooner, unless a
+  new rate is taken up first. Then it's shown at once, and an unfinished one keeps its progress and
+  is planned again.
+- A call is refused only if `now` goes backward, or the task that finishes isn't running.
 - `pick`, `finish` and `refresh` end, and never allocate. No arithmetic or index in the scheduler
   can fail, short of a counter overflowing. That its arguments are in range is checked at run time.
 
 ## What's only tested
-- That predictions are near the display's true refreshes, and so that no task is woken twice for a
-  true one. The fit is compared with least squares in floats, and tried on changes of rate and phase.
-- When a new rate is taken up, how many refreshes a change costs, and that the frame in hand gets
-  the first refresh that its work allows. These are tried on random rates, phases and chains.
-- The fitted period, the margin that's allowed for noise, and when the rhythm is in doubt.
-- That the history holds the last 16 running times, and that the chain picks the first refresh that
-  it has time for.
-- The input delay, the count of late frames, and how few refreshes are missed.
+The proofs stop at the fit. On a noisy display they take its period, phase and mean error as given.
+- That those are near the truth, and so that noise isn't taken for a new rate. The fit is compared
+  with least squares in floats, and tried on noise, bursts of strays, and changes of rate and phase.
+- Which stamps put the rhythm in doubt, beyond that an expected one doesn't.
+- That a real change of rate is taken up, and how many refreshes it costs. These are tried on random
+  rates, phases and chains.
+- That no task is woken twice for a true refresh of a noisy display. See below.
+- How few refreshes are missed, and how short the input delay is.
 - The simulated display and machine.
+
+### Where a task can still be woken twice for a true refresh
+If predictions slip by half a period, a task can be told two times that are nearest the same true
+refresh. Those are for different frames, which are still shown finished and in order. This counts
+the runs in which that happened, out of 200,000 runs of 60 refreshes from the very first stamp. The
+first guess was 60 Hz, and strays were up to half a period late.
+
+| Display | Noise | Strays | Runs |
+|-|-|-|-:|
+| 60 Hz | 0.2 or 1 ms | none | 0 |
+| 60 Hz | 0.2 ms | 2% | 0 |
+| 60 Hz | 0.2 ms | 10% | 9 |
+| 60 Hz | 0.2 ms | 20% | 85 |
+| 60 Hz | 1 ms | 10% | 54 |
+| 60 Hz | 3.3 ms | none | 1,349 |
+| 50 Hz | 0.2 ms | 10% | 1,052 |
+| 71 Hz | 0.2 ms | 10% | 6,029 |
+| 30 or 120 Hz | 0.2 ms | 10% | most |
+
+With a wrong guess it nearly always happens in the first few refreshes, while the times still come
+from the guess. So pass the display mode's real period.
