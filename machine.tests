@@ -293,6 +293,15 @@ test "noisy stamps don't hide that a resting display has sped up" {
   expect machine.measure(200).missed <= 8
 }
 
+test "a noisy display that goes from 60 to 90 Hz gets every frame, whatever its new phase" {
+  var machine = machine_for(Panel { noise: ms })
+  machine.display.panel.period = each(3..=19) * ms
+  _ = machine.measure(1)
+  machine.display.panel.period = second / 90
+  _ = machine.measure(60)
+  expect machine.measure(300).missed == 0
+}
+
 test "a change that's small enough to pass for drift costs a short chain no more" {
   period = second / each(2, 10, 60, 144)
   var machine = Machine(Scheduler(3, period), Panel { period }, exact_chain())
