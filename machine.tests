@@ -393,3 +393,26 @@ fn expect_no_refresh_wasted(events: [Event], runs: [Int], from: Time) {
     }
   }
 }
+
+// Rates in a simple ratio are the hardest to tell apart, since the new refreshes keep falling at
+// the same few points among the old ones. The noise may change too.
+test "a noisy display's new rate is found, at any phase and in any simple ratio" (seed: u32) {
+  var rng = random.new(seed)
+  for _ in 0..20 {
+    before = second / rng.between(24, 240)
+    after = before * rng.between(1, 5) / rng.between(1, 5)
+    shortest = min(before, after)
+    panel = Panel { period: before, noise: rng.below(before / 8) }
+    workloads = [Workload { least: shortest / 4 }]
+    var machine = Machine(Scheduler(1, before), panel, workloads, rng.below(1 << 32))
+    _ = machine.measure(40)
+    machine.display.panel.period = rng.between(before, 2 * before)
+    _ = machine.measure(1)
+    machine.display.panel = Panel { period: after, noise: rng.below(shortest / 12) }
+    _ = machine.measure(60)
+
+    // Noise alone costs a refresh now and then. A wrong rate costs a steady share of them.
+    expect machine.measure(60).missed <= 3
+    expect (machine.scheduler.period() - after).abs() <= after / 100
+  }
+}
