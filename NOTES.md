@@ -63,4 +63,4 @@ The owner has settled the first three.
 - A new rhythm whose stamps are far noisier than the old one's is taken up at its 16th stamp, and
   not its 8th, since it may only be a burst of strays.
 - A new rhythm is only taken up if 4 of the last 8 stamps were stray, or all 8 were stray or
-  followed a gap.
+  followed a gap. 2 strays will do if it has fitted 16 stamps with under half the old mean error.

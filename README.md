@@ -99,7 +99,8 @@ For any number of stages, and any calls at any times (proved.stet):
 - A new rate is taken up at most once in 8 stamps, and only if the period moves by over 0.2%. At
   least 4 of the last 8 stamps must have been unexpected. Once 8 stamps have agreed, that means
   further from the next predicted refresh than six times the mean error plus 0.4% of the period, or
-  than a quarter of the period.
+  than a quarter of the period. 2 of the last 8 will do if the new rate has had 16 stamps, and its
+  mean error is under half the old one's.
 - Every wakeup is for a predicted refresh in the future, and no frame starts until the one before
   it is shown, so there's no backlog.
 - Background work isn't picked while a task is running.

@@ -145,10 +145,12 @@ pub fn finds_only_real_rates(
         if not scheduler.has_new_rate() { continue }
 
         // The old rate has had 8 stamps, half of the last 8 were beyond its noise, and the period
-        // has moved by over 0.2%.
+        // has moved by over 0.2%. A quarter will do after 16 stamps, if the mean error is halved.
+        spec is_much_closer = stamps_at_this_rate >= 16
+          and 2 * scheduler.display_rhythm().current_fit().jitter() < before.current_fit().jitter()
         spec is_kept = is_kept
           and stamps_at_this_rate >= 8
-          and unexpected.count_ones() >= 4
+          and unexpected.count_ones() >= (if is_much_closer { 2 } else { 4 })
           and (scheduler.period() - before.period()).abs() > before.period() / 512
         spec stamps_at_this_rate = 0
       }

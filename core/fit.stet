@@ -51,6 +51,11 @@ pub fn Fit.can_replace(self, other: Fit) -> Bool {
   @count >= if @noise <= other.tolerance() { enough_stamps } else { 2 * enough_stamps }
 }
 
+// Whether its mean error is under half of `jitter`, over too many stamps for that to be luck.
+pub fn Fit.is_much_closer_than(self, jitter: Int) -> Bool {
+  @count >= 2 * enough_stamps and 2 * @jitter() < jitter
+}
+
 // Predicts the first refresh after a time.
 pub fn Fit.next_after(self, time: Int) -> Int {
   require 0 <= time <= Int.max_value() - 2 * max_period

@@ -10,6 +10,10 @@ import ./units { Period, Time, max_period }
 // every other stamp is one.
 const strays_to_switch = 4
 
+// A rival that's much closer to the stamps needs only this many. A noisy fit allows a quarter of a
+// period either way, so it can settle where it accepts two in three stamps of another rate.
+const strays_to_switch_if_closer = 2
+
 pub type Rhythm {
   fit: Fit,
   rival: Fit? = none,
@@ -58,6 +62,7 @@ pub fn Rhythm.observe(edit self, stamp: Time) {
   claim @can_follow(old self, stamp)
 
   old_period = @period()
+  old_jitter = @fit.jitter()
 
   // A rival starts from the first surprising stamp, since the one before it had the old rhythm.
   if @surprises == 0 { @rival = none } else { @train_rival(stamp) }
@@ -67,9 +72,13 @@ pub fn Rhythm.observe(edit self, stamp: Time) {
   @last_stamp = stamp
   @has_new_rate = false
 
+  rival = @rival else return
+
   // A display that halves its rate gives no strays, but every stamp follows a gap.
-  is_lost = @strays.count_ones() >= strays_to_switch or @surprises == 0xff
-  if is_lost and @rival is some(rival) and rival.can_replace(@fit) {
+  strays = @strays.count_ones()
+  is_lost = strays >= strays_to_switch or @surprises == 0xff
+  is_outdone = strays >= strays_to_switch_if_closer and rival.is_much_closer_than(old_jitter)
+  if (is_lost and rival.can_replace(@fit)) or is_outdone {
     spec unexpected = shift_in(old @surprises, not (old self).expects(stamp))
     proof subset_is_smaller(@strays, @surprises)
     proof subset_is_smaller(@surprises, unexpected)
@@ -108,16 +117,18 @@ fn Rhythm.train_rival(edit self, stamp: Time) {
 // The rest is only for claims.
 
 // What one stamp may do. A new rate needs 8 stamps of its own, at least 4 of which the old fit
-// didn't expect, and a period that's really different.
+// didn't expect, and a period that's really different. With 16 stamps and under half the old mean
+// error, 2 of the last 8 will do.
 pub spec fn Rhythm.can_follow(self, before: Rhythm, stamp: Int) -> Bool {
   unexpected = shift_in(before.surprises, not before.expects(stamp))
   change = (@period() - before.period()).abs()
+  is_much_closer = before.rival_stamps() >= 15 and 2 * @fit.jitter() < before.fit.jitter()
   is_subset(@surprises, unexpected)
     and @rival_stamps() <= before.rival_stamps() + 1
     and if @has_new_rate {
       before.rival_stamps() >= 7
         and @rival_stamps() == 0
-        and unexpected.count_ones() >= 4
+        and unexpected.count_ones() >= (if is_much_closer { 2 } else { 4 })
         and change > before.period() / 512
         and change > 3 * @fit.jitter()
     }
