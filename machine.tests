@@ -302,6 +302,18 @@ test "a noisy display that goes from 60 to 90 Hz gets every frame, whatever its 
   expect machine.measure(300).missed == 0
 }
 
+test "a stamp that was lost before a change of rate doesn't add to its cost" {
+  period = second / 60
+  var machine = Machine(Scheduler(3, period), Panel { period }, exact_chain(drawing: 18_600 * us))
+  _ = machine.measure(100)
+  machine.display.panel.lost = 1000
+  _ = machine.measure(1)
+  machine.display.panel.lost = 0
+  _ = machine.measure(4)
+  machine.display.panel.period = second / 50
+  expect machine.measure(200).missed <= 8
+}
+
 test "a change that's small enough to pass for drift costs a short chain no more" {
   period = second / each(2, 10, 60, 144)
   var machine = Machine(Scheduler(3, period), Panel { period }, exact_chain())
