@@ -428,3 +428,30 @@ test "a noisy display's new rate is found, at any phase and in any simple ratio"
     expect (machine.scheduler.period() - after).abs() <= after / 100
   }
 }
+
+test "odd stamps that are over before a change of rate don't add to its cost" (seed: u32) {
+  var rng = random.new(seed)
+  for _ in 0..20 {
+    before = any_period(edit rng)
+    after = if rng.below(2) == 0 { any_period(edit rng) } else { rng.between(before / 2, before) }
+
+    // A stray that's small enough to pass for noise widens the band that's followed as drift.
+    if after < 100 * us or (after - before).abs() <= before / 100 { continue }
+
+    margin = rng.between(1, after / 10)
+    workloads = [Workload { least: (after - margin) >> rng.below(2) }]
+    panel = Panel { period: before }
+    var machine = Machine(Scheduler(1, before, margin), panel, workloads, rng.below(1 << 32))
+    _ = machine.measure(40)
+    machine.display.panel = Panel { ..panel, lost: rng.below(1000), strays: rng.below(1000) }
+    _ = machine.measure(rng.between(1, 3))
+
+    // Two good stamps show that the old rate still holds.
+    machine.display.panel = panel
+    _ = machine.measure(rng.between(2, 10))
+    machine.display.panel.period = after
+    _ = machine.measure(8)
+    expect machine.scheduler.period() == after
+    expect machine.measure(40).missed == 0
+  }
+}
