@@ -3,7 +3,7 @@
 // One odd stamp shouldn't move the fit, but a run of them means that the display has changed. So
 // while stamps surprise the fit, a rival is fitted to them from scratch, and it takes over if it
 // explains them better.
-import ./fit { Fit, Verdict }
+import ./fit { Fit, Verdict, is_stray }
 import ./units { Period, Time, max_period }
 
 // A rival wins if this many of the last 8 stamps were strays. When a display doubles its rate,
@@ -24,8 +24,9 @@ pub type Rhythm {
   // a difference in period that's under 0.2%, or within the stamps' noise.
   pub readonly has_new_rate: Bool = false,
 
-  // These have a bit for each of the last 8 stamps, newest lowest. A stamp is a surprise unless
-  // it's the very next refresh, so a stray makes a surprise of the good stamp after it too.
+  // These have a bit for each of the last 8 stamps since the rhythm last held, newest lowest. A
+  // stamp is a surprise unless it's the very next refresh, so a stray makes one of the good stamp
+  // after it.
   surprises: u8 = 0,
   strays: u8 = 0,
 }
@@ -60,6 +61,9 @@ pub fn Rhythm.uncertainty(self) -> Size? {
 pub fn Rhythm.observe(edit self, stamp: Time) {
   claim @last_stamp == stamp
   claim @can_follow(old self, stamp)
+  claim if (old @fit).is_exact() and (old self).period() == old @first_guess {
+    @keeps_exact(old self, stamp)
+  }
 
   old_period = @period()
   old_jitter = @fit.jitter()
@@ -69,6 +73,15 @@ pub fn Rhythm.observe(edit self, stamp: Time) {
   verdict = @train_fit(stamp)
   @surprises = (@surprises <<% 1) | u8(verdict is not :next)
   @strays = (@strays <<% 1) | u8(verdict is :stray)
+
+  // Two stamps a period apart show that the rhythm still holds, so the surprises before them are
+  // forgotten. A rival that began with those would mix this rhythm up with any that follows.
+  is_a_period_on = (stamp - @last_stamp - old_period).abs() <= old_period / 32
+  if verdict is :next and is_a_period_on and @fit.is_settled() {
+    @surprises = 0
+    @strays = 0
+  }
+
   @last_stamp = stamp
   @has_new_rate = false
 
@@ -132,6 +145,26 @@ pub spec fn Rhythm.can_follow(self, before: Rhythm, stamp: Int) -> Bool {
         and change > before.period() / 512
         and change > 3 * @fit.jitter()
     }
+}
+
+// An exact fit that has the first guess's period stays so, through a few stray or lost stamps.
+spec fn Rhythm.keeps_exact(self, before: Rhythm, stamp: Int) -> Bool {
+  period = before.period()
+  elapsed = stamp - before.fit.exact_stamp()
+  is_true = elapsed.floor_mod(period) == 0
+  seen = before.fit.stamps_seen()
+  strays = shift_in(before.strays, not is_true)
+  surprises = shift_in(before.surprises, elapsed != period)
+  is_clear = elapsed > 0 and (is_true or (seen >= 8 and is_stray(elapsed, period)))
+  if is_clear and strays.count_ones() <= 3 and surprises != 0xff {
+    not @has_new_rate
+      and @fit.is_exact()
+      and @period() == period
+      and @fit.exact_stamp() == (if is_true { stamp } else { before.fit.exact_stamp() })
+      and min(@fit.stamps_seen(), 8) == min(seen + Int(is_true), 8)
+      and is_subset(@strays, strays)
+      and is_subset(@surprises, surprises)
+  }
 }
 
 // The first predicted refresh after a time.

@@ -73,9 +73,12 @@ pub fn wakes_once_for_a_true_refresh(
       :take_report => _ = scheduler.take_report()
       :refresh(now, stamp) => {
         spec old_aim = scheduler.aimed_at()
+        spec rhythm = scheduler.display_rhythm()
         _ = scheduler.refresh(now, stamp) catch _ { continue }
         spec before = display
         if not display.hear(min(stamp, now)) { return true }
+        proof has_no_more_bits(rhythm.recent_strays(), before.strays)
+        proof has_no_more_bits(rhythm.recent_surprises(), before.breaks)
         prove is_locked(scheduler, display)
         proof predicts_true_refreshes(scheduler, display)
         proof has_the_same_refreshes(before, display, old_aim)
@@ -92,6 +95,16 @@ proof fn predicts_true_refreshes(scheduler: Scheduler, display: Steady) {
 
   claim every time: Int {
     display.is_true_refresh(scheduler.display_rhythm().first_after(time))
+  }
+}
+
+proof fn has_no_more_bits(a: u8, b: u8) {
+  require is_subset(a, b)
+
+  claim every bit: Bool {
+    is_subset(shift_in(a, bit), shift_in(b, bit))
+      and shift_in(a, bit).count_ones() <= shift_in(b, bit).count_ones()
+      and (shift_in(a, bit) != 0xff or shift_in(b, bit) == 0xff)
   }
 }
 
@@ -115,6 +128,6 @@ spec fn is_locked(scheduler: Scheduler, display: Steady) -> Bool {
     and display.last_true <= display.last_stamp
     and rhythm.last_stamp == display.last_stamp
     and min(fit.stamps_seen(), 8) == display.true_stamps
-    and rhythm.recent_strays() == display.strays
-    and rhythm.recent_surprises() == display.breaks
+    and is_subset(rhythm.recent_strays(), display.strays)
+    and is_subset(rhythm.recent_surprises(), display.breaks)
 }
