@@ -250,3 +250,23 @@ test "a finished frame is shown as the rate is taken up, unless it finished afte
     == Frame { number: 20, input_at: at(96_000), shown_at: at(time), is_late: not is_in_time }
   expect scheduler.pick(at(time + 6000)) == wake(0, 21, time + 10_000)
 }
+
+// Follows a display through some refreshes that are `step` apart, with one task that takes 4,000.
+fn Scheduler.follow(edit self, step: Int, refreshes: Size) {
+  for _ in 0..refreshes {
+    var now = @clock
+    refresh = now + step
+    if @pick(now) is :background_until(due) and due + 4000 * us <= refresh { now = due }
+    if @pick(now) is :wake(_) | :keep_running(_) { @finish(now + 4000 * us, 0) }
+    _ = @refresh(refresh, refresh)
+  }
+}
+
+test "a display that rests at 1 Hz is followed, though its clock is 20 parts in a million slow" {
+  var scheduler = Scheduler(1, 8_333_500)
+  scheduler.follow(8_333_500, 30)
+  scheduler.follow(1_000_020_000, 30)
+  _ = scheduler.take_report()
+  scheduler.follow(1_000_020_000, 30)
+  expect scheduler.report.mean_delay() == 4200 * us and scheduler.report.late == 0
+}
