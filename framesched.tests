@@ -1,3 +1,5 @@
+import random
+
 // These tests count in microseconds, on a display that refreshes every 10,000.
 const us = 1000
 const period = 10_000 * us
@@ -269,4 +271,14 @@ test "a display that rests at 1 Hz is followed, though its clock is 20 parts in 
   _ = scheduler.take_report()
   scheduler.follow(1_000_020_000, 30)
   expect scheduler.report.mean_delay() == 4200 * us and scheduler.report.late == 0
+}
+
+// The simulated display can't show this, since its periods have the same limits as the scheduler's.
+test "any rate from 1 to 240 Hz is followed exactly, by a clock that's up to 1% out" (seed: u32) {
+  var rng = random.new(seed)
+  hertz = rng.between(1, 240 >> rng.below(8))
+  step = 1_000_000_000 / hertz * rng.between(990_000, 1_010_000) / 1_000_000
+  var scheduler = Scheduler(1, period)
+  scheduler.follow(step, 30)
+  expect scheduler.period() == step
 }
