@@ -57,7 +57,8 @@ The owner has settled the first three.
 - A frame's refresh is chosen by the shorter of each task's last two runs, and is one of the next 4.
   A chain that needs longer is late with every frame.
 - A running task is never stopped, however long it takes.
-- Periods run from 0.1 ms to 1 s, and times from 0 to 2^62 ns, to fit the fixed-point arithmetic.
+- Periods run from 0.1 ms to 1.05 s, and times from 0 to 2^62 ns, to fit the fixed-point arithmetic.
+  A slower display still gets its frames, but the chain doesn't wait for it, and they count as late.
 - Until 8 stamps agree, a stamp that's over a quarter of a period out, or that makes the period 3%
   longer than the first guess, sends the fit back to that guess.
 - A new rhythm whose stamps are far noisier than the old one's is taken up at its 16th stamp, and
