@@ -81,6 +81,25 @@ test "stray and lost stamps don't spoil the rhythm" {
   expect totals.missed <= 3 and totals.mean_delay() is some(delay) and delay < 6500 * us
 }
 
+test "another display can be put in between runs" {
+  var machine = machine_for(Panel {})
+  machine.display = Display(Panel { period: 10 * ms })
+  expect machine.measure(100).missed <= 8 and machine.scheduler.period() == 10 * ms
+}
+
+test "another scheduler can be put in while a task is running" {
+  var machine = machine_for(Panel {}, [Workload { least: 20 * ms }])
+  _ = machine.measure(each(0, 1))
+  machine.scheduler = Scheduler(1, 16_666_667, margin: ms)
+  _ = machine.measure(100)
+  expect machine.measure(100).mean_delay() == 21 * ms
+}
+
+test "a machine can be made with a scheduler that has been used" {
+  var machine = Machine(machine_for(Panel {}).scheduler, Panel {}, drag)
+  expect machine.measure(100).missed <= 8
+}
+
 // The proofs only know predicted refreshes. This checks the rules against the display's true ones,
 // and the report against the events, with chains from idle to hopelessly slow.
 fn expect_rules_hold(seed: u32) {
