@@ -474,3 +474,27 @@ test "odd stamps that are over before a change of rate don't add to its cost" (s
     expect machine.measure(40).missed == 0
   }
 }
+
+test "a machine settles on whatever display and scheduler it's given between runs" (seed: u32) {
+  var rng = random.new(seed)
+
+  // Each has a time and a rate of its own, and may be stopped at any stage of a frame.
+  var machines = List.filled_by(2, _ => {
+    panel = Panel { period: rng.between(ms, 30 * ms), lost: rng.below(300) }
+    var machine = Machine(Scheduler(3, panel.period), panel, exact_chain(), rng.below(1 << 32))
+    _ = machine.measure(rng.below(60))
+    machine
+  })
+
+  var machine = copy machines[0]
+  if rng.below(2) == 0 { machine.display = machines[1].display }
+  if rng.below(2) == 0 { machine.scheduler = machines[1].scheduler }
+  machine.display.panel = Panel { period: 10 * ms }
+  before = machine.now
+  _ = machine.measure(1)
+  expect machine.now > before
+
+  _ = machine.measure(200)
+  totals = machine.measure(20)
+  expect totals.shown == 20 and totals.worst_delay is some(delay) and delay < 4400 * us
+}
