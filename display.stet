@@ -37,3 +37,10 @@ pub fn Display.next(edit self) -> Refresh {
   @reported_at = max(@reported_at, stamp + @panel.report_delay)
   Refresh { at: @at, stamp, reported_at: @reported_at, is_lost: @rng.below(1000) < @panel.lost }
 }
+
+// Passes over the time up to `now`, if it's behind, so that no report comes before that.
+internal fn Display.catch_up(edit self, now: Time) {
+  if @reported_at >= now { return }
+  @at = now
+  @reported_at = now
+}

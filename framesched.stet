@@ -97,6 +97,13 @@ pub fn Scheduler.period(self) -> Period { @rhythm.period() }
 // Whether a new rate was taken up at the last refresh.
 internal fn Scheduler.has_new_rate(self) -> Bool { @rhythm.has_new_rate }
 
+// The time of the last call, and the task that was woken and hasn't finished, if there is one.
+internal fn Scheduler.last_call_at(self) -> Time { @clock }
+
+internal fn Scheduler.running_stage(self) -> Stage? {
+  if @progress is :running(stage, _) { stage } else { none }
+}
+
 // Returns the report, and starts a new one.
 pub fn Scheduler.take_report(edit self) -> Report {
   claim result == old @report and identical(self, Scheduler { ..old self, report: Report() })

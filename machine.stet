@@ -40,6 +40,7 @@ pub fn Machine.new(
 
 // Runs for a number of refreshes, and tells `watch` of all that happens.
 pub fn Machine.run(edit self, refreshes: Size, watch: fn(Event)) {
+  @catch_up()
   for _ in 0..refreshes {
     refresh = @display.next()
     while @activity_ends_at() is some(time) and time <= refresh.reported_at {
@@ -64,11 +65,29 @@ pub fn Machine.run(edit self, refreshes: Size, watch: fn(Event)) {
   }
 }
 
+// A scheduler or a display may have been put in since the last run. The machine goes on from the
+// latest of their times, and with whichever task that scheduler has running.
+fn Machine.catch_up(edit self) {
+  @now = max(@now, @scheduler.last_call_at())
+  @display.catch_up(@now)
+  match (@activity, @scheduler.running_stage()) {
+    (:task(stage, _), some(running)) if stage == running => {}
+    (_, some(running)) => @start_task(running)
+    (:task(_, _), none) => @activity = :background(none)
+    (:background(_), none) => {}
+  }
+}
+
+// If `catch_up` has passed over the end, it's now.
 fn Machine.activity_ends_at(self) -> Time? {
   match @activity {
-    :background(timer) => timer
-    :task(_, ends_at) => ends_at
+    :background(timer) => timer.map(time => max(time, @now))
+    :task(_, ends_at) => max(ends_at, @now)
   }
+}
+
+fn Machine.start_task(edit self, stage: Stage) {
+  @activity = :task(stage, @now + @workloads[stage].draw(edit @rng))
 }
 
 fn Machine.advance_to(edit self, time: Time) {
@@ -81,7 +100,7 @@ fn Machine.reschedule(edit self) -> Wakeup? {
   pick = @scheduler.pick(@now) catch _ { panic("time only goes forward") }
   match pick {
     :wake(wakeup) => {
-      @activity = :task(wakeup.stage, @now + @workloads[wakeup.stage].draw(edit @rng))
+      @start_task(wakeup.stage)
       return wakeup
     }
     :keep_running(_) => {}
