@@ -5,11 +5,18 @@
   run of strays can look just like a change of rate, so it can't always hold. README.md says how
   often it fails. Holding frames back until 8 stamps agree would make that rarer, but would freeze
   the screen at the start, so it isn't done.
-- **When is a very small change of rate taken up, for rule 8?** One under 0.4% can't be told from
-  drift, and one under 25% within the first 8 stamps may not be. The fit then moves over gradually,
-  and no one refresh takes it up. Meanwhile a chain that all but fills the period can miss every
-  other refresh. It's left so, since reacting sooner would change the answers on a noisy steady
-  display.
+- **Is rule 1 meant of true refreshes too?** A late stamp lets a frame that just missed its refresh
+  count as shown at it, so the report is a little low. With 1% of runs spiking and 10% of stamps
+  stray, that was 403 frames in a million, beside 7,452 misses. Judging by the earlier of the stamp
+  and the prediction would stop most of it, but would hold back good frames when a display slows.
+- **Should a chain that all but fills the period try for a refresh that it seems just too slow for?**
+  Today it passes over that one. So while the fit is slightly out, it can miss every other refresh,
+  despite rule 8. That follows a change that's under 0.4%, or noisy, or has a stray in it, and
+  README.md has the cost. Trying anyway would change the answers on a steady display, where a chain
+  that really is just too slow would be late with every frame.
+- **May a host report a refresh twice, if its stamp is in the future?** The first report counts as
+  `now`, so the second looks like a new refresh, and a miss. Ignoring an equal stamp would mend that,
+  but would freeze the screen for a host that always passes the same far-off stamp.
 - **Is it a new rate when the fit corrects its own mistake?** Several strays close together can
   still leave the period out on a steady display. That can't be told from a change of rate, so the
   correction counts as one, and the frame in hand is planned again.
@@ -38,7 +45,7 @@ The owner has settled the first three.
   refresh, and it rests only when refreshes stop.
 - A refresh happens at its stamp, or at `now` if the stamp is later than that. A frame that finishes
   between the stamp and the report waits for the next refresh.
-- A stamp that's less than 50 us after the last one, or before it, is ignored and isn't counted.
+- A refresh that's less than 50 us after the last one, or before it, is ignored and isn't counted.
 - Every reported refresh without a new frame is a miss, even one that a slow chain planned to pass
   over. One that's never reported isn't counted, but makes its frame late.
 - A frame that's ready early is held for the refresh that it's aimed at. If the display sleeps, the
@@ -65,4 +72,6 @@ The owner has settled the first three.
   not its 8th, since it may only be a burst of strays.
 - A new rhythm is only taken up if 4 of the last 8 stamps were stray, or all 8 were stray or
   followed a gap. 2 strays will do if it has fitted 16 stamps with under half the old mean error.
-  Once the fit accepts a stamp that's a period after the last, to within 3%, those before don't count.
+  Once the fit accepts a stamp that's within 3% of a period after the last, the count starts again.
+- A simulated machine that's given another scheduler or display goes on from the latest of their
+  times, and runs the task that the scheduler is waiting for.

@@ -75,11 +75,15 @@ stamps can't be told from noise, so the new rate is taken up at its 8th refresh,
 that shows a new frame. The frame in hand is shown by the first refresh that its remaining work
 allows, which may be long before the `refresh_at` that its tasks were told.
 
-It can cost more in two cases:
-- A stray or lost stamp during the change, or a second change, can start the count again.
+It can cost more in three cases:
+- A stray or lost stamp can start the count again, if it comes during the change or among the last
+  two stamps before it. So can a second change. One such stamp makes it up to 15.
+- Noise can hide the change for a while. With 1 ms of it, a 4 ms chain has lost up to 16.
 - A change of under 0.4% is followed gradually, as drift, and so is a modest one before the old rate
-  has had 8 refreshes. A 4 ms chain still loses no more than 8, but one that all but fills the
-  period can miss every other refresh for a few hundred.
+  has had 8 refreshes. A 4 ms chain still loses no more than 8.
+
+In all three, the fit can be slightly out for a while. A chain that takes over about 90% of the
+period can then miss every other refresh, and has lost up to 70.
 
 ## How it works
 - **The rhythm** (core/fit.stet, core/rhythm.stet) is a least-squares line in fixed point that
@@ -92,7 +96,8 @@ It can cost more in two cases:
 
 ## What's proved
 For any number of stages, and any calls at any times (proved.stet):
-- A frame is never shown before all its stages finish, going by the refresh's stamp.
+- A frame is never shown before all its stages finish, going by the refresh's stamp. If a stamp is
+  late, a frame that finished between the true refresh and the stamp counts as in time.
 - Frames appear in order, and none is left out.
 - Each task is woken once for each frame, and the predicted refreshes that it's woken for are more
   than half a fitted period apart, unless a new rate was taken up between them.
@@ -137,8 +142,8 @@ The proofs stop at the fit. On a noisy display they take its period, phase and m
 - That those are near the truth, and so that noise isn't taken for a new rate. The fit is compared
   with least squares in floats, and tried on noise, bursts of strays, and changes of rate and phase.
 - Which stamps put the rhythm in doubt, beyond that an expected one doesn't.
-- That a real change of rate is taken up, and how many refreshes it costs. These are tried on random
-  rates, phases and chains.
+- That a real change of rate is ever taken up, and how many refreshes it costs. These are tried on
+  random rates, phases, chains and noise, and after stray and lost stamps.
 - That no task is woken twice for a true refresh of a noisy display. See below.
 - How few refreshes are missed, and how short the input delay is.
 - The simulated display and machine.
@@ -154,11 +159,11 @@ first guess was 60 Hz, and strays were up to half a period late.
 | 60 Hz | 0.2 or 1 ms | none | 0 |
 | 60 Hz | 0.2 ms | 2% | 0 |
 | 60 Hz | 0.2 ms | 10% | 9 |
-| 60 Hz | 0.2 ms | 20% | 85 |
-| 60 Hz | 1 ms | 10% | 54 |
-| 60 Hz | 3.3 ms | none | 1,349 |
+| 60 Hz | 0.2 ms | 20% | 76 |
+| 60 Hz | 1 ms | 10% | 55 |
+| 60 Hz | 3.3 ms | none | 1,182 |
 | 50 Hz | 0.2 ms | 10% | 1,052 |
-| 71 Hz | 0.2 ms | 10% | 6,029 |
+| 71 Hz | 0.2 ms | 10% | 5,877 |
 | 30 or 120 Hz | 0.2 ms | 10% | most |
 
 With a wrong guess it nearly always happens in the first few refreshes, while the times still come
