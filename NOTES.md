@@ -9,14 +9,14 @@
   count as shown at it, so the report is a little low. With 1% of runs spiking and 10% of stamps
   stray, that was 403 frames in a million, beside 7,452 misses. Judging by the earlier of the stamp
   and the prediction would stop most of it, but would hold back good frames when a display slows.
-- **Should a chain that all but fills the period try for a refresh that it seems just too slow for?**
+- **Should a chain that nearly fills the period try for a refresh that it seems just too slow for?**
   Today it passes over that one. So while the fit is slightly out, it can miss every other refresh,
   despite rule 8. That follows a change that's under 0.4%, or noisy, or has a stray in it, and
   README.md has the cost. Trying anyway would change the answers on a steady display, where a chain
   that really is just too slow would be late with every frame.
 - **May a host report a refresh twice, if its stamp is in the future?** The first report counts as
-  `now`, so the second looks like a new refresh, and a miss. Ignoring an equal stamp would mend that,
-  but would freeze the screen for a host that always passes the same far-off stamp.
+  `now`, so the second looks like a new refresh, and a miss. Ignoring an equal stamp would mend
+  that, but would freeze the screen for a host that always passes the same far-off stamp.
 - **Is it a new rate when the fit corrects its own mistake?** Several strays close together can
   still leave the period out on a steady display. That can't be told from a change of rate, so the
   correction counts as one, and the frame in hand is planned again.

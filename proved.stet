@@ -176,6 +176,7 @@ pub fn reports_what_happened(
   spec var is_kept = true
   spec var first_plan = 0
   for call in calls {
+    // After each call, the report agrees with the host's own record.
     invariant is_kept and sums_up(scheduler.report, delays, missed, late)
     invariant scheduler.has_started() == (last_refresh is not none)
     invariant if last_refresh is some(time) {

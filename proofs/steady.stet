@@ -79,6 +79,8 @@ pub fn wakes_once_for_a_true_refresh(
         if not display.hear(min(stamp, now)) { return true }
         proof has_no_more_bits(rhythm.recent_strays(), before.strays)
         proof has_no_more_bits(rhythm.recent_surprises(), before.breaks)
+
+        // The fit is still exact, and remembers no odd stamp that the display didn't give.
         prove is_locked(scheduler, display)
         proof predicts_true_refreshes(scheduler, display)
         proof has_the_same_refreshes(before, display, old_aim)
