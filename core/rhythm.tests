@@ -147,3 +147,11 @@ test "a steady display's noise is never taken for a new rate" {
     }
   }
 }
+
+test "a small change is taken up at its 8th stamp, though its 5th falls on an old refresh" {
+  var rhythm = Rhythm(0, 191_422)
+  change = rhythm.follow(0, 191_422, 9) + 186_419
+  rhythm.observe(change)
+  _ = rhythm.follow(change, 192_500, 7)
+  expect rhythm.has_new_rate and rhythm.period() == 192_500
+}
