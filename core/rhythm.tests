@@ -155,3 +155,32 @@ test "a small change is taken up at its 8th stamp, though its 5th falls on an ol
   _ = rhythm.follow(change, 192_500, 7)
   expect rhythm.has_new_rate and rhythm.period() == 192_500
 }
+
+fn expect_small_change_followed(seed: u32) {
+  var rng = random.new(seed)
+  before = second / rng.between(2, 240)
+  slip = rng.between(before / 240, before / (20 << rng.below(4))) * (2 * rng.below(2) - 1)
+  var rhythm = Rhythm(0, before)
+
+  // The new refreshes pass the old ones somewhere between the 2nd stamp and the 8th.
+  lead = slip * rng.between(100, 700) / 100
+  age = rng.between(8, 80)
+  change = rhythm.follow(0, before, age) + before - lead
+  rhythm.observe(change)
+  end = rhythm.follow(change, before + slip, 7)
+
+  // A young fit moves fast enough to follow the smallest of these as drift.
+  if age < 16 and slip.abs() < before / 150 and not rhythm.has_new_rate {
+    expect rhythm.error_after(end, before + slip) < before / 50
+  } else {
+    expect rhythm.has_new_rate and rhythm.period() == before + slip
+  }
+}
+
+test "a change of 0.4% to 5% is followed, wherever it crosses the old rhythm" (seed: u32) {
+  expect_small_change_followed(seed)
+}
+
+test "one that a young fit takes for drift is followed too" {
+  expect_small_change_followed(16_777_220)
+}
