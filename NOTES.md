@@ -72,6 +72,6 @@ The owner has settled the first three.
   not its 8th, since it may only be a burst of strays.
 - A new rhythm is only taken up if 4 of the last 8 stamps were stray, or all 8 were stray or
   followed a gap. 2 strays will do if it has fitted 16 stamps with under half the old mean error.
-  Once the fit accepts a stamp that's within 3% of a period after the last, the count starts again.
+  Once the fit accepts a stamp that's a period after the last, to 0.2%, the count starts again.
 - A simulated machine that's given another scheduler or display goes on from the latest of their
   times, and runs the task that the scheduler is waiting for.

@@ -80,7 +80,7 @@ It can cost more in three cases:
   two stamps before it. So can a second change. One such stamp makes it up to 15.
 - Noise can hide the change for a while. With 1 ms of it, a 4 ms chain has lost up to 16.
 - A change of under 0.4% is followed gradually, as drift, and so is a modest one before the old rate
-  has had 8 refreshes. A 4 ms chain still loses no more than 8.
+  has had 16 refreshes. A 4 ms chain still loses no more than 8.
 
 In all three, the fit can be slightly out for a while. A chain that takes over about 90% of the
 period can then miss every other refresh, and has lost up to 70.

@@ -14,6 +14,9 @@ const strays_to_switch = 4
 // period either way, so it can settle where it accepts two in three stamps of another rate.
 const strays_to_switch_if_closer = 2
 
+// Two periods are the same rate if they differ by no more than one part in this many, or 0.2%.
+const same_rate = 512
+
 pub type Rhythm {
   fit: Fit,
   rival: Fit? = none,
@@ -76,7 +79,7 @@ pub fn Rhythm.observe(edit self, stamp: Time) {
 
   // Two stamps a period apart show that the rhythm still holds, so the surprises before them are
   // forgotten. A rival that began with those would mix this rhythm up with any that follows.
-  is_a_period_on = (stamp - @last_stamp - old_period).abs() <= old_period / 32
+  is_a_period_on = (stamp - @last_stamp - old_period).abs() <= old_period / same_rate
   if verdict is :next and is_a_period_on and @fit.is_settled() {
     @surprises = 0
     @strays = 0
@@ -95,7 +98,8 @@ pub fn Rhythm.observe(edit self, stamp: Time) {
     spec unexpected = shift_in(old @surprises, not (old self).expects(stamp))
     proof subset_is_smaller(@strays, @surprises)
     proof subset_is_smaller(@surprises, unexpected)
-    @has_new_rate = (rival.period() - old_period).abs() > max(old_period / 512, 3 * rival.jitter())
+    @has_new_rate =
+      (rival.period() - old_period).abs() > max(old_period / same_rate, 3 * rival.jitter())
     @fit = rival
     @surprises = 0
     @strays = 0
