@@ -56,6 +56,11 @@ test "a chain that's slower than the display settles on every other refresh" {
   expect totals.worst_delay == 20_200 * us
 }
 
+test "a chain that takes exactly one period gets every refresh" {
+  var machine = machine_for(Panel { period: 10 * ms }, [Workload { least: 10 * ms }])
+  expect machine.measure(100).missed == 0
+}
+
 test "a change of rate costs a few refreshes" {
   var machine = machine_for(Panel { noise: 100 * us })
   machine.display.panel.period = 1000 * ms / each(24, 30, 50, 90, 120, 144)
