@@ -20,6 +20,12 @@ pub fn choose_refresh(tasks: [Task], rhythm: Rhythm, now: Time, floor: Int) -> I
   claim result <= now + max_refreshes_ahead * rhythm.period() + 1
   claim result == first_in_reach(tasks, rhythm, now, floor)
 
+  // No refresh is passed over that the work would be finished for, even with no time to spare.
+  claim every number: Int {
+    refresh = rhythm.current_fit().refresh_at(number)
+    if refresh > max(now, floor) and now + expected_work(tasks) <= refresh { result <= refresh }
+  }
+
   horizon = (max_refreshes_ahead - 1) * rhythm.period()
   var work = 0
   for i, task in tasks {
