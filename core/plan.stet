@@ -26,7 +26,8 @@ pub fn choose_refresh(tasks: [Task], rhythm: Rhythm, now: Time, floor: Int) -> I
     if refresh > max(now, floor) and now + expected_work(tasks) <= refresh { result <= refresh }
   }
 
-  horizon = (max_refreshes_ahead - 1) * rhythm.period()
+  // This is the least work that needs the furthest refresh.
+  horizon = (max_refreshes_ahead - 1) * rhythm.period() + 1
   var work = 0
   for i, task in tasks {
     invariant work == min(expected_work(tasks[..i]), horizon)
@@ -34,7 +35,8 @@ pub fn choose_refresh(tasks: [Task], rhythm: Rhythm, now: Time, floor: Int) -> I
     work = min(work + task.history.expected(), horizon)
   }
 
-  rhythm.next_after(max(now + work, floor))
+  // Work that ends just at a refresh is in time for it.
+  rhythm.next_after(max(now + max(work - 1, 0), floor))
 }
 
 // Gives each task the last wakeup that leaves it and the tasks after it their budgets before the
@@ -66,8 +68,9 @@ pub spec fn expected_work(tasks: [Task]) -> Int {
   tasks.sum(task => min(task.history.run_at(0), task.history.run_at(1)))
 }
 
-// The first predicted refresh that's after `floor`, and after the work would end if it started now.
-// No more than three periods of work are waited for.
+// The first predicted refresh that's after `floor` and `now`, and isn't before the work would end
+// if it started now. No more than three periods of work are waited for.
 pub spec fn first_in_reach(tasks: [Task], rhythm: Rhythm, now: Int, floor: Int) -> Int {
-  rhythm.first_after(max(now + min(expected_work(tasks), 3 * rhythm.period()), floor))
+  ends_at = now + min(expected_work(tasks), 3 * rhythm.period() + 1)
+  rhythm.first_after(max(ends_at - 1, max(now, floor)))
 }
