@@ -14,6 +14,9 @@
   despite rule 8. That follows a change that's under 0.4%, or noisy, or has a stray in it, and
   README.md has the cost. Trying anyway would change the answers on a steady display, where a chain
   that really is just too slow would be late with every frame.
+- **May a change of up to 0.6% pass for drift in a rate's first 16 refreshes?** It can today, since
+  a young fit moves quickly. Stopping that would mean trusting its first few stamps more. The drawn
+  test of changes still asks for the 8th refresh, so a long search fails it, as at seed 3615293810.
 - **May a host report a refresh twice, if its stamp is in the future?** The first report counts as
   `now`, so the second looks like a new refresh, and a miss. Ignoring an equal stamp would mend
   that, but would freeze the screen for a host that always passes the same far-off stamp.

@@ -159,11 +159,11 @@ first guess was 60 Hz, and strays were up to half a period late.
 | 60 Hz | 0.2 or 1 ms | none | 0 |
 | 60 Hz | 0.2 ms | 2% | 0 |
 | 60 Hz | 0.2 ms | 10% | 9 |
-| 60 Hz | 0.2 ms | 20% | 76 |
-| 60 Hz | 1 ms | 10% | 55 |
-| 60 Hz | 3.3 ms | none | 1,182 |
+| 60 Hz | 0.2 ms | 20% | 82 |
+| 60 Hz | 1 ms | 10% | 54 |
+| 60 Hz | 3.3 ms | none | 1,167 |
 | 50 Hz | 0.2 ms | 10% | 1,052 |
-| 71 Hz | 0.2 ms | 10% | 5,877 |
+| 71 Hz | 0.2 ms | 10% | 5,878 |
 | 30 or 120 Hz | 0.2 ms | 10% | most |
 
 With a wrong guess it nearly always happens in the first few refreshes, while the times still come
