@@ -1,56 +1,73 @@
 # Notes
 
 ## Open questions about the spec
-- **Is rule 3 meant of true refreshes, whatever the stamps?** The scheduler only sees stamps, and a
-  run of strays can look just like a change of rate, so it can't always hold. README.md says how
-  often it fails. Holding frames back until 8 stamps agree would make that rarer, but would freeze
-  the screen at the start, so it isn't done.
-- **Is rule 1 meant of true refreshes too?** A late stamp lets a frame that just missed its refresh
-  count as shown at it, so the report is a little low. With 1% of runs spiking and 10% of stamps
-  stray, that was 403 frames in a million, beside 7,452 misses. Judging by the earlier of the stamp
-  and the prediction would stop most of it, but would hold back good frames when a display slows.
-- **Should a chain that nearly fills the period try for a refresh that it seems just too slow for?**
-  Today it passes over that one. So while the fit is slightly out, it can miss every other refresh,
-  despite rule 8. That follows a change that's under 0.4%, or noisy, or has a stray in it, and
-  README.md has the cost. Trying anyway would change the answers on a steady display, where a chain
-  that really is just too slow would be late with every frame.
-- **May a change of up to 0.6% pass for drift in a rate's first 16 refreshes?** It can today, since
-  a young fit moves quickly. Stopping that would mean trusting its first few stamps more. The drawn
-  test of changes still asks for the 8th refresh, so a long search fails it, as at seed 3615293810.
-- **May a host report a refresh twice, if its stamp is in the future?** The first report counts as
-  `now`, so the second looks like a new refresh, and a miss. Ignoring an equal stamp would mend
-  that, but would freeze the screen for a host that always passes the same far-off stamp.
-- **Is it a new rate when the fit corrects its own mistake?** Several strays close together can
-  still leave the period out on a steady display. That can't be told from a change of rate, so the
-  correction counts as one, and the frame in hand is planned again.
+- **May a change of 0.6% to 0.67% pass for drift too?** The owner allowed 0.6%, which was measured
+  too low. A little more can pass today, if the old rate has had only 8 or 9 refreshes and the first
+  new one is close to an old one. The drawn test of changes allows just 0.6%, so a very long search
+  could fail it.
 
 ## Rules that must always hold
-1. A frame is never shown before all its stages finish.
+1. A frame is never shown before all its stages finish, going by the refresh's stamp.
 2. Frames never appear out of order.
-3. Each task is woken at most once for a given refresh. Once a new rate is taken up, a time that a
-   task was told under the old rate no longer stands for a refresh.
+3. Each task is woken at most once for a given predicted refresh. Once a new rate is taken up, a time
+   that a task was told under the old rate no longer stands for a refresh.
 4. After a miss, the chain aims at a future refresh and builds no backlog.
 5. A task is woken as late as its recent running times allow, and background work never keeps the
    processor once a task is due.
 6. No missed refresh that the display reports is left out of the report.
 7. Scheduling takes no more memory as time goes on, and no timestamp can crash it.
-8. On a clean display that changes to any steady rate, a chain that fits the new period with its
-   margin shows a new frame at every refresh after the one at which the new rate is taken up.
+8. On a clean display that changes to any steady rate, a chain that draws continuously, and fits the
+   new period with its margin, shows a new frame at every refresh after the one at which the new
+   rate is taken up.
 9. Across a change of rate, rules 1, 2 and 4 still hold, and each task is woken once for each frame.
+10. On demand, a frame begins only if a request is waiting, and the chain never rests while one is.
+    So no request is lost.
+11. Each refresh that counts is counted exactly once, as shown, missed or idle.
+12. All of these hold across rests and switches. For a host that never switches, requests change no
+    wakeup, and nothing about a frame but its response time.
 
 ## Other rules
-The owner has settled the first three.
+The owner has settled these.
 - A later stage waits for its own wakeup, even if the one before it finishes early. Background work
   gets the gap.
 - A late frame isn't dropped. It's finished, and shown at the next refresh that it can make.
 - There's one processor, so there's one frame in the chain at a time.
-- The first refresh only starts the chain, and isn't counted. From then on the chain runs for every
-  refresh, and it rests only when refreshes stop.
+- Rule 3 is about predicted refreshes, so strays can get a task woken twice for a true one. Frames
+  aren't held back until 8 stamps agree.
+- Rule 1 is about stamps, so a late one lets a frame that just missed count as shown.
+- A chain passes over a refresh that it seems too slow for, even while the fit is slightly out.
+- A change of up to 0.6% may pass for drift in a rate's first 16 refreshes.
+- A host reports each refresh once. A repeat whose stamp is in the future looks like a new one.
+- When the fit corrects its own mistake, that's a new rate, and the frame in hand is planned again.
+
+These are for drawing on demand.
+- A request waits until the first task is next woken, and that frame serves all that are waiting.
+  Its response time runs from the earliest of them to the refresh that shows it.
+- The chain rests when it's on demand, with no frame in hand and no request waiting. That can be
+  before the first refresh too, though nothing starts until then.
+- A request at rest, or going to continuous, plans a frame there and then. It's never aimed at the
+  refresh last reported, or at the one that the last frame was aimed at.
+- If the last stamp is then over 8 fitted periods old, the rhythm is in doubt until a stamp falls on
+  a predicted refresh or a new rhythm is taken up. The doubt outlasts a further rest, and a frame
+  that was planned in doubt keeps its wakeups when the doubt ends.
+- Going to on demand withdraws a frame that hasn't begun, unless a request is waiting. The next
+  frame takes its number.
+- Switching to the mode in force only moves the clock, and is refused if `now` goes backward.
+- A refresh without a new frame is idle if it's reported at rest, or stamped no later than the end
+  of the rest. So is the first one after that, if the frame was aimed over half a period past it.
+  That goes by the frame's plan, and not by a later refresh that an overrun has moved it to. If that
+  refresh brings a new rate, the shorter of the two periods is used.
+- A simulated machine makes a request before anything else that happens at the same time. It makes
+  one whose time has passed as soon as it runs.
+
+These are the rest.
+- The first refresh only starts the chain, and isn't counted. From then on a chain that draws
+  continuously runs for every refresh.
 - A refresh happens at its stamp, or at `now` if the stamp is later than that. A frame that finishes
   between the stamp and the report waits for the next refresh.
 - A refresh that's less than 50 us after the last one, or before it, is ignored and isn't counted.
-- Every reported refresh without a new frame is a miss, even one that a slow chain planned to pass
-  over. One that's never reported isn't counted, but makes its frame late.
+- Every reported refresh without a new frame is a miss unless it's idle, even one that a slow chain
+  planned to pass over. One that's never reported isn't counted, but makes its frame late.
 - A frame that's ready early is held for the refresh that it's aimed at. If the display sleeps, the
   waiting frame is shown when it wakes, and its input delay includes the sleep.
 - When a new rate is taken up, a finished frame is shown at that very refresh. Any other is planned
