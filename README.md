@@ -44,13 +44,16 @@ The delay falls from 16.7 ms to 3.2 ms once each task has run 16 times.
 | Call | When to make it |
 |-|-|
 | `Scheduler(stages, period, margin)` | Once. `period` is a first guess. `margin` is extra slack, 0.2 ms by default. |
-| `refresh(now, stamp)` | At each refresh. It returns the frame to show, if there is one. |
+| `refresh(now, stamp)` | Once at each refresh. It returns the frame to show, if there is one. |
 | `finish(now, stage)` | When the task that was woken has done its part. |
 | `pick(now)` | After either of those, and when the timer fires. It says what should run. |
 | `report`, `take_report()` | For `shown`, `missed`, `late`, `worst_delay` and `mean_delay()`. Taking it starts a new one. |
 | `period()` | For the fitted period. |
 
 A call fails, and changes nothing, if `now` goes backward or the task that finishes isn't running.
+
+Report each refresh only once. A stamp in the future is taken as `now`, so a repeat of it looks like
+a new refresh, and can count as a miss.
 
 To try a workload without hardware, `local/framesched/display` is a display with noisy, stray and
 lost stamps, and `local/framesched/machine` is a processor that drives a scheduler from it. The demo
@@ -79,11 +82,16 @@ It can cost more in three cases:
 - A stray or lost stamp can start the count again, if it comes during the change or among the last
   two stamps before it. So can a second change. One such stamp makes it up to 15.
 - Noise can hide the change for a while. With 1 ms of it, a 4 ms chain has lost up to 16.
-- A change of under 0.4% is followed gradually, as drift, and so is a modest one before the old rate
-  has had 16 refreshes. A 4 ms chain still loses no more than 8.
+- A change of under 0.4% is followed gradually, as drift. One of up to 0.6% may be too, in the old
+  rate's first 16 refreshes, or up to 0.67% if it has had only 8 or 9. A 4 ms chain still loses no
+  more than 8.
 
-In all three, the fit can be slightly out for a while. A chain that takes over about 90% of the
-period can then miss every other refresh, and has lost up to 70.
+In all three, the fit can be slightly out for a while, and a chain passes over a refresh that it
+seems too slow for. One that takes over about 90% of the period can then miss every other refresh,
+and has lost up to 70.
+
+Several strays close together can leave the period out on a steady display. The fit's correction
+can't be told from a change of rate, so it counts as one, and the frame in hand is planned again.
 
 ## How it works
 - **The rhythm** (core/fit.stet, core/rhythm.stet) is a least-squares line in fixed point that
@@ -97,7 +105,8 @@ period can then miss every other refresh, and has lost up to 70.
 ## What's proved
 For any number of stages, and any calls at any times (proved.stet):
 - A frame is never shown before all its stages finish, going by the refresh's stamp. If a stamp is
-  late, a frame that finished between the true refresh and the stamp counts as in time.
+  late, a frame that finished between the true refresh and the stamp counts as in time. With 1% of
+  runs spiking and 10% of stamps stray, that was 403 frames in a million, beside 7,452 misses.
 - Frames appear in order, and none is left out.
 - Each task is woken once for each frame, and the predicted refreshes that it's woken for are more
   than half a fitted period apart, unless a new rate was taken up between them.

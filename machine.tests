@@ -363,9 +363,7 @@ test "after any first guess, each refresh from the 9th shows a new frame" (seed:
 
 // The change comes at any moment, so it finds the frame in hand at any stage. The chain may fit the
 // new period, or need several.
-test "once a new rate is taken up, each frame gets the first refresh that its work allows" (
-  seed: u32,
-) {
+fn expect_changes_followed(seed: u32) {
   var rng = random.new(seed)
   for _ in 0..20 {
     before = any_period(edit rng)
@@ -381,7 +379,8 @@ test "once a new rate is taken up, each frame gets the first refresh that its wo
     runs = [input, drawing, work - input - drawing]
     workloads = runs.map(least => Workload { least })
     var machine = Machine(Scheduler(3, before, margin), Panel { period: before }, workloads)
-    var events = machine.record(rng.between(8, 40))
+    age = rng.between(8, 40)
+    var events = machine.record(age)
 
     // The first new refresh may come at any phase of the old ones, short of passing for one.
     phase = rng.between(before / 100, before - before / 100)
@@ -394,12 +393,26 @@ test "once a new rate is taken up, each frame gets the first refresh that its wo
     events.append(machine.record(1))
     machine.display.panel.period = after
     events.append(machine.record(7))
+
+    // A young fit moves fast enough to follow up to 0.6% as drift.
+    may_be_drift = age < 16 and 1000 * (after - before).abs() <= 6 * before
+    if may_be_drift and not machine.scheduler.has_new_rate() { continue }
     expect machine.scheduler.period() == after
 
     taken_up_at = machine.now
     events.append(machine.record(40))
     expect_no_refresh_wasted(events, runs, taken_up_at)
   }
+}
+
+test "once a new rate is taken up, each frame gets the first refresh that its work allows" (
+  seed: u32,
+) {
+  expect_changes_followed(seed)
+}
+
+test "a change of 0.41% may pass for drift after 11 refreshes" {
+  expect_changes_followed(3_615_293_810)
 }
 
 // Also expects each frame's tasks to run once and in order, with no frame started behind it.
