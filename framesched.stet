@@ -35,7 +35,13 @@ pub type Pick =
 pub data Wakeup { stage: Stage, frame: Size, refresh_at: Int }
 
 // A frame to put on the screen. It's late if it was planned for an earlier refresh.
-pub data Frame { number: Size, input_at: Time, shown_at: Time, is_late: Bool }
+pub data Frame {
+  number: Size,
+  input_at: Time,
+  shown_at: Time,
+  is_late: Bool,
+  response_time: Span? = none,  // From the earliest request that it served, if it served any.
+}
 
 // A call that fails changes nothing.
 pub type Misuse = clock_went_back | not_running
@@ -62,10 +68,12 @@ pub type Scheduler {
   margin: Span,
   clock: Time = 0,
   pub readonly report: Report = Report(),
+  waiting_request: Time? = none,  // The earliest that no frame has begun to serve.
 
   frame: Size = 0,
   progress: Progress = :no_frame,
   input_at: Time = 0,
+  served_request: Time? = none,  // The earliest that was waiting at `input_at`.
   planned_for: Forecast = 0,
   aim: Forecast = 0,  // This starts as `planned_for`, and moves with a miss or a new rate.
 }
@@ -77,6 +85,7 @@ pub type Scheduler {
   }
 
   claim @input_at <= @clock
+  claim (@waiting_request else 0) <= @clock and (@served_request else 0) <= @input_at
 
 // Makes a scheduler for a chain of `stages` tasks. `period` is only a first guess, such as the
 // display mode's. Frames are planned to finish `margin` before their refresh, on top of what's
@@ -109,6 +118,13 @@ pub fn Scheduler.take_report(edit self) -> Report {
   claim result == old @report and identical(self, Scheduler { ..old self, report: Report() })
 
   replace(edit @report, Report())
+}
+
+// Asks for a frame. The next one to begin serves every request that's waiting.
+pub fn Scheduler.request(edit self, now: Time) fails Misuse {
+  if now < @clock { fail :clock_went_back }
+  @clock = now
+  if @waiting_request is none { @waiting_request = now }
 }
 
 // Says what should run now. If a task is due, this wakes it, so act on every answer.
@@ -156,7 +172,11 @@ pub fn Scheduler.pick(edit self, now: Time) -> Pick fails Misuse {
 
       // The host may be so late that the refresh has gone by, though it hasn't been reported yet.
       if @aim <= now { @aim = @rhythm.next_after(now) }
-      if stage == 0 { @input_at = now }
+      if stage == 0 {
+        @input_at = now
+        @served_request = @waiting_request.take()
+      }
+
       @progress = :running(stage, due)
       :wake(Wakeup { stage, frame: @frame, refresh_at: @aim })
     }
@@ -297,8 +317,10 @@ pub fn Scheduler.refresh(edit self, now: Time, stamp: Time) -> Frame? fails Misu
   is_due = @aim <= at + half
   if is_due and @progress is :ready(finished_at) and finished_at <= at {
     is_late = @planned_for < at - half
-    shown = Frame { number: @frame, input_at: @input_at, shown_at: at, is_late }
+    response_time = @served_request.map(requested_at => Span(at - requested_at))
+    shown = Frame { number: @frame, input_at: @input_at, shown_at: at, is_late, response_time }
     @report.add_frame(at - @input_at, is_late)
+    if response_time is some(span) { @report.add_response(span) }
     @frame += 1
     @start_frame(max(at, @aim) + half)
     return shown

@@ -282,3 +282,43 @@ test "any rate from 1 to 240 Hz is followed exactly, by a clock that's up to 1% 
   scheduler.follow(step, 30)
   expect scheduler.period() == step
 }
+
+// Requests.
+
+test "a frame serves the requests made before it begins, and is timed from the earliest" {
+  var scheduler = warmed_up()
+  scheduler.request(at(1000))
+  scheduler.request(at(6000))
+  scheduler.run(0, 6000, 6100)
+  scheduler.request(at(6100))
+  scheduler.run(1, 6100, 9100)
+  scheduler.run(2, 9100, 9500)
+  expect scheduler.tick(10_000)?.response_time == 9000 * us
+
+  scheduler.run(0, 16_000, 16_100)
+  scheduler.run(1, 16_100, 19_100)
+  scheduler.run(2, 19_100, 19_500)
+  expect scheduler.tick(20_000)?.response_time == 13_900 * us
+}
+
+test "the worst and the mean response leave out frames that served no request" {
+  var scheduler = Scheduler(1, period)
+  scheduler.follow(period, 30)
+  expect scheduler.report.worst_response is none and scheduler.report.mean_response() is none
+  for wait in [1, 2] {
+    scheduler.request(scheduler.clock + wait)
+    scheduler.follow(period - wait, 1)
+    scheduler.follow(period, 3)
+  }
+
+  // The mean is rounded down.
+  totals = scheduler.take_report()
+  expect totals.worst_response == period - 1 and totals.mean_response() == period - 2
+  expect scheduler.report.worst_response is none and scheduler.report.mean_response() is none
+}
+
+test "a request from the past is refused, and changes nothing" {
+  var scheduler = warmed_up()
+  expect scheduler.request(at(0) - 1) fails :clock_went_back
+  expect scheduler == warmed_up()
+}
