@@ -1,7 +1,8 @@
 // A scheduling class that wakes a chain of drawing tasks just in time for each screen refresh.
 //
 // The host calls `refresh` from the display's interrupt, and `finish` when a task has done its part
-// of a frame. After either, and when its timer fires, it calls `pick` to learn what should run.
+// of a frame. It may also `request` a frame, and `set_mode` to draw only when it has. After any of
+// those, and when its timer fires, it calls `pick` to learn what should run.
 // Times are nanoseconds on the host's monotonic clock. The scheduler never reads a clock itself.
 
 pub module
@@ -23,12 +24,15 @@ pub type Report = report.Report
 // A task's position in the chain. Stage 0 reads the input.
 pub type Stage = Size
 
+// Whether the chain draws for every refresh, or rests until a frame is requested.
+pub type Mode = continuous | on_demand
+
 // What the processor should do.
 pub type Pick =
   | wake(Wakeup)  // Preempt any background work, and start this task on its part of a frame.
   | keep_running(Stage)  // This task has been woken already, and hasn't finished.
   | background_until(Int)  // Run other work, and set a timer for this time.
-  | background  // Run other work. Nothing is due before the next refresh.
+  | background  // Run other work. Nothing is due before the next refresh, request or switch.
 
 // `refresh_at` is when the frame should reach the screen, so it's the time to animate for. If the
 // display changes its rate, the frame may be shown sooner.
@@ -57,7 +61,7 @@ Misuse is Shown {
 
 // How far the chain has got with its one frame. The times are when the stage before finished, when
 // this stage became due, and when the last stage finished.
-type Progress = no_frame | waiting(Stage, Time) | running(Stage, Time) | ready(Time)
+type Progress = not_started | resting | waiting(Stage, Time) | running(Stage, Time) | ready(Time)
 
 // A predicted time, which may be a few periods past the end of the clock.
 type Forecast = Int where 0 <= it <= (1 << 62) + 5 * max_period
@@ -68,18 +72,22 @@ pub type Scheduler {
   margin: Span,
   clock: Time = 0,
   pub readonly report: Report = Report(),
+  mode: Mode = :continuous,
   waiting_request: Time? = none,  // The earliest that no frame has begun to serve.
 
   frame: Size = 0,
-  progress: Progress = :no_frame,
+  progress: Progress = :not_started,
   input_at: Time = 0,
   served_request: Time? = none,  // The earliest that was waiting at `input_at`.
   planned_for: Forecast = 0,
   aim: Forecast = 0,  // This starts as `planned_for`, and moves with a miss or a new rate.
+
+  // A prediction up to this time is of the last frame's refresh, or an earlier one.
+  drawn_until: Int = 0,
 }
   claim @tasks.size >= 1
   claim match @progress {
-    :no_frame => true
+    :not_started | :resting => true
     :waiting(stage, since) | :running(stage, since) => stage < @tasks.size and since <= @clock
     :ready(finished_at) => @input_at <= finished_at
   }
@@ -103,6 +111,14 @@ pub fn Scheduler.new(stages: Size, period: Period, margin: Span = 200_000) -> Sc
 // The fitted time from one refresh to the next.
 pub fn Scheduler.period(self) -> Period { @rhythm.period() }
 
+// Whether it's drawing on demand, with no frame in hand and no request waiting. The host may then
+// turn the display's interrupt off.
+pub fn Scheduler.is_resting(self) -> Bool {
+  @progress is :not_started | :resting and not @wants_frame()
+}
+
+fn Scheduler.wants_frame(self) -> Bool { @mode is :continuous or @waiting_request is not none }
+
 // Whether a new rate was taken up at the last refresh.
 internal fn Scheduler.has_new_rate(self) -> Bool { @rhythm.has_new_rate }
 
@@ -124,7 +140,19 @@ pub fn Scheduler.take_report(edit self) -> Report {
 pub fn Scheduler.request(edit self, now: Time) fails Misuse {
   if now < @clock { fail :clock_went_back }
   @clock = now
+  if @is_resting() { @end_rest() }
   if @waiting_request is none { @waiting_request = now }
+}
+
+// Switches between drawing continuously and on demand. A frame that has begun is always finished.
+pub fn Scheduler.set_mode(edit self, now: Time, mode: Mode) fails Misuse {
+  if now < @clock { fail :clock_went_back }
+  @clock = now
+  if mode is :continuous and @is_resting() { @end_rest() }
+  @mode = mode
+
+  // A frame that hasn't begun is withdrawn if it's no longer wanted.
+  if @progress is :waiting(0, _) and not @wants_frame() { @progress = :resting }
 }
 
 // Says what should run now. If a task is due, this wakes it, so act on every answer.
@@ -143,7 +171,9 @@ pub fn Scheduler.pick(edit self, now: Time) -> Pick fails Misuse {
   }
 
   // Background work has the processor whenever no task is running or due.
-  claim if succeeds and old @progress is :no_frame | :ready(_) { result is :background }
+  claim if succeeds and old @progress is :not_started | :resting | :ready(_) {
+    result is :background
+  }
 
   // The frame keeps its refresh, unless the host is so late that it has gone by.
   claim if succeeds and result is :wake(wakeup) {
@@ -164,7 +194,7 @@ pub fn Scheduler.pick(edit self, now: Time) -> Pick fails Misuse {
   @clock = now
 
   match @progress {
-    :no_frame | :ready(_) => :background
+    :not_started | :resting | :ready(_) => :background
     :running(stage, _) => :keep_running(stage)
     :waiting(stage, since) => {
       due = max(@tasks[stage].wake_at, since)
@@ -217,7 +247,7 @@ pub fn Scheduler.finish(edit self, now: Time, stage: Stage) fails Misuse {
 // there's none, the screen keeps its picture. The first refresh starts the chain.
 pub fn Scheduler.refresh(edit self, now: Time, stamp: Time) -> Frame? fails Misuse {
   spec time = min(stamp, now)
-  spec is_first = old @progress is :no_frame
+  spec is_first = old @progress is :not_started
   spec is_new = not is_first and time >= old @rhythm.last_stamp + min_period / 2
 
   claim never allocates
@@ -298,9 +328,9 @@ pub fn Scheduler.refresh(edit self, now: Time, stamp: Time) -> Frame? fails Misu
 
   // A refresh is only reported once it has happened, so any excess in its stamp is noise.
   at = min(stamp, now)
-  if @progress is :no_frame {
+  if @progress is :not_started {
     @rhythm = Rhythm(at, @period())
-    @start_frame(at + @period() / 2)
+    @start_frame_or_rest()
     return none
   }
 
@@ -310,7 +340,15 @@ pub fn Scheduler.refresh(edit self, now: Time, stamp: Time) -> Frame? fails Misu
 
   // A time that was predicted by the old rate no longer stands for a refresh, so it can't hold back
   // this frame or the next.
-  if @has_new_rate() { @aim = at }
+  if @has_new_rate() {
+    @aim = at
+    @drawn_until = 0
+  }
+
+  if @progress is :resting {
+    @report.add_idle()
+    return none
+  }
 
   // A prediction is of this refresh, or an earlier one, if it's less than halfway to the next.
   half = @period() / 2
@@ -322,7 +360,8 @@ pub fn Scheduler.refresh(edit self, now: Time, stamp: Time) -> Frame? fails Misu
     @report.add_frame(at - @input_at, is_late)
     if response_time is some(span) { @report.add_response(span) }
     @frame += 1
-    @start_frame(max(at, @aim) + half)
+    @drawn_until = max(at, @aim) + half
+    @start_frame_or_rest()
     return shown
   }
 
@@ -338,13 +377,19 @@ pub fn Scheduler.refresh(edit self, now: Time, stamp: Time) -> Frame? fails Misu
   none
 }
 
-// Plans a new frame, for a refresh after `floor`.
-fn Scheduler.start_frame(edit self, floor: Int) {
-  require floor <= @clock + @period()
+fn Scheduler.start_frame_or_rest(edit self) {
+  if @wants_frame() { @start_frame() } else { @progress = :resting }
+}
 
-  claim @is_planned_at(@clock)
-  claim @aim == @first_in_reach(@clock, floor)
+// Plans a frame there and then, unless the first refresh is yet to come.
+fn Scheduler.end_rest(edit self) {
+  if @progress is :not_started { return }
+  @start_frame()
+}
 
+// Plans a new frame, for a later refresh than the last one reported, and than the last frame's.
+fn Scheduler.start_frame(edit self) {
+  floor = max(@rhythm.last_stamp + @period() / 2, @drawn_until)
   @progress = :waiting(0, @clock)
   @plan_frame(floor)
   @planned_for = @aim
@@ -352,14 +397,14 @@ fn Scheduler.start_frame(edit self, floor: Int) {
 
 // Aims the frame in hand at the first refresh after `floor` that its remaining work allows.
 inline fn Scheduler.plan_frame(edit self, floor: Int) {
-  require floor <= @clock + @period()
+  require floor <= @clock + max_period
 
   claim @is_planned_at(@clock)
   claim @aim == @first_in_reach(@clock, floor)
 
   // A running task may finish at any moment, so no refresh is given up for it.
   next_stage = match @progress {
-    :no_frame => 0
+    :not_started | :resting => 0
     :waiting(stage, _) => stage
     :running(stage, _) => stage + 1
     :ready(_) => @tasks.size
@@ -398,13 +443,13 @@ internal spec fn Scheduler.display_rhythm(self) -> Rhythm { @rhythm }
 internal spec fn Scheduler.aimed_at(self) -> Int { @aim }
 internal spec fn Scheduler.first_planned_for(self) -> Int { @planned_for }
 internal spec fn Scheduler.input_read_at(self) -> Int { @input_at }
-internal spec fn Scheduler.has_started(self) -> Bool { @progress is not :no_frame }
+internal spec fn Scheduler.has_started(self) -> Bool { @progress is not :not_started }
 internal spec fn Scheduler.stages(self) -> Int { @tasks.size }
 internal spec fn Scheduler.frame_number(self) -> Int { @frame }
 
 internal spec fn Scheduler.stages_finished(self) -> Int {
   match @progress {
-    :no_frame => 0
+    :not_started | :resting => 0
     :waiting(stage, _) | :running(stage, _) => stage
     :ready(_) => @tasks.size
   }
@@ -421,10 +466,10 @@ internal spec fn Scheduler.finished_at(self) -> Int? {
 // Whether the last refresh, and any input that the current frame has read, are from `time` or
 // later.
 internal spec fn Scheduler.is_after(self, time: Int) -> Bool {
-  if @progress is :no_frame { return time < 0 }
+  if @progress is :not_started { return time < 0 }
   time <= @rhythm.last_stamp and time <= @clock and (@stages_woken() == 0 or time <= @input_at)
 }
 
 internal spec fn Scheduler.aims_from(self, time: Int) -> Bool {
-  @progress is not :no_frame and @aim >= time
+  @progress is not :not_started and @aim >= time
 }

@@ -4,7 +4,7 @@
 // might. So after a spike the chain starts earlier, but doesn't give up any refreshes.
 import ./history { History }
 import ./rhythm { Rhythm }
-import ./units { Time }
+import ./units { Time, max_period }
 
 // A frame is aimed at one of this many coming refreshes. Otherwise a task that had stalled for
 // seconds would be planned for, and freeze the screen for as long again once it had recovered.
@@ -14,10 +14,11 @@ pub data Task { history: History = History(), wake_at: Int = 0 }
 
 // Returns the first refresh after `floor` that the chain can probably make if it starts now.
 pub fn choose_refresh(tasks: [Task], rhythm: Rhythm, now: Time, floor: Int) -> Int {
-  require floor <= now + rhythm.period()
+  require floor <= now + max_period
 
   claim result > now and result > floor
-  claim result <= now + max_refreshes_ahead * rhythm.period() + 1
+  claim result
+    <= max(now + (max_refreshes_ahead - 1) * rhythm.period(), floor) + rhythm.period() + 1
   claim result == first_in_reach(tasks, rhythm, now, floor)
 
   // No refresh is passed over that the work would be finished for, even with no time to spare.

@@ -4,7 +4,8 @@ import ./units { Span }
 // A frame's input delay runs from the wakeup of its first stage to the refresh that shows it.
 pub type Report {
   pub readonly shown: Int = 0,   // Refreshes with a new frame.
-  pub readonly missed: Int = 0,  // Refreshes that repeated the old picture.
+  pub readonly missed: Int = 0,  // Refreshes that repeated the old picture, and weren't idle.
+  pub readonly idle: Int = 0,    // Refreshes that no new frame was wanted for.
   pub readonly late: Int = 0,    // Frames that were shown after the refresh they were planned for.
   pub readonly worst_delay: Span? = none,
   total_delay: i128 = 0,
@@ -14,7 +15,7 @@ pub type Report {
   total_response: i128 = 0,
   responses: Int = 0,
 }
-  claim 0 <= @late <= @shown and @missed >= 0
+  claim 0 <= @late <= @shown and @missed >= 0 and @idle >= 0
   claim 0 <= @total_delay <= @shown * (@worst_delay else 0)
   claim @responses >= 0 and 0 <= @total_response <= @responses * (@worst_response else 0)
 
@@ -54,6 +55,7 @@ pub fn Report.add_response(edit self, time: Span) {
 }
 
 pub fn Report.add_miss(edit self) { @missed += 1 }
+pub fn Report.add_idle(edit self) { @idle += 1 }
 
 // This is only for claims.
 pub spec fn Report.sum_of_delays(self) -> Int { @total_delay }

@@ -1,0 +1,125 @@
+// Drawing on demand. The tasks take 0.3, 3 and 0.8 ms, and the display refreshes every 10.
+import framesched { Mode }
+import ./host { Host, counts, in_ms, ns, resting, warmed_up }
+
+test "several requests at rest get one frame, just in time, and then the chain rests again" {
+  var host = resting()
+  expect host.is_resting_at(1052.0)
+  for time in [1052.0, 1053.0, 1055.0] {
+    host.request(time)
+    expect not host.scheduler.is_resting()
+  }
+
+  before = copy host.scheduler
+  expect host.scheduler.request(ns(1051.0)) fails :clock_went_back
+  expect host.scheduler == before
+
+  expect not host.is_resting_at(1059.9) and host.is_resting_at(1060.0)
+  report = host.report_at(1100.0)
+  expect host.wakeups == [1055.7, 1056.0, 1059.0] and host.screens() == [(100, 1060.0)]
+  expect in_ms(report.worst_delay) == 4.3 and host.responses() == [8.0]
+  expect counts(report) == (1, 0, 9)
+}
+
+test "a request that only just leaves time for the work starts it at once" {
+  var host = resting()
+  host.request(1055.8)
+  expect counts(host.report_at(1100.0)) == (1, 0, 9)
+  expect host.wakeups[0] == 1055.8 and host.screens() == [(100, 1060.0)]
+  expect host.responses() == [4.2]
+}
+
+test "any number of requests after a frame has begun get one more" {
+  var host = resting()
+  for time in [1052.0, 1056.5, 1058.0] { host.request(time) }
+  expect not host.is_resting_at(1060.0) and host.is_resting_at(1070.0)
+  report = host.report_at(1100.0)
+  expect host.screens() == [(100, 1060.0), (101, 1070.0)] and counts(report) == (2, 0, 8)
+  expect in_ms(report.worst_response) == 13.5 and in_ms(report.mean_response()) == 10.75
+}
+
+test "requests during an overrun build no backlog" {
+  var host = resting()
+  host.runs[1] = 20.0
+  for time in [1052.0, 1061.0, 1071.0, 1075.0] { host.request(time) }
+  host.runs[1] = 3.0
+  report = host.report_at(1100.0)
+  expect host.screens() == [(100, 1080.0), (101, 1090.0)] and host.responses() == [28.0, 29.0]
+  expect host.frames[0].is_late and counts(report) == (2, 2, 6) and report.late == 1
+}
+
+test "a frame that has begun outlasts a switch, and going to continuous isn't a request" {
+  var host = warmed_up()
+  host.set_mode(1007.0, :on_demand)
+  host.set_mode(1052.0, :continuous)
+  host.request(1083.0)
+  report = host.report_at(1100.0)
+  expect host.screens()
+    == [(100, 1010.0), (101, 1060.0), (102, 1070.0), (103, 1080.0), (104, 1090.0), (105, 1100.0)]
+  expect host.responses() == [none, none, none, none, 7.0, none] and counts(report) == (6, 0, 4)
+  expect in_ms(report.worst_response) == 7.0 and in_ms(report.mean_response()) == 7.0
+}
+
+test "a new scheduler on demand wakes nothing without a request" {
+  var host = Host()
+  host.next_refresh = 10.0
+  host.set_mode(0.0, :on_demand)
+  expect host.scheduler.is_resting()
+  expect counts(host.report_at(100.0)) == (0, 0, 9) and host.wakeups.is_empty()
+}
+
+test "a request before the first refresh waits for it" {
+  var host = Host()
+  host.next_refresh = 10.0
+  host.set_mode(0.0, :on_demand)
+  host.request(5.0)
+  expect not host.scheduler.is_resting()
+  expect counts(host.report_at(100.0)) == (1, 0, 8) and host.wakeups[0] == 10.0
+  expect host.screens() == [(0, 20.0)] and host.responses() == [15.0]
+}
+
+test "a frame that hasn't begun outlasts a switch if a request is waiting" {
+  var host = warmed_up()
+  host.request(1001.0)
+  host.set_mode(1002.0, :on_demand)
+  expect counts(host.report_at(1100.0)) == (1, 0, 9) and host.screens() == [(100, 1010.0)]
+}
+
+test "a withdrawn frame leaves its refresh free for the next" {
+  var host = resting()
+  host.request(1002.0)
+  host.run_until(1100.0)
+  expect host.screens() == [(100, 1010.0)]
+}
+
+test "a rest doesn't let the tasks run twice for a refresh that was reported early" {
+  var host = resting()
+  host.runs = [0.0, 0.0, 0.0]
+  for n in 0..20 { host.request(1001.0 + 10.0 * F64(n)) }
+
+  // The last frame is aimed at 1200, and is ready at 1199.8.
+  host.refresh(1199.85, 1199.85)
+  expect host.screens().last() == (119, 1199.85) and host.scheduler.is_resting()
+  host.request(1199.9)
+  expect host.scheduler.pick(ns(1199.9)) == :background_until(ns(1209.8))
+}
+
+test "switching to the mode in force has no effect" {
+  mode = each(Mode.all)
+  var host = warmed_up()
+  host.set_mode(1000.0, mode)
+  if each(true, false) { host.request(1001.0) }
+  time = each(1002.0, 1007.0, 1009.9)
+  host.run_until(time)
+  _ = host.scheduler.pick(ns(time))
+  before = copy host.scheduler
+  host.scheduler.set_mode(ns(time), mode)
+  expect host.scheduler == before
+}
+
+test "a switch from the past is refused, and changes nothing" {
+  var host = if each(true, false) { resting() } else { warmed_up() }
+  before = copy host.scheduler
+  expect host.scheduler.set_mode(ns(999.0), each(Mode.all)) fails :clock_went_back
+  expect host.scheduler == before
+}
