@@ -74,13 +74,15 @@ pub type Scheduler {
   pub readonly report: Report = Report(),
   mode: Mode = :continuous,
   waiting_request: Time? = none,  // The earliest that no frame has begun to serve.
+  rest_ended_at: Time? = none,  // This is kept until a refresh is stamped later, or shows a frame.
 
   frame: Size = 0,
   progress: Progress = :not_started,
   input_at: Time = 0,
   served_request: Time? = none,  // The earliest that was waiting at `input_at`.
   planned_for: Forecast = 0,
-  aim: Forecast = 0,  // This starts as `planned_for`, and moves with a miss or a new rate.
+  latest_plan: Forecast = 0,  // This starts as `planned_for`, and moves with a new rate.
+  aim: Forecast = 0,          // This moves with a miss too.
 
   // A prediction up to this time is of the last frame's refresh, or an earlier one.
   drawn_until: Int = 0,
@@ -330,12 +332,14 @@ pub fn Scheduler.refresh(edit self, now: Time, stamp: Time) -> Frame? fails Misu
   at = min(stamp, now)
   if @progress is :not_started {
     @rhythm = Rhythm(at, @period())
+    if @rest_ended_at is some(end) and at > end { @rest_ended_at = none }
     @start_frame_or_rest()
     return none
   }
 
   // No display is this fast, so the report is a repeat, or has been overtaken by a later one.
   if at - @rhythm.last_stamp < min_period / 2 { return none }
+  old_period = @period()
   @rhythm.observe(at)
 
   // A time that was predicted by the old rate no longer stands for a refresh, so it can't hold back
@@ -361,10 +365,12 @@ pub fn Scheduler.refresh(edit self, now: Time, stamp: Time) -> Frame? fails Misu
     if response_time is some(span) { @report.add_response(span) }
     @frame += 1
     @drawn_until = max(at, @aim) + half
+    @rest_ended_at = none
     @start_frame_or_rest()
     return shown
   }
 
+  @count_without_frame(at, old_period)
   if @has_new_rate() {
     @plan_frame(at + half)
   } else if is_due {
@@ -373,8 +379,22 @@ pub fn Scheduler.refresh(edit self, now: Time, stamp: Time) -> Frame? fails Misu
     @aim = @rhythm.next_after(max(now, at + half))
   }
 
-  @report.add_miss()
   none
+}
+
+// Counts a refresh that the frame in hand wasn't shown at. It's a miss, unless it came before the
+// end of a rest, or is the first one since and the frame was aimed past it.
+fn Scheduler.count_without_frame(edit self, at: Time, old_period: Period) {
+  var is_idle = false
+  if @rest_ended_at is some(end) {
+    // An overrun may have moved `aim` past this refresh before it was reported, and that's a miss.
+    // If this refresh brings a new rate, it's enough to have been aimed past it by either rate.
+    period = if @has_new_rate() { min(old_period, @period()) } else { @period() }
+    is_idle = at <= end or @latest_plan > at + period / 2
+    if at > end { @rest_ended_at = none }
+  }
+
+  if is_idle { @report.add_idle() } else { @report.add_miss() }
 }
 
 fn Scheduler.start_frame_or_rest(edit self) {
@@ -383,6 +403,7 @@ fn Scheduler.start_frame_or_rest(edit self) {
 
 // Plans a frame there and then, unless the first refresh is yet to come.
 fn Scheduler.end_rest(edit self) {
+  @rest_ended_at = @clock
   if @progress is :not_started { return }
   @start_frame()
 }
@@ -411,6 +432,7 @@ inline fn Scheduler.plan_frame(edit self, floor: Int) {
   }
 
   @aim = choose_refresh(@tasks[next_stage..], @rhythm, @clock, floor)
+  @latest_plan = @aim
 
   // While the rhythm is in doubt, no wait is safe.
   deadline = if @rhythm.uncertainty() is some(spread) { @aim - spread - @margin } else { @clock }

@@ -123,3 +123,114 @@ test "a switch from the past is refused, and changes nothing" {
   expect host.scheduler.set_mode(ns(999.0), each(Mode.all)) fails :clock_went_back
   expect host.scheduler == before
 }
+
+// Idle refreshes at the end of a rest.
+
+test "a request that's too late for the next refresh doesn't make it a miss" {
+  var host = resting()
+  host.request(1057.0)
+  report = host.report_at(1100.0)
+  expect host.wakeups[0] == 1065.7 and host.screens() == [(100, 1070.0)]
+  expect host.responses() == [13.0] and counts(report) == (1, 0, 9) and report.late == 0
+}
+
+test "a refresh that's stamped by the end of the rest is idle, though it's reported after" {
+  var host = resting()
+  host.run_until(1050.0)
+  host.next_refresh = 1080.0
+  host.request(each(1070.0, 1071.0))
+  host.refresh(1072.0, 1060.0)
+  host.refresh(1072.0, 1070.0)
+  host.next_refresh = 1080.0
+  expect counts(host.report_at(1100.0)) == (1, 0, 9) and host.screens() == [(100, 1080.0)]
+}
+
+test "a refresh that's reported late doesn't use up the one that may be passed over" {
+  var host = resting()
+  host.run_until(1040.0)
+  host.next_refresh = 1060.0
+  host.request(1057.0)
+  host.refresh(1058.0, 1050.0)
+  host.next_refresh = 1060.0
+  expect counts(host.report_at(1100.0)) == (1, 0, 9) and host.screens() == [(100, 1070.0)]
+}
+
+test "an overrun after a rest is a miss, even if the frame moves on before it's reported" {
+  var host = resting()
+  host.runs[1] = 4.1
+  host.request(1052.0)
+
+  // The last task is woken at 1060.1, and is told 1070.
+  host.refresh(1060.2, 1060.0)
+  expect counts(host.report_at(1100.0)) == (1, 1, 8) and host.screens() == [(100, 1070.0)]
+}
+
+test "a slow chain passes over only one refresh as idle, and none without a rest" {
+  var host = warmed_up()
+  host.runs[1] = 23.0
+  host.run_until(1990.0)
+  host.set_mode(1991.0, :on_demand)
+  _ = host.report_at(2100.0)
+  host.request(2101.0)
+  expect counts(host.report_at(2110.0)) == (0, 0, 1)
+  host.request(2111.0)
+  expect counts(host.report_at(2130.0)) == (1, 1, 0)
+  expect counts(host.report_at(2160.0)) == (1, 2, 0)
+}
+
+// After 1000 the display refreshes every 100, up to 3000, and then every 10.
+fn speeding_up() -> Host {
+  var host = resting()
+  host.next_refresh = 1100.0
+  host.period = 100.0
+  host.run_until(2900.0)
+  host.period = 10.0
+  host.run_until(3000.0)
+  expect host.scheduler.period() == ns(100.0)
+  host
+}
+
+test "the rate is followed at rest, and a frame is planned again when it changes" {
+  var host = speeding_up()
+  host.request(3001.0)
+  expect counts(host.scheduler.report) == (0, 0, 20)
+  host.run_until(3010.0)
+  expect counts(host.scheduler.report) == (0, 0, 21)
+  report = host.report_at(3090.0)
+  expect host.screens() == [(100, 3090.0)] and counts(report) == (1, 7, 21)
+  expect in_ms(report.worst_delay) == 4.3 and host.responses() == [89.0]
+}
+
+test "a refresh that the frame was aimed past is idle, though it brings a faster rate" {
+  var host = speeding_up()
+  host.request(3077.0)
+  expect counts(host.report_at(3090.0)) == (1, 0, 28) and host.screens() == [(100, 3090.0)]
+}
+
+test "so is one that brings a slower rate" {
+  var host = resting()
+  host.next_refresh = 1100.0
+  host.period = 100.0
+  host.request(1797.0)
+  expect counts(host.report_at(1900.0)) == (1, 0, 8) and host.screens() == [(100, 1900.0)]
+}
+
+test "a frame that's planned again before the first refresh after its rest can miss that one" {
+  var host = speeding_up()
+  host.run_until(3070.0)
+  host.next_refresh = 3090.0
+  host.request(3081.0)
+  host.runs[1] = 9.0
+  host.refresh(3082.0, 3080.0)
+  host.next_refresh = 3090.0
+  expect counts(host.report_at(3100.0)) == (1, 1, 28) and host.screens() == [(100, 3100.0)]
+}
+
+test "the very first refresh may be the first after a rest, and then the second is a miss" {
+  var host = Host()
+  host.next_refresh = 10.0
+  host.period = 2.0
+  host.set_mode(0.0, :on_demand)
+  host.request(5.0)
+  expect counts(host.report_at(12.0)) == (0, 1, 0)
+}
