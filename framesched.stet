@@ -405,6 +405,7 @@ fn Scheduler.start_frame_or_rest(edit self) {
 fn Scheduler.end_rest(edit self) {
   @rest_ended_at = @clock
   if @progress is :not_started { return }
+  @rhythm.resume(@clock)
   @start_frame()
 }
 

@@ -17,6 +17,9 @@ const strays_to_switch_if_closer = 2
 // Two periods are the same rate if they differ by no more than one part in this many, or 0.2%.
 const same_rate = 512
 
+// After a rest, a last stamp that's more than this many periods old can't vouch for the rhythm.
+const periods_until_stale = 8
+
 pub type Rhythm {
   fit: Fit,
   rival: Fit? = none,
@@ -26,6 +29,9 @@ pub type Rhythm {
   // Whether the last stamp made it take up a new rate. A jump in phase alone isn't one, and nor is
   // a difference in period that's under 0.2%, or within the stamps' noise.
   pub readonly has_new_rate: Bool = false,
+
+  // Whether a rest ended long after the last stamp, and nothing has confirmed the rhythm since.
+  pub readonly is_stale: Bool = false,
 
   // These have a bit for each of the last 8 stamps since the rhythm last held, newest lowest. A
   // stamp is a surprise unless it's the very next refresh, so a stray makes one of the good stamp
@@ -51,14 +57,20 @@ pub fn Rhythm.next_after(self, time: Int) -> Int {
   @fit.next_after(time)
 }
 
-// How much earlier than predicted a refresh may be stamped. It's none while the fit is new, or the
-// last two stamps have both surprised it.
+// How much earlier than predicted a refresh may be stamped. It's none while the fit is new or
+// stale, or the last two stamps have both surprised it.
 pub fn Rhythm.uncertainty(self) -> Size? {
   claim if result is some(spread) { spread <= 3 * max_period and spread == 3 * @fit.jitter() }
-  claim (result is none) == (@fit.stamps_seen() < 8 or @surprises % 4 == 3)
+  claim (result is none) == (@fit.stamps_seen() < 8 or @is_stale or @surprises % 4 == 3)
 
-  if not @fit.is_settled() or (@surprises & 0b11) == 0b11 { return none }
+  if not @fit.is_settled() or @is_stale or (@surprises & 0b11) == 0b11 { return none }
   3 * @fit.jitter()
+}
+
+// A resting host may have turned the display's interrupt off, so the display may have changed
+// unseen.
+pub fn Rhythm.resume(edit self, now: Time) {
+  if now - @last_stamp > periods_until_stale * @period() { @is_stale = true }
 }
 
 pub fn Rhythm.observe(edit self, stamp: Time) {
@@ -76,6 +88,7 @@ pub fn Rhythm.observe(edit self, stamp: Time) {
   verdict = @train_fit(stamp)
   @surprises = (@surprises <<% 1) | u8(verdict is not :next)
   @strays = (@strays <<% 1) | u8(verdict is :stray)
+  if verdict is not :stray { @is_stale = false }
 
   // Two stamps a period apart show that the rhythm still holds, so the surprises before them are
   // forgotten. A rival that began with those would mix this rhythm up with any that follows.
@@ -101,6 +114,7 @@ pub fn Rhythm.observe(edit self, stamp: Time) {
     @has_new_rate =
       (rival.period() - old_period).abs() > max(old_period / same_rate, 3 * rival.jitter())
     @fit = rival
+    @is_stale = false
     @surprises = 0
     @strays = 0
   }

@@ -234,3 +234,65 @@ test "the very first refresh may be the first after a rest, and then the second 
   host.request(5.0)
   expect counts(host.report_at(12.0)) == (0, 1, 0)
 }
+
+// A host that turns the display's interrupt off.
+
+// No refresh is reported between 1000 and `time`.
+fn asleep_until(time: F64) -> Host {
+  var host = resting()
+  host.next_refresh = time
+  host
+}
+
+test "after a long sleep the tasks start at once, until a stamp falls on a predicted refresh" {
+  var host = asleep_until(6060.0)
+  host.request(6052.0)
+  host.request(6062.0)
+  host.run_until(6100.0)
+  expect host.wakeups == [6052.0, 6052.3, 6055.3, 6065.7, 6066.0, 6069.0]
+  expect host.screens() == [(100, 6060.0), (101, 6070.0)]
+  expect in_ms(host.frames[0].shown_at - host.frames[0].input_at) == 8.0
+}
+
+test "a display that wakes with a new phase gets every frame, and just in time once it's taken up" {
+  var host = asleep_until(6057.0)
+  host.set_mode(6052.0, :continuous)
+  if each(true, false) {
+    host.request(6052.0)
+    host.request(6062.0)
+  }
+
+  expect counts(host.report_at(6127.0)) == (8, 0, 0)
+  report = host.report_at(6227.0)
+  expect counts(report) == (10, 0, 0) and in_ms(report.worst_delay) == 4.3
+}
+
+test "the rhythm is only in doubt if the last stamp is over 8 periods old" {
+  var host = asleep_until(1090.0)
+  (time, first_wakeup) = each((1080.0, 1085.7), (1080.000001, 1080.000001))
+  host.request(time)
+  host.run_until(1090.0)
+  expect host.wakeups[0] == first_wakeup and host.screens() == [(100, 1090.0)]
+}
+
+test "the doubt outlasts a stray stamp and another rest" {
+  var host = asleep_until(6057.0)
+  host.request(6052.0)
+  expect host.is_resting_at(6058.0)
+  host.request(6058.0)
+  expect counts(host.report_at(6067.0)) == (2, 0, 0) and host.wakeups[3] == 6058.0
+}
+
+test "a frame that was planned in doubt keeps its wakeups when the doubt ends" {
+  var host = asleep_until(6060.0)
+  host.request(6059.9)
+  expect counts(host.report_at(6070.0)) == (1, 0, 1) and host.wakeups == [6059.9, 6060.2, 6063.2]
+}
+
+test "a sleep puts nothing in doubt for a chain that never rested" {
+  var host = warmed_up()
+  host.next_refresh = 6057.0
+  host.request(6052.0)
+  host.run_until(6066.0)
+  expect host.wakeups[3] == 6065.7
+}
