@@ -94,4 +94,5 @@ These are the rest.
   followed a gap. 2 strays will do if it has fitted 16 stamps with under half the old mean error.
   Once the fit accepts a stamp that's a period after the last, to 0.2%, the count starts again.
 - A simulated machine that's given another scheduler or display goes on from the latest of their
-  times, and runs the task that the scheduler is waiting for.
+  times, and runs the task that the scheduler is waiting for. It acts at once on a plan that changed
+  between runs.

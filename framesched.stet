@@ -131,6 +131,11 @@ internal fn Scheduler.running_stage(self) -> Stage? {
   if @progress is :running(stage, _) { stage } else { none }
 }
 
+// When the next task is to be woken, if the chain is waiting for that.
+internal fn Scheduler.next_due(self) -> Int? {
+  if @progress is :waiting(stage, since) { max(@tasks[stage].wake_at, since) } else { none }
+}
+
 // Returns the report, and starts a new one.
 pub fn Scheduler.take_report(edit self) -> Report {
   claim result == old @report and identical(self, Scheduler { ..old self, report: Report() })

@@ -16,6 +16,7 @@ pub type Event = woke(Time, Wakeup) | finished(Time, Stage) | refreshed(Refresh,
 type Activity = background(Time?) | task(Stage, Time)
 
 // The public fields can be changed between runs, though there has to be a workload for each stage.
+// To draw on demand, call `set_mode` on the scheduler, with the machine's `now`.
 pub type Machine {
   pub scheduler: Scheduler,
   pub display: Display,
@@ -25,6 +26,8 @@ pub type Machine {
   pub readonly now: Time = 0,
   pub readonly background_time: Span = 0,
   activity: Activity = :background(none),
+  timer_set_for: Int? = none,  // The scheduler's time, which has no `preempt_delay` in it.
+  requests: Heap<Time> = Heap(),
   rng: random.Rng,
 }
 
@@ -38,13 +41,26 @@ pub fn Machine.new(
   Machine { scheduler, display: Display(panel, seed), workloads, rng: random.stream(seed, 1) }
 }
 
+// Has a frame requested when a run reaches `time`, or as the next run starts if that has passed.
+// Times may be given in any order.
+pub fn Machine.request_at(edit self, time: Time) { @requests.push(time, is_earlier) }
+
+fn is_earlier(a: Time, b: Time) -> Bool { a < b }
+
 // Runs for a number of refreshes, and tells `watch` of all that happens.
 pub fn Machine.run(edit self, refreshes: Size, watch: fn(Event)) {
   @catch_up()
   for _ in 0..refreshes {
     refresh = @display.next()
-    while @activity_ends_at() is some(time) and time <= refresh.reported_at {
+    while @next_call_at() is some(time) and time <= refresh.reported_at {
       @advance_to(time)
+      if @requests.peek() is some(first) and first <= @now {
+        @requests.pop(is_earlier)
+        @scheduler.request(@now) catch _ { panic("time only goes forward") }
+        @check_timer()
+        continue
+      }
+
       if @activity is :task(stage, _) {
         @scheduler.finish(@now, stage) catch _ { panic("the machine runs the task that was woken") }
         watch(:finished(@now, stage))
@@ -76,6 +92,23 @@ fn Machine.catch_up(edit self) {
     (:task(_, _), none) => @activity = :background(none)
     (:background(_), none) => {}
   }
+
+  @check_timer()
+}
+
+// If a switch or a request has changed the scheduler's plan, it's asked again at once. Otherwise
+// the timer stands, with the delay that was drawn for it.
+fn Machine.check_timer(edit self) {
+  if @activity is :background(_) and @timer_set_for != @scheduler.next_due() {
+    @activity = :background(@now)
+  }
+}
+
+// When the next request is to be made, or the activity ends if that's sooner.
+fn Machine.next_call_at(self) -> Time? {
+  request = @requests.peek() else return @activity_ends_at()
+  time = max(request, @now)
+  min(time, @activity_ends_at() else time)
 }
 
 // If `catch_up` has passed over the end, it's now.
@@ -98,6 +131,7 @@ fn Machine.advance_to(edit self, time: Time) {
 // Does what the scheduler says, and returns the wakeup if there was one.
 fn Machine.reschedule(edit self) -> Wakeup? {
   pick = @scheduler.pick(@now) catch _ { panic("time only goes forward") }
+  @timer_set_for = @scheduler.next_due()
   match pick {
     :wake(wakeup) => {
       @start_task(wakeup.stage)

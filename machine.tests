@@ -516,3 +516,102 @@ test "a machine settles on whatever display and scheduler it's given between run
   totals = machine.measure(20)
   expect totals.shown == 20 and totals.worst_delay is some(delay) and delay < 4400 * us
 }
+
+// Drawing on demand.
+
+// It has drawn continuously at 100 Hz, and switched to on demand at 1000 ms.
+fn resting_machine() -> Machine {
+  var machine = Machine(Scheduler(3, 10 * ms), Panel { period: 10 * ms }, exact_chain())
+  _ = machine.measure(100)
+  machine.scheduler.set_mode(machine.now, :on_demand)
+  machine
+}
+
+test "a machine makes the requests that it's given, in any order, and rests between them" {
+  var machine = resting_machine()
+  for time in [1058 * ms, 1052 * ms, 1_056_500 * us, 1052 * ms, 2000 * ms] {
+    machine.request_at(time)
+  }
+
+  before = machine.background_time
+  totals = machine.measure(10)
+  expect (totals.shown, totals.missed, totals.idle) == (2, 0, 8)
+  expect totals.worst_response == 13_500 * us and totals.mean_response() == 10_750 * us
+  expect machine.background_time - before == 100 * ms - 8200 * us
+
+  // The last one is kept for a later run.
+  expect machine.measure(100).shown == 1
+}
+
+test "a request at the moment of a wakeup is served by that frame" {
+  var machine = resting_machine()
+  machine.request_at(1052 * ms)
+  machine.request_at(1_055_700 * us)
+  expect machine.measure(10).shown == 1
+}
+
+test "a request whose time has passed is made as the next run starts" {
+  var machine = resting_machine()
+  machine.request_at(0)
+  expect machine.measure(1).worst_response == 10 * ms
+}
+
+test "a machine acts on a switch or a request that was made between runs" {
+  var machine = resting_machine()
+  expect machine.measure(5).idle == 5
+  if each(true, false) {
+    machine.scheduler.set_mode(machine.now, :continuous)
+  } else {
+    machine.scheduler.request(machine.now)
+  }
+
+  expect machine.measure(1).worst_delay == 4300 * us
+}
+
+// Up to one request for each refresh, at any moments in the next `refreshes`.
+fn Machine.request_at_random(edit self, edit rng: random.Rng, refreshes: Int) -> List<Time> {
+  span = refreshes * @display.panel.period
+  times = List.filled_by(rng.between(0, refreshes), _ => Time(@now + rng.below(span)))
+  for time in times { @request_at(time) }
+  times
+}
+
+test "requests change no wakeup and no frame of a chain that draws continuously" (seed: u32) {
+  var rng = random.new(seed)
+  panel = Panel { period: rng.between(3 * ms, 30 * ms), noise: 200 * us, lost: 50, strays: 50 }
+  var machine = machine_for(panel, drag, seed)
+  var left_alone = copy machine
+  _ = machine.request_at_random(edit rng, 100)
+  events = machine.record(100).map(event => match event {
+    :refreshed(refresh, some(frame)) =>
+      Event.refreshed(refresh, Frame { ..frame, response_time: none })
+    else => event
+  })
+
+  expect events == left_alone.record(100)
+}
+
+test "on demand, each request is served by the next frame to begin, and no other is drawn" (
+  seed: u32,
+) {
+  var rng = random.new(seed)
+  period = rng.between(3 * ms, 30 * ms)
+  panel = Panel { period, noise: rng.below(period / 20), report_delay: rng.below(period / 4) }
+  var machine = Machine(Scheduler(3, period), Panel { ..panel, lost: rng.below(50) }, drag, seed)
+  machine.preempt_delay = rng.below(period / 10)
+  machine.scheduler.set_mode(0, :on_demand)
+  var unserved = machine.request_at_random(edit rng, 200).sorted(), earliest = 0
+  for event in machine.record(240) {
+    if event is :woke(now, wakeup) and wakeup.stage == 0 {
+      expect unserved.first() is some(time) and time <= now
+      earliest = unserved[0]
+      unserved.retain(time => time > now)
+    }
+
+    if event is :refreshed(_, some(frame)) {
+      expect frame.response_time == frame.shown_at - earliest
+    }
+  }
+
+  expect unserved.is_empty() and machine.scheduler.is_resting()
+}
