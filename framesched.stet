@@ -96,6 +96,8 @@ pub type Scheduler {
 
   claim @input_at <= @clock
   claim (@waiting_request else 0) <= @clock and (@served_request else 0) <= @input_at
+  claim @rhythm.last_stamp <= @clock and @drawn_until <= @clock + max_period
+  claim if @progress is :not_started { @drawn_until == 0 }
 
 // Makes a scheduler for a chain of `stages` tasks. `period` is only a first guess, such as the
 // display mode's. Frames are planned to finish `margin` before their refresh, on top of what's
@@ -145,6 +147,18 @@ pub fn Scheduler.take_report(edit self) -> Report {
 
 // Asks for a frame. The next one to begin serves every request that's waiting.
 pub fn Scheduler.request(edit self, now: Time) fails Misuse {
+  claim never allocates
+  claim terminates
+  claim fails == (now < old @clock)
+  claim if fails { identical(self, old self) } else { @clock == now }
+  claim if succeeds {
+    @waiting_request == (old @waiting_request else now) and @mode == old @mode
+  }
+
+  claim if succeeds {
+    if (old self).is_resting() { @ends_rest(old self) } else { @keeps_plan(old self) }
+  }
+
   if now < @clock { fail :clock_went_back }
   @clock = now
   if @is_resting() { @end_rest() }
@@ -153,6 +167,21 @@ pub fn Scheduler.request(edit self, now: Time) fails Misuse {
 
 // Switches between drawing continuously and on demand. A frame that has begun is always finished.
 pub fn Scheduler.set_mode(edit self, now: Time, mode: Mode) fails Misuse {
+  claim never allocates
+  claim terminates
+  claim fails == (now < old @clock)
+  claim if fails { identical(self, old self) } else { @clock == now }
+  claim if succeeds { @waiting_request == old @waiting_request and @mode == mode }
+  claim if succeeds {
+    if mode is :continuous and (old self).is_resting() {
+      @ends_rest(old self)
+    } else if mode is :on_demand and old @progress is :waiting(0, _) and @waiting_request is none {
+      identical(self, Scheduler { ..old self, clock: now, mode, progress: :resting })
+    } else {
+      @keeps_plan(old self)
+    }
+  }
+
   if now < @clock { fail :clock_went_back }
   @clock = now
   if mode is :continuous and @is_resting() { @end_rest() }
@@ -256,6 +285,7 @@ pub fn Scheduler.refresh(edit self, now: Time, stamp: Time) -> Frame? fails Misu
   spec time = min(stamp, now)
   spec is_first = old @progress is :not_started
   spec is_new = not is_first and time >= old @rhythm.last_stamp + min_period / 2
+  spec is_wanted = old @mode is :continuous or old @waiting_request is not none
 
   claim never allocates
   claim terminates
@@ -269,6 +299,16 @@ pub fn Scheduler.refresh(edit self, now: Time, stamp: Time) -> Frame? fails Misu
     if is_new { @rhythm.can_follow(old @rhythm, time) } else { @rhythm == old @rhythm }
   }
 
+  // An exact fit stays so, which is what proofs/steady.stet rests on.
+  claim if succeeds and is_new {
+    before = old @rhythm
+    @rhythm.last_stamp == time
+      and @rhythm.guessed_period() == before.guessed_period()
+      and if before.current_fit().is_exact() and before.period() == before.guessed_period() {
+        @rhythm.keeps_exact(before, time)
+      }
+  }
+
   // A finished frame isn't held past the refresh that it's aimed at, or that brings a new rate.
   claim if succeeds and is_new and old @progress is :ready(finished_at) {
     if time >= finished_at and (time + @period() / 2 >= old @aim or @has_new_rate()) {
@@ -280,11 +320,11 @@ pub fn Scheduler.refresh(edit self, now: Time, stamp: Time) -> Frame? fails Misu
   claim if succeeds and result is not none { old @aim <= time + @period() / 2 or @has_new_rate() }
 
   // Whether this one was hit or missed, the chain is left aiming at a later refresh.
-  claim if succeeds and is_new { @aim > time + @period() / 2 }
+  claim if succeeds and is_new and @progress is not :resting { @aim > time + @period() / 2 }
 
   // A frame that's planned now gets the first refresh that its remaining work allows, other than
   // this one and the one that the frame before was aimed at. One that misses gets the very next.
-  claim if succeeds {
+  claim if succeeds and @progress is not :resting {
     half = @period() / 2
     @aim
       == if is_first or (is_new and @has_new_rate()) {
@@ -298,14 +338,17 @@ pub fn Scheduler.refresh(edit self, now: Time, stamp: Time) -> Frame? fails Misu
       }
   }
 
+  claim if succeeds and @progress is :resting and not @has_new_rate() { @aim == old @aim }
+
   // A new rate leaves the chain aiming at one of the next few refreshes, whatever the old one was.
-  claim if succeeds and is_new and @has_new_rate() {
+  claim if succeeds and is_new and @has_new_rate() and @progress is not :resting {
     @aim <= now + max_refreshes_ahead * @period() + 1
   }
 
   // A frame's wakeups are planned when it starts, and again only for a new rate.
   claim if succeeds {
-    if is_first or result is not none or (is_new and @has_new_rate()) {
+    is_planned = is_first or result is not none or (is_new and @has_new_rate())
+    if is_planned and @progress is not :resting {
       @is_planned_at(now)
     } else {
       @tasks == old @tasks
@@ -322,12 +365,33 @@ pub fn Scheduler.refresh(edit self, now: Time, stamp: Time) -> Frame? fails Misu
     frame.shown_at == time and frame.is_late == (time - old @planned_for > @period() / 2)
   }
 
-  claim if succeeds and (is_first or result is not none) { @planned_for == @aim }
+  // The next frame is planned at once if it's wanted, and otherwise the chain rests.
+  claim if succeeds and (is_first or result is not none) {
+    if is_wanted {
+      @progress == :waiting(0, now) and @planned_for == @aim
+    } else {
+      @progress is :resting
+    }
+  }
+
+  // A frame that's planned after a rest is held back by the last one only while the rate stays.
+  claim if succeeds {
+    has_new_rate = is_new and @has_new_rate()
+    @drawn_until
+      == if result is not none {
+        (if has_new_rate { time } else { max(time, old @aim) }) + @period() / 2
+      } else if has_new_rate {
+        0
+      } else {
+        old @drawn_until
+      }
+  }
 
   // Each new refresh is counted once.
   claim if succeeds {
     @report.shown == old @report.shown + Int(result is not none)
-      and @report.missed == old @report.missed + Int(is_new and result is none)
+      and @report.missed + @report.idle
+        == old @report.missed + old @report.idle + Int(is_new and result is none)
   }
 
   if now < @clock { fail :clock_went_back }
@@ -460,6 +524,38 @@ spec fn Scheduler.is_planned_at(self, now: Int) -> Bool {
   }
 }
 
+// Whether a rest has just ended. If the first refresh has come, the next frame is planned from now,
+// for a later refresh than the last one reported and the last frame's.
+spec fn Scheduler.ends_rest(self, before: Scheduler) -> Bool {
+  floor = max(@rhythm.last_stamp + @period() / 2, @drawn_until)
+  @rest_ended_at == @clock
+    and @frame == before.frame
+    and @report == before.report
+    and @margin == before.margin
+    and @drawn_until == before.drawn_until
+    and @tasks.size == before.tasks.size
+    and every i, task in @tasks { task.history == before.tasks[i].history }
+    and if before.progress is :not_started {
+      @progress is :not_started
+    } else {
+      @progress == :waiting(0, @clock)
+        and @rhythm.resumes(before.rhythm, @clock)
+        and @aim == @first_in_reach(@clock, floor)
+        and @planned_for == @aim
+        and @is_planned_at(@clock)
+    }
+}
+
+// Whether nothing has changed but the clock, the mode and the waiting request.
+spec fn Scheduler.keeps_plan(self, before: Scheduler) -> Bool {
+  identical(self, Scheduler {
+    ..before,
+    clock: @clock,
+    mode: @mode,
+    waiting_request: @waiting_request,
+  })
+}
+
 // The first refresh after `floor` that the tasks yet to be woken have time for.
 spec fn Scheduler.first_in_reach(self, now: Int, floor: Int) -> Int {
   first_in_reach(@tasks[@stages_woken()..], @rhythm, now, floor)
@@ -472,6 +568,7 @@ internal spec fn Scheduler.aimed_at(self) -> Int { @aim }
 internal spec fn Scheduler.first_planned_for(self) -> Int { @planned_for }
 internal spec fn Scheduler.input_read_at(self) -> Int { @input_at }
 internal spec fn Scheduler.has_started(self) -> Bool { @progress is not :not_started }
+internal spec fn Scheduler.has_frame(self) -> Bool { @progress is not :not_started | :resting }
 internal spec fn Scheduler.stages(self) -> Int { @tasks.size }
 internal spec fn Scheduler.frame_number(self) -> Int { @frame }
 
@@ -498,6 +595,24 @@ internal spec fn Scheduler.is_after(self, time: Int) -> Bool {
   time <= @rhythm.last_stamp and time <= @clock and (@stages_woken() == 0 or time <= @input_at)
 }
 
+// Whether the next task to be woken will be told `time` or later, short of a new rate. A frame that
+// hasn't begun may yet be withdrawn, and planned again.
 internal spec fn Scheduler.aims_from(self, time: Int) -> Bool {
-  @progress is not :not_started and @aim >= time
+  @progress is not :not_started
+    and (@progress is :resting or @aim >= time)
+    and (@stages_woken() > 0 or @drawn_until + 1 >= time)
 }
+
+// Whether it has this mode and earliest waiting request, and waits to begin a frame only if they
+// call for one, and rests only if they don't.
+internal spec fn Scheduler.follows_demand(self, mode: Mode, request: Time?) -> Bool {
+  is_wanted = mode is :continuous or request is not none
+  @mode == mode
+    and @waiting_request == request
+    and (@progress is not :resting or not is_wanted)
+    and (@progress is not :waiting(0, _) or is_wanted)
+}
+
+internal spec fn Scheduler.earliest_served(self) -> Time? { @served_request }
+internal spec fn Scheduler.end_of_rest(self) -> Time? { @rest_ended_at }
+internal spec fn Scheduler.last_planned_for(self) -> Int { @latest_plan }

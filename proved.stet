@@ -1,11 +1,17 @@
 // The spec's rules, proved for any series of calls. The package's users can't import this file.
-part proofs/steady
+part proofs/on_demand, proofs/steady
 
 import ./core/history { History, is_budget_for }
-import ./core/rhythm { is_subset, shift_in, shifting_keeps_subsets }
-import ./framesched { Frame, Period, Report, Scheduler, Span, Stage, Time }
+import ./core/rhythm { Rhythm, is_subset, shift_in, shifting_keeps_subsets }
+import ./framesched { Frame, Mode, Period, Report, Scheduler, Span, Stage, Time }
 
-pub type Call = pick(Time) | finish(Time, Stage) | refresh(Time, Time) | take_report
+pub type Call =
+  | pick(Time)
+  | finish(Time, Stage)
+  | refresh(Time, Time)
+  | request(Time)
+  | set_mode(Time, Mode)
+  | take_report
 
 // What a host can tell from its own calls and their answers.
 data Seen {
@@ -24,7 +30,7 @@ data Seen {
 }
 
 fn refreshes_counted(scheduler: Scheduler) -> Int {
-  scheduler.report.shown + scheduler.report.missed
+  scheduler.report.shown + scheduler.report.missed + scheduler.report.idle
 }
 
 // Plays a host that makes any calls at any times, and returns false if it sees a rule broken. It
@@ -78,6 +84,8 @@ pub fn keeps_the_rules(
         seen.finished += 1
         seen.finished_at = now
       }
+      :request(now) => scheduler.request(now) catch _ { continue }
+      :set_mode(now, mode) => scheduler.set_mode(now, mode) catch _ { continue }
       :take_report => _ = scheduler.take_report()
       :refresh(now, stamp) => {
         old_period = scheduler.period()
@@ -132,6 +140,8 @@ pub fn finds_only_real_rates(
     match call {
       :pick(now) => _ = scheduler.pick(now) catch _ { continue }
       :finish(now, stage) => scheduler.finish(now, stage) catch _ { continue }
+      :request(now) => scheduler.request(now) catch _ { continue }
+      :set_mode(now, mode) => scheduler.set_mode(now, mode) catch _ { continue }
       :take_report => _ = scheduler.take_report()
       :refresh(now, stamp) => {
         spec before = scheduler.display_rhythm()
@@ -160,7 +170,8 @@ pub fn finds_only_real_rates(
   proof_only(is_kept)
 }
 
-// The same host, keeping its own record of each frame and each miss since it last took the report.
+// The same host, keeping its own record of each frame and each refresh without one since it last
+// took the report. `misses_only_what_was_wanted` says which of those are missed, and which idle.
 pub fn reports_what_happened(
   stages: Size,
   period: Period,
@@ -172,15 +183,16 @@ pub fn reports_what_happened(
   claim result
 
   var scheduler = Scheduler(stages, period, margin)
-  var last_refresh: Time? = none, input_at = 0, delays = List<Int>(), missed = 0, late = 0
+  var last_refresh: Time? = none, input_at = 0, delays = List<Int>(), repeats = 0, late = 0
   spec var is_kept = true
   spec var first_plan = 0
   for call in calls {
     // After each call, the report agrees with the host's own record.
-    invariant is_kept and sums_up(scheduler.report, delays, missed, late)
+    invariant is_kept and sums_up(scheduler.report, delays, repeats, late)
     invariant scheduler.has_started() == (last_refresh is not none)
     invariant if last_refresh is some(time) {
-      scheduler.display_rhythm().last_stamp == time and scheduler.first_planned_for() == first_plan
+      scheduler.display_rhythm().last_stamp == time
+        and (not scheduler.has_frame() or scheduler.first_planned_for() == first_plan)
     }
 
     invariant if scheduler.stages_woken() > 0 { scheduler.input_read_at() == input_at }
@@ -191,11 +203,21 @@ pub fn reports_what_happened(
         if answer is :wake(wakeup) and wakeup.stage == 0 { input_at = now }
       }
       :finish(now, stage) => scheduler.finish(now, stage) catch _ { continue }
+      :request(now) => {
+        was_resting = scheduler.is_resting()
+        scheduler.request(now) catch _ { continue }
+        spec first_plan = if was_resting { scheduler.aimed_at() } else { first_plan }
+      }
+      :set_mode(now, mode) => {
+        ends_rest = scheduler.is_resting() and mode is :continuous
+        scheduler.set_mode(now, mode) catch _ { continue }
+        spec first_plan = if ends_rest { scheduler.aimed_at() } else { first_plan }
+      }
       :take_report => {
         report = scheduler.take_report()
-        spec is_kept = is_kept and sums_up(report, delays, missed, late)
+        spec is_kept = is_kept and sums_up(report, delays, repeats, late)
         delays.clear()
-        missed = 0
+        repeats = 0
         late = 0
       }
       :refresh(now, stamp) => {
@@ -213,7 +235,7 @@ pub fn reports_what_happened(
           late += Int(frame.is_late)
         } else if last_refresh is some(last) {
           if time - last < 50_000 { continue }
-          missed += 1
+          repeats += 1
         } else {
           spec first_plan = scheduler.aimed_at()
         }
@@ -223,13 +245,13 @@ pub fn reports_what_happened(
     }
   }
 
-  proof_only(is_kept and sums_up(scheduler.report, delays, missed, late))
+  proof_only(is_kept and sums_up(scheduler.report, delays, repeats, late))
 }
 
 // `mean_delay` has its own claim, that it's the sum over the count.
-spec fn sums_up(report: Report, delays: [Int], missed: Int, late: Int) -> Bool {
+spec fn sums_up(report: Report, delays: [Int], repeats: Int, late: Int) -> Bool {
   report.shown == delays.size
-    and report.missed == missed
+    and report.missed + report.idle == repeats
     and report.late == late
     and report.sum_of_delays() == delays.sum()
     and if report.worst_delay is some(worst) {

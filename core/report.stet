@@ -57,5 +57,7 @@ pub fn Report.add_response(edit self, time: Span) {
 pub fn Report.add_miss(edit self) { @missed += 1 }
 pub fn Report.add_idle(edit self) { @idle += 1 }
 
-// This is only for claims.
+// These are only for claims.
 pub spec fn Report.sum_of_delays(self) -> Int { @total_delay }
+pub spec fn Report.sum_of_responses(self) -> Int { @total_response }
+pub spec fn Report.count_of_responses(self) -> Int { @responses }

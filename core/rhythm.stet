@@ -70,12 +70,20 @@ pub fn Rhythm.uncertainty(self) -> Size? {
 // A resting host may have turned the display's interrupt off, so the display may have changed
 // unseen.
 pub fn Rhythm.resume(edit self, now: Time) {
+  claim @resumes(old self, now)
+
   if now - @last_stamp > periods_until_stale * @period() { @is_stale = true }
 }
 
 pub fn Rhythm.observe(edit self, stamp: Time) {
   claim @last_stamp == stamp
   claim @can_follow(old self, stamp)
+
+  // A stamp never makes it stale. An expected one, or a new rate, ends that.
+  claim if @is_stale {
+    old @is_stale and not (old self).expects(stamp) and not @has_new_rate
+  }
+
   claim if (old @fit).is_exact() and (old self).period() == old @first_guess {
     @keeps_exact(old self, stamp)
   }
@@ -165,8 +173,14 @@ pub spec fn Rhythm.can_follow(self, before: Rhythm, stamp: Int) -> Bool {
     }
 }
 
+// The end of a rest makes it stale if the last stamp is over 8 periods old, and does nothing else.
+pub spec fn Rhythm.resumes(self, before: Rhythm, now: Int) -> Bool {
+  self == Rhythm { ..before, is_stale: @is_stale }
+    and @is_stale == (before.is_stale or now - before.last_stamp > 8 * before.period())
+}
+
 // An exact fit that has the first guess's period stays so, through a few stray or lost stamps.
-spec fn Rhythm.keeps_exact(self, before: Rhythm, stamp: Int) -> Bool {
+pub spec fn Rhythm.keeps_exact(self, before: Rhythm, stamp: Int) -> Bool {
   period = before.period()
   elapsed = stamp - before.fit.exact_stamp()
   is_true = elapsed.floor_mod(period) == 0

@@ -70,6 +70,14 @@ pub fn wakes_once_for_a_true_refresh(
         woken_for = wakeup.refresh_at
       }
       :finish(now, stage) => scheduler.finish(now, stage) catch _ { continue }
+      :request(now) => {
+        scheduler.request(now) catch _ { continue }
+        proof predicts_true_refreshes(scheduler, display)
+      }
+      :set_mode(now, mode) => {
+        scheduler.set_mode(now, mode) catch _ { continue }
+        proof predicts_true_refreshes(scheduler, display)
+      }
       :take_report => _ = scheduler.take_report()
       :refresh(now, stamp) => {
         spec old_aim = scheduler.aimed_at()
@@ -77,11 +85,9 @@ pub fn wakes_once_for_a_true_refresh(
         _ = scheduler.refresh(now, stamp) catch _ { continue }
         spec before = display
         if not display.hear(min(stamp, now)) { return true }
-        proof has_no_more_bits(rhythm.recent_strays(), before.strays)
-        proof has_no_more_bits(rhythm.recent_surprises(), before.breaks)
 
         // The fit is still exact, and remembers no odd stamp that the display didn't give.
-        prove is_locked(scheduler, display)
+        proof stays_locked(rhythm, scheduler.display_rhythm(), before, display, min(stamp, now))
         proof predicts_true_refreshes(scheduler, display)
         proof has_the_same_refreshes(before, display, old_aim)
         if scheduler.has_new_rate() or scheduler.period() != period { return false }
@@ -98,6 +104,45 @@ proof fn predicts_true_refreshes(scheduler: Scheduler, display: Steady) {
   claim every time: Int {
     display.is_true_refresh(scheduler.display_rhythm().first_after(time))
   }
+}
+
+// One stamp that `hear` accepts keeps the rhythm locked to the display.
+proof fn stays_locked(
+  old_rhythm: Rhythm,
+  rhythm: Rhythm,
+  before: Steady,
+  after: Steady,
+  stamp: Time,
+) {
+  require is_rhythm_locked(old_rhythm, before), after.has_heard(before, stamp)
+  require if stamp - before.last_stamp < 50_000 {
+    rhythm == old_rhythm
+  } else {
+    rhythm.last_stamp == stamp
+      and rhythm.guessed_period() == old_rhythm.guessed_period()
+      and rhythm.keeps_exact(old_rhythm, stamp)
+  }
+
+  claim is_rhythm_locked(rhythm, after)
+
+  if stamp - before.last_stamp >= 50_000 {
+    elapsed = stamp - before.last_true
+    is_stray = elapsed.floor_mod(before.period) != 0
+    is_break = elapsed != before.period
+    has_no_more_bits(old_rhythm.recent_strays(), before.strays)
+    has_no_more_bits(old_rhythm.recent_surprises(), before.breaks)
+    shifting_keeps_subsets(old_rhythm.recent_strays(), before.strays, is_stray)
+    shifting_keeps_subsets(old_rhythm.recent_surprises(), before.breaks, is_break)
+    prove after.strays == shift_in(before.strays, is_stray)
+    prove after.breaks == shift_in(before.breaks, is_break)
+    prove is_subset(rhythm.recent_strays(), shift_in(old_rhythm.recent_strays(), is_stray))
+    prove is_subset(rhythm.recent_surprises(), shift_in(old_rhythm.recent_surprises(), is_break))
+  }
+}
+
+spec fn Steady.has_heard(self, before: Steady, stamp: Time) -> Bool {
+  var display = before
+  display.hear(stamp) and display == self
 }
 
 proof fn has_no_more_bits(a: u8, b: u8) {
@@ -119,10 +164,12 @@ proof fn has_the_same_refreshes(before: Steady, after: Steady, time: Int) {
 }
 
 spec fn is_locked(scheduler: Scheduler, display: Steady) -> Bool {
-  rhythm = scheduler.display_rhythm()
+  scheduler.has_started() and is_rhythm_locked(scheduler.display_rhythm(), display)
+}
+
+spec fn is_rhythm_locked(rhythm: Rhythm, display: Steady) -> Bool {
   fit = rhythm.current_fit()
-  scheduler.has_started()
-    and not rhythm.has_new_rate
+  not rhythm.has_new_rate
     and fit.is_exact()
     and fit.period() == display.period
     and rhythm.guessed_period() == display.period
