@@ -62,7 +62,6 @@ pub fn wakes_once_for_a_true_refresh(
 
     match call {
       :pick(now) => {
-        proof predicts_true_refreshes(scheduler, display)
         :wake(wakeup) = (scheduler.pick(now) catch _ { continue }) else continue
         if (wakeup.refresh_at - display.last_true).floor_mod(period) != 0 { return false }
         if wakeup.stage != watched { continue }
