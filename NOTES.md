@@ -1,6 +1,14 @@
 # Notes
 
 ## Open questions about the spec
+- **Should stamps from either side of a rest count toward a new rate?** They do, since the rate is
+  to be followed at rest. But if the host turns the interrupt off, 8 evenly spaced frames, as for a
+  blinking cursor, look just like a slow display. The next request out of step then waits 9
+  refreshes, as in any change of rate. Telling the two apart would need the host to say when the
+  interrupt is off.
+- **Should a stray stamp that ends a long silence put the rhythm in doubt?** The ticket only looks
+  at the last stamp's age, so it doesn't. A request just after such a stamp is planned by the old
+  phase, and can miss one refresh.
 - **May a change of 0.6% to 0.67% pass for drift too?** The owner allowed 0.6%, which was measured
   too low. A little more can pass today, if the old rate has had only 8 or 9 refreshes and the first
   new one is close to an old one. The drawn test of changes allows just 0.6%, so a very long search

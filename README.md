@@ -46,9 +46,12 @@ The delay falls from 16.7 ms to 3.2 ms once each task has run 16 times.
 | `Scheduler(stages, period, margin)` | Once. `period` is a first guess. `margin` is extra slack, 0.2 ms by default. |
 | `refresh(now, stamp)` | Once at each refresh. It returns the frame to show, if there is one. |
 | `finish(now, stage)` | When the task that was woken has done its part. |
-| `pick(now)` | After either of those, and when the timer fires. It says what should run. |
-| `report`, `take_report()` | For `shown`, `missed`, `late`, `worst_delay` and `mean_delay()`. Taking it starts a new one. |
+| `request(now)` | When there's something new to show. |
+| `set_mode(now, mode)` | To draw `:on_demand`, or go back to `:continuous`, which is the default. |
+| `pick(now)` | After any of those, and when the timer fires. It says what should run. |
+| `report`, `take_report()` | For `shown`, `missed`, `idle`, `late`, `worst_delay`, `mean_delay()`, `worst_response` and `mean_response()`. Taking it starts a new one. |
 | `period()` | For the fitted period. |
+| `is_resting()` | To learn whether the display's interrupt may be turned off. |
 
 A call fails, and changes nothing, if `now` goes backward or the task that finishes isn't running.
 
@@ -71,12 +74,67 @@ One row for each refresh: . background, i input, D drawing, c composing
 That miss is the price of waking late: no history foretells a lone spike. A larger margin trades
 delay for fewer of them. bench/main.stet runs a day at 240 Hz in about 2 s, or 100 ns a frame.
 
+## Drawing on demand
+Under a still screen, the chain can rest until a frame is requested. Here the simulated machine
+makes the requests. A real host calls `request(now)`, and then `pick(now)`.
+
+```stet
+import local/framesched { Scheduler }
+import local/framesched/display { Panel }
+import local/framesched/machine { Machine, Workload }
+
+const ms = 1_000_000
+
+fn main() {
+  var machine =
+    Machine(Scheduler(1, 10 * ms), Panel { period: 10 * ms }, [Workload { least: 4 * ms }])
+  machine.run(100, _ => {})  // It draws continuously for a second.
+  _ = machine.scheduler.take_report()
+
+  machine.scheduler.set_mode(machine.now, :on_demand)
+  for time in [1052, 1053, 1057] { machine.request_at(time * ms) }
+  machine.run(10, event => if event is :refreshed(_, some(frame)) {
+    if frame.response_time is some(time) {
+      Console.print("frame {frame.number} answered in {time / ms} ms")
+    }
+  })
+
+  report = machine.scheduler.report
+  Console.print("{report.shown} shown, {report.missed} missed and {report.idle} idle")
+}
+```
+
+```text
+frame 99 answered in 8 ms
+frame 100 answered in 13 ms
+2 shown, 0 missed and 8 idle
+```
+
+- **A request** waits until the first task is next woken, and that frame serves all that are
+  waiting. So any number that come after a frame has begun get one more. A frame's `response_time`
+  runs from the earliest that it served to its refresh. That's so in either mode.
+- **At rest** no task is woken and no timer is asked for. The rhythm is still followed, and tasks
+  keep their histories, so the next frame is just in time too.
+- **Going to on demand** finishes a frame that has begun, and withdraws one that hasn't, unless a
+  request is waiting. Going to continuous ends a rest, but isn't a request.
+- **An idle refresh** isn't a miss. It's one that's reported at rest, or stamped no later than the
+  end of the rest, or the first after that if the frame was aimed past it.
+
+A resting host may turn the display's interrupt off, and must turn it on again when the rest ends.
+If the last stamp is then over 8 periods old, tasks start at once, until a stamp falls on a
+predicted refresh or a new rhythm is taken up. That has two limits:
+- With the interrupt off between them, 8 evenly spaced frames look like a slow display, and that
+  rate is taken up. The next request out of step waits about 9 refreshes. So for a blinking cursor,
+  leave the interrupt on, or report one more refresh after each frame.
+- A single stamp just before the rest ends counts as recent, even if the phase has moved. The frame
+  can then miss one refresh.
+
 ## When the display changes its rate
 **A change from one steady rate to another costs at most 8 refreshes,** if the stamps are clean and
 the chain fits the new period with its margin. The same goes for a wrong first guess. A few odd
-stamps can't be told from noise, so the new rate is taken up at its 8th refresh, and each one after
-that shows a new frame. The frame in hand is shown by the first refresh that its remaining work
-allows, which may be long before the `refresh_at` that its tasks were told.
+stamps can't be told from noise, so the new rate is taken up at its 8th refresh. If the chain draws
+continuously, each one after that shows a new frame. The frame in hand is shown by the first refresh
+that its remaining work allows, which may be long before the `refresh_at` that its tasks were told.
 
 It can cost more in three cases:
 - A stray or lost stamp can start the count again, if it comes during the change or among the last
@@ -103,7 +161,8 @@ can't be told from a change of rate, so it counts as one, and the frame in hand 
   times the stamps' mean error, and then each budget, last task first.
 
 ## What's proved
-For any number of stages, and any calls at any times (proved.stet):
+For any number of stages, and any calls at any times, requests and switches among them
+(proved.stet):
 - A frame is never shown before all its stages finish, going by the refresh's stamp. If a stamp is
   late, a frame that finished between the true refresh and the stamp counts as in time. With 1% of
   runs spiking and 10% of stamps stray, that was 403 frames in a million, beside 7,452 misses.
@@ -120,8 +179,17 @@ For any number of stages, and any calls at any times (proved.stet):
 - Background work isn't picked while a task is running.
 - A frame's input time is when its first task was woken. It's late exactly when it's shown over half
   a fitted period after the refresh first planned for it.
-- The report has exactly the frames, misses and late frames since it was last taken, and their worst
-  and mean input delay.
+- The report has exactly the frames, the refreshes without one and the late frames since it was last
+  taken, and the frames' worst and mean input delay.
+
+For the same calls (proofs/on_demand.stet):
+- On demand, a frame begins only if a request is waiting. The chain rests exactly when it's on
+  demand, with no frame begun and no request waiting, and then `pick` wakes nothing and sets no timer.
+- No request is lost. Once the first refresh has come, and any frame that has begun is shown, `pick`
+  answers a waiting request by waking the first task or by setting a timer.
+- A frame's response time runs from the earliest request that it served, and is none if it served
+  none. The report has exactly the worst and the mean of those.
+- Each refresh that counts and has no new frame is either idle, by the rule above, or missed.
 
 On a steady display without noise, whose period is the first guess (proofs/steady.stet):
 - Each wakeup names a true refresh, a later one than that task's last, and no new rate is ever taken
@@ -138,19 +206,24 @@ For each call (framesched.stet and core/):
   that misses is aimed at the next one.
 - Each wakeup is planned for the last moment that leaves the budgets, the margin and three times the
   mean error, or at once if that has passed or the rhythm is in doubt.
+- The end of a rest plans a frame by those two rules, and puts the rhythm in doubt if the last stamp
+  is over 8 periods old. Any other request or switch leaves the plan as it was, but for withdrawing
+  a frame that hasn't begun and is no longer wanted.
 - `pick` wakes the next task as soon as that moment has come, and until then asks for a timer for it.
 - A frame that finishes in time is shown at the refresh that it's aimed at, and no sooner, unless a
   new rate is taken up first. Then it's shown at once, and an unfinished one keeps its progress and
   is planned again.
 - A call is refused only if `now` goes backward, or the task that finishes isn't running.
-- `pick`, `finish` and `refresh` end, and never allocate. No arithmetic or index in the scheduler
-  can fail, short of a counter overflowing. That its arguments are in range is checked at run time.
+- `pick`, `finish`, `refresh`, `request` and `set_mode` end, and never allocate. No arithmetic or
+  index in the scheduler can fail, short of a counter overflowing. That its arguments are in range
+  is checked at run time.
 
 ## What's only tested
 The proofs stop at the fit. On a noisy display they take its period, phase and mean error as given.
 - That those are near the truth, and so that noise isn't taken for a new rate. The fit is compared
   with least squares in floats, and tried on noise, bursts of strays, and changes of rate and phase.
-- Which stamps put the rhythm in doubt, beyond that an expected one doesn't.
+- Which stamps put the rhythm in doubt, beyond that an expected one doesn't. Also which ones end the
+  doubt after a long rest, beyond that an expected one or a new rate does.
 - That a real change of rate is ever taken up, and how many refreshes it costs. These are tried on
   random rates, phases, chains and noise, and after stray and lost stamps.
 - That no task is woken twice for a true refresh of a noisy display. See below.

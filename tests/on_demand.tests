@@ -296,3 +296,35 @@ test "a sleep puts nothing in doubt for a chain that never rested" {
   host.run_until(6066.0)
   expect host.wakeups[3] == 6065.7
 }
+
+// A frame is requested every 500, and the interrupt stays on for `extra` refreshes after each.
+fn blinking(frames: Int, extra: Int) -> Host {
+  var host = resting()
+  for n in 1..=frames {
+    time = 1000.0 + 500.0 * F64(n)
+    host.next_refresh = time + 10.0
+    host.request(time + 2.0)
+    expect counts(host.report_at(time + 10.0 * F64(1 + extra))) == (1, 0, extra)
+  }
+
+  host
+}
+
+test "one more stamp after each frame keeps the rate, however evenly the frames are spaced" {
+  expect blinking(40, extra: 1).scheduler.period() == ns(10.0)
+}
+
+// NOTES.md asks the owner about these two.
+test "without it, 8 evenly spaced frames pass for a slow display" {
+  var host = blinking(8, extra: 0)
+  expect host.scheduler.period() == ns(500.0)
+  host.next_refresh = 5110.0
+  host.request(5102.0)
+  expect counts(host.report_at(5190.0)) == (1, 7, 1) and host.scheduler.period() == ns(10.0)
+}
+
+test "one stamp before the end of a long rest leaves no doubt, even at a new phase" {
+  var host = asleep_until(6057.0)
+  host.request(6058.0)
+  expect counts(host.report_at(6077.0)) == (1, 1, 1) and host.wakeups[0] == 6065.7
+}
