@@ -480,6 +480,9 @@ fn Scheduler.end_rest(edit self) {
 
 // Plans a new frame, for a later refresh than the last one reported, and than the last frame's.
 fn Scheduler.start_frame(edit self) {
+  claim @is_planned_at(@clock)
+  claim @aim == @first_in_reach(@clock, max(@rhythm.last_stamp + @period() / 2, @drawn_until))
+
   floor = max(@rhythm.last_stamp + @period() / 2, @drawn_until)
   @progress = :waiting(0, @clock)
   @plan_frame(floor)
