@@ -229,24 +229,21 @@ pub fn Scheduler.pick(edit self, now: Time) -> Pick fails Misuse {
   if now < @clock { fail :clock_went_back }
   @clock = now
 
-  match @progress {
-    :not_started | :resting | :ready(_) => :background
-    :running(stage, _) => :keep_running(stage)
-    :waiting(stage, since) => {
-      due = max(@tasks[stage].wake_at, since)
-      if now < due { return :background_until(due) }
+  // A `match` on all five cases makes a whole frame's calls 3% slower.
+  if @progress is :running(stage, _) { return :keep_running(stage) }
+  :waiting(stage, since) = @progress else return :background
+  due = max(@tasks[stage].wake_at, since)
+  if now < due { return :background_until(due) }
 
-      // The host may be so late that the refresh has gone by, though it hasn't been reported yet.
-      if @aim <= now { @aim = @rhythm.next_after(now) }
-      if stage == 0 {
-        @input_at = now
-        @served_request = @waiting_request.take()
-      }
-
-      @progress = :running(stage, due)
-      :wake(Wakeup { stage, frame: @frame, refresh_at: @aim })
-    }
+  // The host may be so late that the refresh has gone by, though it hasn't been reported yet.
+  if @aim <= now { @aim = @rhythm.next_after(now) }
+  if stage == 0 {
+    @input_at = now
+    @served_request = @waiting_request.take()
   }
+
+  @progress = :running(stage, due)
+  :wake(Wakeup { stage, frame: @frame, refresh_at: @aim })
 }
 
 // Records that the running task has done its part of the frame.
