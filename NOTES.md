@@ -17,8 +17,8 @@
 ## Rules that must always hold
 1. A frame is never shown before all its stages finish, going by the refresh's stamp.
 2. Frames never appear out of order.
-3. Each task is woken at most once for a given predicted refresh. Once a new rate is taken up, a time
-   that a task was told under the old rate no longer stands for a refresh.
+3. Each task is woken at most once for a given predicted refresh. Once a new rate is taken up, a
+   time that a task was told under the old rate no longer stands for a refresh.
 4. After a miss, the chain aims at a future refresh and builds no backlog.
 5. A task is woken as late as its recent running times allow, and background work never keeps the
    processor once a task is due.

@@ -114,7 +114,8 @@ frame 100 answered in 13 ms
   waiting. So any number that come after a frame has begun get one more. A frame's `response_time`
   runs from the earliest that it served to its refresh. That's so in either mode.
 - **At rest** no task is woken and no timer is asked for. The rhythm is still followed, and tasks
-  keep their histories, so the next frame is just in time too.
+  keep their histories, so the next frame is just in time too. A request that leaves barely enough
+  time for a refresh tries for it at once, with no margin, and may miss it.
 - **Going to on demand** finishes a frame that has begun, and withdraws one that hasn't, unless a
   request is waiting. Going to continuous ends a rest, but isn't a request.
 - **An idle refresh** isn't a miss. It's one that's reported at rest, or stamped no later than the
@@ -184,7 +185,8 @@ For any number of stages, and any calls at any times, requests and switches amon
 
 For the same calls (proofs/on_demand.stet):
 - On demand, a frame begins only if a request is waiting. The chain rests exactly when it's on
-  demand, with no frame begun and no request waiting, and then `pick` wakes nothing and sets no timer.
+  demand, with no frame begun and no request waiting, and then `pick` wakes nothing and sets no
+  timer.
 - No request is lost. Once the first refresh has come, and any frame that has begun is shown, `pick`
   answers a waiting request by waking the first task or by setting a timer.
 - A frame's response time runs from the earliest request that it served, and is none if it served
@@ -206,10 +208,10 @@ For each call (framesched.stet and core/):
   that misses is aimed at the next one.
 - Each wakeup is planned for the last moment that leaves the budgets, the margin and three times the
   mean error, or at once if that has passed or the rhythm is in doubt.
-- The end of a rest plans a frame by those two rules, and puts the rhythm in doubt if the last stamp
+- `pick` wakes the next task as soon as that moment has come, and until then asks for a timer for it.
+- The end of a rest plans a frame in just that way, and puts the rhythm in doubt if the last stamp
   is over 8 periods old. Any other request or switch leaves the plan as it was, but for withdrawing
   a frame that hasn't begun and is no longer wanted.
-- `pick` wakes the next task as soon as that moment has come, and until then asks for a timer for it.
 - A frame that finishes in time is shown at the refresh that it's aimed at, and no sooner, unless a
   new rate is taken up first. Then it's shown at once, and an unfinished one keeps its progress and
   is planned again.
