@@ -1,18 +1,12 @@
 # Notes
 
 ## Open questions about the spec
-- **Should stamps from either side of a rest count toward a new rate?** They do, since the rate is
-  to be followed at rest. But if the host turns the interrupt off, 8 evenly spaced frames, as for a
-  blinking cursor, look just like a slow display. The next request out of step then waits 9
-  refreshes, as in any change of rate. Telling the two apart would need the host to say when the
-  interrupt is off.
-- **Should a stray stamp that ends a long silence put the rhythm in doubt?** The ticket only looks
-  at the last stamp's age, so it doesn't. A request just after such a stamp is planned by the old
-  phase, and can miss one refresh.
-- **May a change of 0.6% to 0.67% pass for drift too?** The owner allowed 0.6%, which was measured
-  too low. A little more can pass today, if the old rate has had only 8 or 9 refreshes and the first
-  new one is close to an old one. The drawn test of changes allows just 0.6%, so a very long search
-  could fail it.
+- **Should stating the rate that's already in force lift rule 3?** It doesn't, since that's no new
+  rate and the ticket doesn't name the rule. So if such a statement gets a frame shown before the
+  refresh that its tasks were told, the next frame is aimed past that refresh, which can be a miss.
+  If a host keeps doing that, as by stating too long a period before every refresh, the times that
+  tasks are told would run ever further ahead. So once they're over 4 periods ahead, a finished
+  frame waits, though the ticket would have it shown.
 
 ## Rules that must always hold
 1. A frame is never shown before all its stages finish, going by the refresh's stamp.
@@ -33,6 +27,11 @@
 11. Each refresh that counts is counted exactly once, as shown, missed or idle.
 12. All of these hold across rests and switches. For a host that never switches, requests change no
     wakeup, and nothing about a frame but its response time.
+13. On a clean display, a change of rate that's rightly stated between the last old refresh and the
+    first new one costs at most one refresh, for a chain that draws continuously and fits the new
+    period with its margin.
+14. Rules 1 to 11 hold whenever the period is stated. A host that never states it gets the answers
+    that it would if there were no such call.
 
 ## Other rules
 The owner has settled these.
@@ -44,9 +43,31 @@ The owner has settled these.
   aren't held back until 8 stamps agree.
 - Rule 1 is about stamps, so a late one lets a frame that just missed count as shown.
 - A chain passes over a refresh that it seems too slow for, even while the fit is slightly out.
-- A change of up to 0.6% may pass for drift in a rate's first 16 refreshes.
+- A change of up to 0.6% may pass for drift in a rate's first 16 refreshes, and one of up to 0.67%
+  if it has had only 8 or 9.
 - A host reports each refresh once. A repeat whose stamp is in the future looks like a new one.
 - When the fit corrects its own mistake, that's a new rate, and the frame in hand is planned again.
+- Stamps from either side of a rest count toward a new rate. So with the interrupt off, 8 evenly
+  spaced frames pass for a slow display, unless the host states the period.
+- A stray stamp that ends a long silence doesn't put the rhythm in doubt, so a request just after it
+  can miss one refresh.
+
+These are for stating the period.
+- The call only moves the clock, and is refused if `now` goes backward. It isn't a request, and ends
+  no rest.
+- The statement waits for the first refresh that's stamped later than the call and isn't ignored.
+  That may be the very first refresh. A newer statement replaces a waiting one.
+- At that refresh the rhythm starts afresh from the stamp, with the stated period as its first
+  guess, even if that's the period in force. The refresh is counted like any other, and the
+  histories, mode, requests and report are kept.
+- A finished frame is shown at that very refresh, but for the open question above. Any other keeps
+  its number and progress, and is planned again.
+- The stated period is a new rate if it's further from the fitted one than 0.2%, and than three
+  times the stamps' mean error. Until 8 stamps agree, the mean error only counts if the stated
+  period is the first guess again, to 0.2%.
+- If it isn't a new rate, no frame is aimed at or before a refresh that an earlier frame's task was
+  told. That outranks rule 13, and so small a change can cost two refreshes, if the chain was too
+  slow for the old period.
 
 These are for drawing on demand.
 - A request waits until the first task is next woken, and that frame serves all that are waiting.
@@ -81,16 +102,17 @@ These are the rest.
 - When a new rate is taken up, a finished frame is shown at that very refresh. Any other is planned
   again, for the first refresh that its tasks yet to be woken have time for. It keeps its number.
 - A jump in phase isn't a new rate, and nor is a difference in period that's under 0.2%, or within
-  three times the stamps' mean error. The frame in hand then keeps its plan.
+  three times the stamps' mean error. The frame in hand then keeps its plan, short of a statement.
 - A frame is late only if it's shown after the refresh first planned for it. After a change of rate,
   that's the new refresh nearest to the time first planned.
-- A late frame's remaining stages keep their wakeups, so they run at once, unless the rate changes.
+- A late frame's remaining stages keep their wakeups, so they run at once, unless it's planned
+  again.
 - A running time starts when the task was due, so it includes the host's delay in preempting.
 - A task starts at once until it has run 16 times. So does the whole chain, for a frame that's
   planned before 8 stamps agree, or when the last two were each stray or followed a gap. A frame
-  that was planned before such stamps keeps its wakeups until a new rate is taken up.
-- A frame's refresh is chosen by the shorter of each task's last two runs, and is one of the next 4.
-  A chain that needs longer is late with every frame.
+  that was planned before such stamps keeps its wakeups until a new rate or a statement is taken up.
+- A frame's refresh is chosen by the shorter of each task's last two runs, and is one of the next 4,
+  or the 5th if rule 3 needs that. A chain that needs longer is late with every frame.
 - A running task is never stopped, however long it takes.
 - Periods run from 0.1 ms to 1.05 s, and times from 0 to 2^62 ns, to fit the fixed-point arithmetic.
   A slower display still gets its frames, but the chain doesn't wait for it, and they count as late.
