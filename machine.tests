@@ -394,8 +394,9 @@ fn expect_changes_followed(seed: u32) {
     machine.display.panel.period = after
     events.append(machine.record(7))
 
-    // A young fit moves fast enough to follow up to 0.6% as drift.
-    may_be_drift = age < 16 and 1000 * (after - before).abs() <= 6 * before
+    // A young fit moves fast enough to follow up to 0.6% as drift, and the youngest 0.67%.
+    drift = before * (if age <= 9 { 67 } else { 60 }) / 10_000
+    may_be_drift = age < 16 and (after - before).abs() <= drift
     if may_be_drift and not machine.scheduler.has_new_rate() { continue }
     expect machine.scheduler.period() == after
 

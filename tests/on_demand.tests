@@ -314,7 +314,7 @@ test "one more stamp after each frame keeps the rate, however evenly the frames 
   expect blinking(40, extra: 1).scheduler.period() == ns(10.0)
 }
 
-// NOTES.md asks the owner about these two.
+// README.md gives these two as limits.
 test "without it, 8 evenly spaced frames pass for a slow display" {
   var host = blinking(8, extra: 0)
   expect host.scheduler.period() == ns(500.0)
