@@ -75,6 +75,18 @@ pub fn Rhythm.resume(edit self, now: Time) {
   if now - @last_stamp > periods_until_stale * @period() { @is_stale = true }
 }
 
+// Starts afresh from a stamp, with a period that the host has stated as the first guess.
+pub fn Rhythm.restart(edit self, stamp: Time, period: Period) {
+  claim @restarts(old self, stamp, period)
+
+  // A young fit's errors may only show that its guess was wrong. They're put down to noise if the
+  // host stands by that guess.
+  is_same_guess = (period - @first_guess).abs() <= @first_guess / same_rate
+  noise = if @fit.is_settled() or is_same_guess { @fit.jitter() } else { 0 }
+  has_new_rate = is_new_rate(@period(), period, noise)
+  self = Rhythm { ..Rhythm(stamp, period), has_new_rate }
+}
+
 pub fn Rhythm.observe(edit self, stamp: Time) {
   claim @last_stamp == stamp
   claim @can_follow(old self, stamp)
@@ -119,13 +131,16 @@ pub fn Rhythm.observe(edit self, stamp: Time) {
     spec unexpected = shift_in(old @surprises, not (old self).expects(stamp))
     proof subset_is_smaller(@strays, @surprises)
     proof subset_is_smaller(@surprises, unexpected)
-    @has_new_rate =
-      (rival.period() - old_period).abs() > max(old_period / same_rate, 3 * rival.jitter())
+    @has_new_rate = is_new_rate(old_period, rival.period(), rival.jitter())
     @fit = rival
     @is_stale = false
     @surprises = 0
     @strays = 0
   }
+}
+
+fn is_new_rate(old_period: Period, period: Period, jitter: Size) -> Bool {
+  (period - old_period).abs() > max(old_period / same_rate, 3 * jitter)
 }
 
 // Until the fit has settled, it can't tell a stray from a refresh, and one that it learns from can
@@ -171,6 +186,17 @@ pub spec fn Rhythm.can_follow(self, before: Rhythm, stamp: Int) -> Bool {
         and change > before.period() / 512
         and change > 3 * @fit.jitter()
     }
+}
+
+// A statement leaves it just like a new rhythm. It's a new rate if the period moves by over 0.2%,
+// and by over three times the mean error where that can be told from a wrong guess.
+pub spec fn Rhythm.restarts(self, before: Rhythm, stamp: Time, period: Period) -> Bool {
+  change = (period - before.period()).abs()
+  knows_noise =
+    before.fit.stamps_seen() >= 8 or (period - before.first_guess).abs() <= before.first_guess / 512
+  is_noise = knows_noise and change <= 3 * before.fit.jitter()
+  self == Rhythm { ..Rhythm(stamp, period), has_new_rate: @has_new_rate }
+    and @has_new_rate == (change > before.period() / 512 and not is_noise)
 }
 
 // The end of a rest makes it stale if the last stamp is over 8 periods old, and does nothing else.

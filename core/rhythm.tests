@@ -184,3 +184,41 @@ test "a change of 0.4% to 5% is followed, wherever it crosses the old rhythm" (s
 test "one that a young fit takes for drift is followed too" {
   expect_small_change_followed(16_777_220)
 }
+
+// A period that the host has stated.
+
+test "a restart forgets the old rhythm, along with any rival and any doubt" {
+  period = second / each(10, 60, 120)
+  var rhythm = Rhythm(0, second / 60)
+  change = rhythm.follow(0, second / 60, 100, noise: 200_000)
+  time = rhythm.follow(change, second / 90, 5) + second
+  rhythm.resume(time)
+  rhythm.restart(time, period)
+  expect Rhythm { ..rhythm, has_new_rate: false } == Rhythm(time, period)
+}
+
+test "a restart is a new rate only if the period moves by over 0.2%" {
+  (change, is_new) = each((0, false), (20_000, false), (20_001, true))
+  var rhythm = Rhythm(0, 10_240_000)
+  time = rhythm.follow(0, 10_240_000, each(0, 3, 100))
+  rhythm.restart(time + each(3_000_000, 10_240_000), 10_240_000 + each(-1, 1) * change)
+  expect rhythm.has_new_rate == is_new
+}
+
+test "a noisy display's own period is no new rate, however young the fit is" {
+  period = second / 60
+  noise = each(200_000, 1_000_000)
+  age = each(1..20)
+  for start in 0..50 {
+    var rhythm = Rhythm(start, period)
+    rhythm.restart(rhythm.follow(start, period, age, noise) + period, period)
+    expect not rhythm.has_new_rate
+  }
+}
+
+test "the error of a wrong first guess doesn't hide a new rate" {
+  var rhythm = Rhythm(0, 10_000_000)
+  rhythm.observe(8_000_000)
+  rhythm.restart(11_000_000, 3_000_000)
+  expect rhythm.has_new_rate
+}
