@@ -1,8 +1,9 @@
 // A scheduling class that wakes a chain of drawing tasks just in time for each screen refresh.
 //
 // The host calls `refresh` from the display's interrupt, and `finish` when a task has done its part
-// of a frame. It may also `request` a frame, and `set_mode` to draw only when it has. After any of
-// those, and when its timer fires, it calls `pick` to learn what should run.
+// of a frame. It may also `request` a frame, `set_mode` to draw only when it has, and
+// `state_period` if it knows the display's. After any of those, and when its timer fires, it calls
+// `pick` to learn what should run.
 // Times are nanoseconds on the host's monotonic clock. The scheduler never reads a clock itself.
 
 pub module
@@ -35,7 +36,7 @@ pub type Pick =
   | background  // Run other work. Nothing is due before the next refresh, request or switch.
 
 // `refresh_at` is when the frame should reach the screen, so it's the time to animate for. If the
-// display changes its rate, the frame may be shown sooner.
+// display changes its rate, or the host states its period, the frame may be shown sooner.
 pub data Wakeup { stage: Stage, frame: Size, refresh_at: Int }
 
 // A frame to put on the screen. It's late if it was planned for an earlier refresh.
@@ -63,6 +64,9 @@ Misuse is Shown {
 // this stage became due, and when the last stage finished.
 type Progress = not_started | resting | waiting(Stage, Time) | running(Stage, Time) | ready(Time)
 
+// What the host has said the display's period is, and when it said so.
+data Statement { period: Period, made_at: Time }
+
 // A predicted time, which may be a few periods past the end of the clock.
 type Forecast = Int where 0 <= it <= (1 << 62) + 5 * max_period
 
@@ -75,13 +79,14 @@ pub type Scheduler {
   mode: Mode = :continuous,
   waiting_request: Time? = none,  // The earliest that no frame has begun to serve.
   rest_ended_at: Time? = none,  // This is kept until a refresh is stamped later, or shows a frame.
+  statement: Statement? = none,  // The latest, until a refresh takes it up.
 
   frame: Size = 0,
   progress: Progress = :not_started,
   input_at: Time = 0,
   served_request: Time? = none,  // The earliest that was waiting at `input_at`.
   planned_for: Forecast = 0,
-  latest_plan: Forecast = 0,  // This starts as `planned_for`, and moves with a new rate.
+  latest_plan: Forecast = 0,  // This starts as `planned_for`, and moves if it's planned again.
   aim: Forecast = 0,          // This moves with a miss too.
 
   // A prediction up to this time is of the last frame's refresh, or an earlier one.
@@ -189,6 +194,28 @@ pub fn Scheduler.set_mode(edit self, now: Time, mode: Mode) fails Misuse {
 
   // A frame that hasn't begun is withdrawn if it's no longer wanted.
   if @progress is :waiting(0, _) and not @wants_frame() { @progress = :resting }
+}
+
+// States the display's period. The rhythm starts afresh with it, at the first refresh that's
+// stamped later than `now`. So if the rate is changing, call this after the old rate's last
+// refresh.
+pub fn Scheduler.state_period(edit self, now: Time, period: Period) fails Misuse {
+  claim never allocates
+  claim terminates
+  claim fails == (now < old @clock)
+  claim if fails {
+    identical(self, old self)
+  } else {
+    identical(self, Scheduler {
+      ..old self,
+      clock: now,
+      statement: Statement { period, made_at: now },
+    })
+  }
+
+  if now < @clock { fail :clock_went_back }
+  @clock = now
+  @statement = Statement { period, made_at: now }
 }
 
 // Says what should run now. If a task is due, this wakes it, so act on every answer.
@@ -397,7 +424,7 @@ pub fn Scheduler.refresh(edit self, now: Time, stamp: Time) -> Frame? fails Misu
   // A refresh is only reported once it has happened, so any excess in its stamp is noise.
   at = min(stamp, now)
   if @progress is :not_started {
-    @rhythm = Rhythm(at, @period())
+    @rhythm = Rhythm(at, @take_stated_period(at) else @period())
     if @rest_ended_at is some(end) and at > end { @rest_ended_at = none }
     @start_frame_or_rest()
     return none
@@ -406,11 +433,13 @@ pub fn Scheduler.refresh(edit self, now: Time, stamp: Time) -> Frame? fails Misu
   // No display is this fast, so the report is a repeat, or has been overtaken by a later one.
   if at - @rhythm.last_stamp < min_period / 2 { return none }
   old_period = @period()
-  @rhythm.observe(at)
+  stated = @take_stated_period(at)
+  if stated is some(period) { @rhythm.restart(at, period) } else { @rhythm.observe(at) }
 
-  // A time that was predicted by the old rate no longer stands for a refresh, so it can't hold back
-  // this frame or the next.
-  if @has_new_rate() {
+  // A time that was predicted by the old rhythm no longer stands for a refresh, so it can't hold
+  // back this frame or the next.
+  drops_plan = @has_new_rate() or stated is not none
+  if drops_plan {
     @aim = at
     @drawn_until = 0
   }
@@ -437,7 +466,7 @@ pub fn Scheduler.refresh(edit self, now: Time, stamp: Time) -> Frame? fails Misu
   }
 
   @count_without_frame(at, old_period)
-  if @has_new_rate() {
+  if drops_plan {
     @plan_frame(at + half)
   } else if is_due {
     // The frame goes on to the next refresh, and no other is started behind it. Its wakeups stay as
@@ -446,6 +475,14 @@ pub fn Scheduler.refresh(edit self, now: Time, stamp: Time) -> Frame? fails Misu
   }
 
   none
+}
+
+// Takes the waiting statement, if it was made before a refresh at `at`.
+fn Scheduler.take_stated_period(edit self, at: Time) -> Period? {
+  statement = try @statement
+  if at <= statement.made_at { return none }
+  @statement = none
+  statement.period
 }
 
 // Counts a refresh that the frame in hand wasn't shown at. It's a miss, unless it came before the

@@ -25,8 +25,7 @@ pub fn warmed_up() -> Host {
   var host = Host {}
   _ = host.report_at(1000.0)
   expect host.screens().last() == (99, 1000.0)
-  host.wakeups.clear()
-  host.frames.clear()
+  host.forget()
   host
 }
 
@@ -49,6 +48,12 @@ pub fn Host.set_mode(edit self, time: F64, mode: Mode) {
   @obey(ns(time))
 }
 
+pub fn Host.state_period(edit self, time: F64, period: F64) {
+  @run_until(time)
+  @scheduler.state_period(ns(time), ns(period))
+  @obey(ns(time))
+}
+
 // Reports the display's next refresh at another time, or with another stamp.
 pub fn Host.refresh(edit self, time: F64, stamp: F64) {
   @work_until(ns(time))
@@ -60,6 +65,17 @@ pub fn Host.refresh(edit self, time: F64, stamp: F64) {
 pub fn Host.run_until(edit self, time: F64) {
   while @next_refresh <= time { @refresh(@next_refresh, @next_refresh) }
   @work_until(ns(time))
+}
+
+pub fn Host.period_at(edit self, time: F64) -> F64 {
+  @run_until(time)
+  F64(@scheduler.period()) / 1e6
+}
+
+// Forgets the wakeups and frames so far.
+pub fn Host.forget(edit self) {
+  @wakeups.clear()
+  @frames.clear()
 }
 
 pub fn Host.is_resting_at(edit self, time: F64) -> Bool {
@@ -78,6 +94,10 @@ pub fn counts(report: Report) -> (Int, Int, Int) { (report.shown, report.missed,
 // Each frame's number, and when it was shown.
 pub fn Host.screens(self) -> List<(Int, F64)> {
   @frames.map(frame => (Int(frame.number), F64(frame.shown_at) / 1e6))
+}
+
+pub fn Host.delays(self) -> List<F64> {
+  @frames.map(frame => F64(frame.shown_at - frame.input_at) / 1e6)
 }
 
 pub fn Host.responses(self) -> List<F64?> { @frames.map(frame => in_ms(frame.response_time)) }
