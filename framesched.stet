@@ -68,7 +68,7 @@ type Progress = not_started | resting | waiting(Stage, Time) | running(Stage, Ti
 data Statement { period: Period, made_at: Time }
 
 // A predicted time, which may be a few periods past the end of the clock.
-type Forecast = Int where 0 <= it <= (1 << 62) + 5 * max_period
+type Forecast = Int where 0 <= it <= (1 << 62) + 7 * max_period
 
 pub type Scheduler {
   tasks: List<Task>,
@@ -89,6 +89,10 @@ pub type Scheduler {
   latest_plan: Forecast = 0,  // This starts as `planned_for`, and moves if it's planned again.
   aim: Forecast = 0,          // This moves with a miss too.
 
+  // The latest refresh that a task has been told at this rate. Only a statement puts `aim` before
+  // it.
+  woken_for: Forecast = 0,
+
   // A prediction up to this time is of the last frame's refresh, or an earlier one.
   drawn_until: Int = 0,
 }
@@ -101,8 +105,12 @@ pub type Scheduler {
 
   claim @input_at <= @clock
   claim (@waiting_request else 0) <= @clock and (@served_request else 0) <= @input_at
-  claim @rhythm.last_stamp <= @clock and @drawn_until <= @clock + max_period
+  claim @rhythm.last_stamp <= @clock and @drawn_until <= @clock + 5 * max_period
   claim if @progress is :not_started { @drawn_until == 0 }
+
+  // A time that's over 4 periods ahead is only there to follow the last frame's refresh.
+  claim max(@aim, @woken_for) <= max(@clock + 4 * max_period, @drawn_until + max_period) + 1
+  claim @woken_for <= max(@clock + 4 * max_period, @aim + max_period) + 1
 
 // Makes a scheduler for a chain of `stages` tasks. `period` is only a first guess, such as the
 // display mode's. Frames are planned to finish `margin` before their refresh, on top of what's
@@ -269,6 +277,7 @@ pub fn Scheduler.pick(edit self, now: Time) -> Pick fails Misuse {
     @served_request = @waiting_request.take()
   }
 
+  @woken_for = max(@woken_for, @aim)
   @progress = :running(stage, due)
   :wake(Wakeup { stage, frame: @frame, refresh_at: @aim })
 }
@@ -436,13 +445,18 @@ pub fn Scheduler.refresh(edit self, now: Time, stamp: Time) -> Frame? fails Misu
   stated = @take_stated_period(at)
   if stated is some(period) { @rhythm.restart(at, period) } else { @rhythm.observe(at) }
 
-  // A time that was predicted by the old rhythm no longer stands for a refresh, so it can't hold
-  // back this frame or the next.
-  drops_plan = @has_new_rate() or stated is not none
-  if drops_plan {
+  // A time that was predicted by the old rate no longer stands for a refresh, so it can't hold back
+  // this frame or the next.
+  if @has_new_rate() {
     @aim = at
+    @woken_for = 0
     @drawn_until = 0
   }
+
+  // A statement of the same rate lets this frame be shown early too, but the next is still aimed
+  // past what this one's tasks were told. Without a limit, a run of them could push that ever
+  // further out.
+  if stated is not none and @woken_for <= at + max_refreshes_ahead * @period() { @aim = at }
 
   if @progress is :resting {
     @report.add_idle()
@@ -459,15 +473,15 @@ pub fn Scheduler.refresh(edit self, now: Time, stamp: Time) -> Frame? fails Misu
     @report.add_frame(at - @input_at, is_late)
     if response_time is some(span) { @report.add_response(span) }
     @frame += 1
-    @drawn_until = max(at, @aim) + half
+    @drawn_until = max(at, max(@aim, @woken_for)) + half
     @rest_ended_at = none
     @start_frame_or_rest()
     return shown
   }
 
   @count_without_frame(at, old_period)
-  if drops_plan {
-    @plan_frame(at + half)
+  if @has_new_rate() or stated is not none {
+    @plan_frame(max(at + half, @drawn_until))
   } else if is_due {
     // The frame goes on to the next refresh, and no other is started behind it. Its wakeups stay as
     // they were, since putting them off could starve the chain on a slow host.
@@ -525,7 +539,7 @@ fn Scheduler.start_frame(edit self) {
 
 // Aims the frame in hand at the first refresh after `floor` that its remaining work allows.
 inline fn Scheduler.plan_frame(edit self, floor: Int) {
-  require floor <= @clock + max_period
+  require floor <= @clock + 5 * max_period
 
   claim @is_planned_at(@clock)
   claim @aim == @first_in_reach(@clock, floor)

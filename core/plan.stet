@@ -14,7 +14,7 @@ pub data Task { history: History = History(), wake_at: Int = 0 }
 
 // Returns the first refresh after `floor` that the chain can probably make if it starts now.
 pub fn choose_refresh(tasks: [Task], rhythm: Rhythm, now: Time, floor: Int) -> Int {
-  require floor <= now + max_period
+  require floor <= now + 5 * max_period
 
   claim result > now and result > floor
   claim result

@@ -13,6 +13,7 @@ pub type Host {
   pub period: F64 = 10.0,
 
   pub readonly wakeups: List<F64> = [],
+  pub readonly told: List<F64> = [],  // The refresh that each wakeup of the first task was for.
   pub readonly frames: List<Frame> = [],
   running: Stage? = none,
   next_call: Int? = none,  // When the running task ends, or the timer fires.
@@ -75,6 +76,7 @@ pub fn Host.period_at(edit self, time: F64) -> F64 {
 // Forgets the wakeups and frames so far.
 pub fn Host.forget(edit self) {
   @wakeups.clear()
+  @told.clear()
   @frames.clear()
 }
 
@@ -115,6 +117,7 @@ fn Host.obey(edit self, now: Int) {
   match answer {
     :wake(wakeup) => {
       @wakeups.push(F64(now) / 1e6)
+      if wakeup.stage == 0 { @told.push(F64(wakeup.refresh_at) / 1e6) }
       @running = wakeup.stage
       @next_call = now + ns(@runs[wakeup.stage])
     }

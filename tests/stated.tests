@@ -159,3 +159,65 @@ test "a wrong statement is corrected like any wrong guess" {
   _ = host.report_at(1090.0)
   expect counts(host.report_at(2090.0)) == (100, 0, 0) and host.period_at(2090.0) == 10.0
 }
+
+// Stating the period that's already in force.
+
+test "restating the period costs a steady chain no refresh, however often it's done" {
+  var host = warmed_up()
+  gap = each(1, 3, 20)
+  for n in 0..100 by gap { host.state_period(1002.0 + 10.0 * F64(n), 10.0) }
+  report = host.report_at(2000.0)
+  expect counts(report) == (100, 0, 0) and report.late == 0
+}
+
+test "a finished frame is shown early, but no task is woken again for the refresh it was told" {
+  var host = resting()
+  host.next_refresh = 6062.0
+  host.state_period(6057.0, each(10.0, 10.01))
+  host.request(6057.0)
+  host.request(6058.0)
+  host.run_until(6100.0)
+  expect host.screens() == [(100, 6062.0), (101, 6082.0)]
+  expect host.told[0] == 6070.0 and host.told[1].floor() == 6082.0
+}
+
+test "a new rate does free the refresh that was told" {
+  var host = resting()
+  host.next_refresh = 6062.0
+  host.period = 8.0
+  host.state_period(6057.0, 8.0)
+  host.request(6057.0)
+  host.request(6058.0)
+  host.run_until(6100.0)
+  expect host.screens() == [(100, 6062.0), (101, 6070.0)] and host.told == [6070.0, 6070.0]
+}
+
+test "no task is woken again for the refresh that an unfinished frame is brought forward from" {
+  var host = warmed_up()
+  host.runs[1] = 23.0
+  host.set_mode(1950.0, :on_demand)
+  host.run_until(2010.0)
+  host.forget()
+
+  // Drawing is quick again, but the frame is planned by its last two runs, and is running at 2020.
+  host.runs[1] = 5.0
+  host.state_period(2015.8, 10.0)
+  host.set_mode(2015.8, :continuous)
+  host.run_until(2060.0)
+  expect host.wakeups[0] == 2015.8 and host.told[..3] == [2040.0, 2050.0, 2060.0]
+  expect host.screens().map(screen => screen.1) == [2030.0, 2050.0, 2060.0]
+}
+
+test "stating too long a period before every refresh doesn't run the chain far ahead" {
+  var host = warmed_up()
+  for n in 0..1000 {
+    time = 1002.0 + 10.0 * F64(n)
+    host.state_period(time, 20.0)
+    expect host.told.all(told => told <= time + 5.0 * 20.0)
+  }
+
+  for n in 1..host.told.size { expect host.told[n] >= host.told[n - 1] + 20.0 }
+  expect host.frames.size >= 500
+  _ = host.report_at(11_080.0)
+  expect counts(host.report_at(12_080.0)) == (100, 0, 0)
+}
