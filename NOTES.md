@@ -63,8 +63,8 @@ These are for stating the period.
 - A finished frame is shown at that very refresh, but for the open question above. Any other keeps
   its number and progress, and is planned again.
 - The stated period is a new rate if it's further from the fitted one than 0.2%, and than three
-  times the stamps' mean error. Until 8 stamps agree, the mean error only counts if the stated
-  period is the first guess again, to 0.2%.
+  times the stamps' mean error. That error may be left over from a wrong guess, so it only counts if
+  8 stamps agree and the last was off the fitted line, or the host states the guess again, to 0.2%.
 - If it isn't a new rate, no frame is aimed at or before a refresh that an earlier frame's task was
   told. That outranks rule 13, and so small a change can cost two refreshes, if the chain was too
   slow for the old period.

@@ -191,7 +191,7 @@ test "strays from the very first stamp don't get a task woken twice for a true r
   expect List.filled_by(1000, seed => seed).filter(seed => repeated_wakeups(panel, seed) > 0) == []
 }
 
-type Call = pick | finish(u8) | refresh(i32)
+type Call = pick | finish(u8) | refresh(i32) | state_period(Period)
 
 test "whatever came before, a steady display soon gets a fresh frame at every refresh" (
   calls: List<(u32, Call)>,
@@ -204,6 +204,7 @@ test "whatever came before, a steady display soon gets a fresh frame at every re
       :pick => _ = scheduler.pick(now)
       :finish(stage) => scheduler.finish(now, stage % 3) catch :not_running {}
       :refresh(error) => _ = scheduler.refresh(now, max(now + error, 0))
+      :state_period(period) => scheduler.state_period(now, period)
     }
   }
 
@@ -615,4 +616,102 @@ test "on demand, each request is served by the next frame to begin, and no other
   }
 
   expect unserved.is_empty() and machine.scheduler.is_resting()
+}
+
+// Stating the period.
+
+// The change finds the frame in hand at any stage, and the fit at any age. The first guess may have
+// been wrong, and the chain may have been too slow for the old rate.
+fn expect_stated_changes_followed(seed: u32) {
+  var rng = random.new(seed)
+  for _ in 0..20 {
+    before = any_period(edit rng)
+    after = match rng.below(3) {
+      0 => any_period(edit rng)
+      1 => rng.between(max(100 * us, before / 2), min(second, 2 * before))
+      else => rng.between(before, before + before / 100)
+    }
+
+    guess = match rng.below(3) {
+      0 => any_period(edit rng)
+      1 => rng.between(before, min(second, before + before / 3))
+      else => before
+    }
+
+    margin = rng.between(1, after / 10)
+    work = if rng.below(4) == 0 { after - margin } else { rng.between(3, after - margin) }
+    input = rng.between(1, work - 2)
+    drawing = rng.between(1, work - input - 1)
+    workloads = [input, drawing, work - input - drawing].map(least => Workload { least })
+    var machine = Machine(Scheduler(3, guess, margin), Panel { period: before }, workloads)
+    age = rng.between(1, 40)
+    _ = machine.measure(age)
+
+    // What can't be told from the old rate doesn't free the refresh that a slow chain was told.
+    fitted = machine.scheduler.period()
+    is_old_rate =
+      (after - fitted).abs() <= fitted / 512 or (age <= 4 and (after - guess).abs() <= guess / 512)
+    limit = if is_old_rate and work > fitted { 2 } else { 1 }
+
+    machine.scheduler.state_period(machine.now, after)
+    machine.display.panel.period = rng.between(100 * us, min(second, before + after))
+    first = machine.measure(1)
+    machine.display.panel.period = after
+    expect machine.scheduler.period() == after
+    expect first.missed + machine.measure(40).missed <= limit
+  }
+}
+
+test "a change of rate that's rightly stated costs at most one refresh" (seed: u32) {
+  expect_stated_changes_followed(seed)
+}
+
+test "a small one isn't hidden by the error that a wrong first guess has left" {
+  expect_stated_changes_followed(2_388_177_755)
+}
+
+test "a stated period is followed just as a new scheduler's first guess is" (seed: u32) {
+  var rng = random.new(seed)
+  period = rng.between(3 * ms, 30 * ms)
+  var machine = machine_for(Panel { period, noise: 200 * us, strays: 50 }, drag, seed)
+  stated = if rng.below(2) == 0 { any_period(edit rng) } else { period }
+  machine.scheduler.state_period(machine.now, stated)
+  var fresh = Scheduler(3, stated)
+  for _ in 0..40 {
+    machine.run(1, event => if event is :refreshed(refresh, _) {
+      _ = fresh.refresh(refresh.reported_at, refresh.stamp)
+    })
+
+    expect machine.scheduler.period() == fresh.period()
+  }
+}
+
+// The chain may be slow or spike, so that its frames often finish before the refresh they were
+// told.
+test "restating a display's period at any time gets no task woken twice for a true refresh" (
+  seed: u32,
+) {
+  var rng = random.new(seed)
+  period = rng.between(4 * ms, 40 * ms)
+  workloads = List.filled_by(rng.between(1, 3), _ => Workload {
+    least: rng.below(period / 4),
+    spread: rng.below(period / 2),
+    spike: rng.below(4 * period),
+    spikes: rng.below(600),
+  })
+
+  panel = Panel { period, noise: rng.below(2) * period / 200 }
+  var machine = Machine(Scheduler(workloads.size, period), panel, workloads, seed)
+  machine.scheduler.set_mode(0, if rng.below(2) == 0 { :continuous } else { :on_demand })
+  _ = machine.request_at_random(edit rng, 200)
+  var last = List.filled(workloads.size, 0)
+  for _ in 0..100 {
+    machine.scheduler.state_period(machine.now, period)
+    for event in machine.record(rng.between(1, 1 << rng.below(5))) {
+      :woke(_, wakeup) = event else continue
+      nearest = (wakeup.refresh_at + period / 2) / period
+      expect nearest > last[wakeup.stage]
+      last[wakeup.stage] = nearest
+    }
+  }
 }

@@ -45,6 +45,10 @@ pub fn Fit.jitter(self) -> Int {
 
 pub fn Fit.is_settled(self) -> Bool { @count >= enough_stamps }
 
+// Whether it has settled, and its last stamp is off the fitted line. If not, its mean error may
+// only be left over from a wrong first guess.
+pub fn Fit.is_noisy(self) -> Bool { @is_settled() and @offset.abs() >= one }
+
 // Whether there's enough evidence to trust this fit over another. One whose usual error the other
 // would call a stray may have been fitted to a burst of strays, so it needs twice the stamps.
 pub fn Fit.can_replace(self, other: Fit) -> Bool {

@@ -79,10 +79,9 @@ pub fn Rhythm.resume(edit self, now: Time) {
 pub fn Rhythm.restart(edit self, stamp: Time, period: Period) {
   claim @restarts(old self, stamp, period)
 
-  // A young fit's errors may only show that its guess was wrong. They're put down to noise if the
-  // host stands by that guess.
+  // The fit's errors may only show that its guess was wrong, unless the host stands by that guess.
   is_same_guess = (period - @first_guess).abs() <= @first_guess / same_rate
-  noise = if @fit.is_settled() or is_same_guess { @fit.jitter() } else { 0 }
+  noise = if @fit.is_noisy() or is_same_guess { @fit.jitter() } else { 0 }
   has_new_rate = is_new_rate(@period(), period, noise)
   self = Rhythm { ..Rhythm(stamp, period), has_new_rate }
 }
@@ -193,7 +192,7 @@ pub spec fn Rhythm.can_follow(self, before: Rhythm, stamp: Int) -> Bool {
 pub spec fn Rhythm.restarts(self, before: Rhythm, stamp: Time, period: Period) -> Bool {
   change = (period - before.period()).abs()
   knows_noise =
-    before.fit.stamps_seen() >= 8 or (period - before.first_guess).abs() <= before.first_guess / 512
+    before.fit.is_noisy() or (period - before.first_guess).abs() <= before.first_guess / 512
   is_noise = knows_noise and change <= 3 * before.fit.jitter()
   self == Rhythm { ..Rhythm(stamp, period), has_new_rate: @has_new_rate }
     and @has_new_rate == (change > before.period() / 512 and not is_noise)

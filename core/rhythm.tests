@@ -216,9 +216,19 @@ test "a noisy display's own period is no new rate, however young the fit is" {
   }
 }
 
+test "nor is it once it has been learned from a wrong first guess" {
+  period = second / 60
+  age = each(16..30)
+  for start in 0..50 {
+    var rhythm = Rhythm(start, second)
+    rhythm.restart(rhythm.follow(start, period, age, noise: 1_000_000) + period, period)
+    expect not rhythm.has_new_rate
+  }
+}
+
 test "the error of a wrong first guess doesn't hide a new rate" {
   var rhythm = Rhythm(0, 10_000_000)
-  rhythm.observe(8_000_000)
-  rhythm.restart(11_000_000, 3_000_000)
+  time = rhythm.follow(0, 8_000_000, each(1..40))
+  rhythm.restart(time + 3_000_000, each(3_000_000, 8_020_000))
   expect rhythm.has_new_rate
 }
