@@ -319,6 +319,8 @@ pub fn Scheduler.refresh(edit self, now: Time, stamp: Time) -> Frame? fails Misu
   spec is_first = old @progress is :not_started
   spec is_new = not is_first and time >= old @rhythm.last_stamp + min_period / 2
   spec is_wanted = old @mode is :continuous or old @waiting_request is not none
+  spec stated_period = if is_first or is_new { (old self).period_stated_before(time) } else { none }
+  spec is_stated = stated_period is not none
 
   claim never allocates
   claim terminates
@@ -327,13 +329,27 @@ pub fn Scheduler.refresh(edit self, now: Time, stamp: Time) -> Frame? fails Misu
   claim @margin == old @margin
   claim every i, task in @tasks { task.history == (old @tasks)[i].history }
 
-  // The rhythm learns from each new stamp, and from no other.
-  claim if succeeds and not is_first {
-    if is_new { @rhythm.can_follow(old @rhythm, time) } else { @rhythm == old @rhythm }
+  // A statement waits for a later refresh that isn't ignored, and is taken up just once.
+  claim if succeeds {
+    @statement == if is_stated { none } else { old @statement }
+  }
+
+  // The rhythm starts afresh for a statement. Otherwise it learns from each new stamp, and no
+  // other.
+  claim if succeeds {
+    if is_first {
+      @rhythm == Rhythm(time, stated_period else (old self).period())
+    } else if stated_period is some(period) {
+      @rhythm.restarts(old @rhythm, time, period)
+    } else if is_new {
+      @rhythm.can_follow(old @rhythm, time)
+    } else {
+      @rhythm == old @rhythm
+    }
   }
 
   // An exact fit stays so, which is what proofs/steady.stet rests on.
-  claim if succeeds and is_new {
+  claim if succeeds and is_new and not is_stated {
     before = old @rhythm
     @rhythm.last_stamp == time
       and @rhythm.guessed_period() == before.guessed_period()
@@ -342,28 +358,32 @@ pub fn Scheduler.refresh(edit self, now: Time, stamp: Time) -> Frame? fails Misu
       }
   }
 
-  // A finished frame isn't held past the refresh that it's aimed at, or that brings a new rate.
+  // A finished frame isn't held past the refresh that it's aimed at, or that brings it forward.
   claim if succeeds and is_new and old @progress is :ready(finished_at) {
-    if time >= finished_at and (time + @period() / 2 >= old @aim or @has_new_rate()) {
-      result is not none
-    }
+    is_due = time + @period() / 2 >= old @aim or @brings_forward(old self, is_stated)
+    if time >= finished_at and is_due { result is not none }
   }
 
   // Nor is it shown at an earlier one, since its tasks were told the time to animate for.
-  claim if succeeds and result is not none { old @aim <= time + @period() / 2 or @has_new_rate() }
+  claim if succeeds and result is not none {
+    old @aim <= time + @period() / 2 or @brings_forward(old self, is_stated)
+  }
 
   // Whether this one was hit or missed, the chain is left aiming at a later refresh.
   claim if succeeds and is_new and @progress is not :resting { @aim > time + @period() / 2 }
 
   // A frame that's planned now gets the first refresh that its remaining work allows, other than
-  // this one and the one that the frame before was aimed at. One that misses gets the very next.
+  // this one and any that the frame before was aimed at or told. One that misses gets the very
+  // next.
   claim if succeeds and @progress is not :resting {
     half = @period() / 2
     @aim
       == if is_first or (is_new and @has_new_rate()) {
         @first_in_reach(now, time + half)
       } else if result is not none {
-        @first_in_reach(now, max(time, old @aim) + half)
+        @first_in_reach(now, @drawn_until)
+      } else if is_stated {
+        @first_in_reach(now, max(time + half, old @drawn_until))
       } else if is_new and old @aim <= time + half {
         @rhythm.first_after(max(now, time + half))
       } else {
@@ -371,16 +391,18 @@ pub fn Scheduler.refresh(edit self, now: Time, stamp: Time) -> Frame? fails Misu
       }
   }
 
-  claim if succeeds and @progress is :resting and not @has_new_rate() { @aim == old @aim }
+  claim if succeeds and @progress is :resting and not @has_new_rate() and not is_stated {
+    @aim == old @aim
+  }
 
   // A new rate leaves the chain aiming at one of the next few refreshes, whatever the old one was.
   claim if succeeds and is_new and @has_new_rate() and @progress is not :resting {
     @aim <= now + max_refreshes_ahead * @period() + 1
   }
 
-  // A frame's wakeups are planned when it starts, and again only for a new rate.
+  // A frame's wakeups are planned when it starts, and again only for a new rate or a statement.
   claim if succeeds {
-    is_planned = is_first or result is not none or (is_new and @has_new_rate())
+    is_planned = is_first or result is not none or is_stated or (is_new and @has_new_rate())
     if is_planned and @progress is not :resting {
       @is_planned_at(now)
     } else {
@@ -410,14 +432,16 @@ pub fn Scheduler.refresh(edit self, now: Time, stamp: Time) -> Frame? fails Misu
   // A frame that's planned after a rest is held back by the last one only while the rate stays.
   claim if succeeds {
     has_new_rate = is_new and @has_new_rate()
-    @drawn_until
-      == if result is not none {
-        (if has_new_rate { time } else { max(time, old @aim) }) + @period() / 2
-      } else if has_new_rate {
-        0
-      } else {
-        old @drawn_until
-      }
+    aim = if @brings_forward(old self, is_stated) { time } else { old @aim }
+    @woken_for == (if has_new_rate { 0 } else { old @woken_for })
+      and @drawn_until
+        == if result is not none {
+          max(time, max(aim, @woken_for)) + @period() / 2
+        } else if has_new_rate {
+          0
+        } else {
+          old @drawn_until
+        }
   }
 
   // Each new refresh is counted once.
@@ -481,7 +505,7 @@ pub fn Scheduler.refresh(edit self, now: Time, stamp: Time) -> Frame? fails Misu
 
   @count_without_frame(at, old_period)
   if @has_new_rate() or stated is not none {
-    @plan_frame(max(at + half, @drawn_until))
+    @plan_frame()
   } else if is_due {
     // The frame goes on to the next refresh, and no other is started behind it. Its wakeups stay as
     // they were, since putting them off could starve the chain on a slow host.
@@ -526,23 +550,21 @@ fn Scheduler.end_rest(edit self) {
   @start_frame()
 }
 
-// Plans a new frame, for a later refresh than the last one reported, and than the last frame's.
+// Plans a new frame, whose lateness is judged by that plan.
 fn Scheduler.start_frame(edit self) {
   claim @is_planned_at(@clock)
   claim @aim == @first_in_reach(@clock, max(@rhythm.last_stamp + @period() / 2, @drawn_until))
 
-  floor = max(@rhythm.last_stamp + @period() / 2, @drawn_until)
   @progress = :waiting(0, @clock)
-  @plan_frame(floor)
+  @plan_frame()
   @planned_for = @aim
 }
 
-// Aims the frame in hand at the first refresh after `floor` that its remaining work allows.
-inline fn Scheduler.plan_frame(edit self, floor: Int) {
-  require floor <= @clock + 5 * max_period
-
+// Aims the frame in hand at the first refresh that its remaining work allows, after the last one
+// reported and the last frame's.
+inline fn Scheduler.plan_frame(edit self) {
   claim @is_planned_at(@clock)
-  claim @aim == @first_in_reach(@clock, floor)
+  claim @aim == @first_in_reach(@clock, max(@rhythm.last_stamp + @period() / 2, @drawn_until))
 
   // A running task may finish at any moment, so no refresh is given up for it.
   next_stage = match @progress {
@@ -552,6 +574,7 @@ inline fn Scheduler.plan_frame(edit self, floor: Int) {
     :ready(_) => @tasks.size
   }
 
+  floor = max(@rhythm.last_stamp + @period() / 2, @drawn_until)
   @aim = choose_refresh(@tasks[next_stage..], @rhythm, @clock, floor)
   @latest_plan = @aim
 
@@ -607,6 +630,17 @@ spec fn Scheduler.keeps_plan(self, before: Scheduler) -> Bool {
   })
 }
 
+// The period of the waiting statement, if that was made before `time`.
+internal spec fn Scheduler.period_stated_before(self, time: Int) -> Period? {
+  if @statement is some(statement) and statement.made_at < time { statement.period } else { none }
+}
+
+// Whether the last refresh could show a frame that was aimed past it. It could if it brought a new
+// rate, or took up a statement when no task had been told a time over 4 periods after it.
+spec fn Scheduler.brings_forward(self, before: Scheduler, is_stated: Bool) -> Bool {
+  @has_new_rate() or (is_stated and before.woken_for <= @rhythm.last_stamp + 4 * @period())
+}
+
 // The first refresh after `floor` that the tasks yet to be woken have time for.
 spec fn Scheduler.first_in_reach(self, now: Int, floor: Int) -> Int {
   first_in_reach(@tasks[@stages_woken()..], @rhythm, now, floor)
@@ -646,12 +680,29 @@ internal spec fn Scheduler.is_after(self, time: Int) -> Bool {
   time <= @rhythm.last_stamp and time <= @clock and (@stages_woken() == 0 or time <= @input_at)
 }
 
-// Whether the next task to be woken will be told `time` or later, short of a new rate. A frame that
-// hasn't begun may yet be withdrawn, and planned again.
+// Whether the tasks yet to be woken will be told `time` or later, short of a new rate. That's so
+// even if their frame is planned again.
 internal spec fn Scheduler.aims_from(self, time: Int) -> Bool {
   @progress is not :not_started
     and (@progress is :resting or @aim >= time)
-    and (@stages_woken() > 0 or @drawn_until + 1 >= time)
+    and @drawn_until + 1 >= time
+}
+
+internal spec fn Scheduler.latest_told(self) -> Int { @woken_for }
+
+// Whether this frame and any later one are aimed no earlier than what a task has been told.
+internal spec fn Scheduler.keeps_up_with_what_was_told(self) -> Bool {
+  match @progress {
+    :not_started => @woken_for == 0
+    :resting => @woken_for <= @drawn_until
+    :waiting(0, _) => @woken_for <= min(@drawn_until, @aim)
+    else => @woken_for <= @aim
+  }
+}
+
+// The waiting statement's time and period.
+internal spec fn Scheduler.waiting_statement(self) -> (Time, Period)? {
+  if @statement is some(statement) { (statement.made_at, statement.period) } else { none }
 }
 
 // Whether it has this mode and earliest waiting request, and waits to begin a frame only if they

@@ -1,5 +1,5 @@
 // The spec's rules, proved for any series of calls. The package's users can't import this file.
-part proofs/on_demand, proofs/steady
+part proofs/on_demand, proofs/stated, proofs/steady
 
 import ./core/history { History, is_budget_for }
 import ./core/rhythm { Rhythm, is_subset, shift_in, shifting_keeps_subsets }
@@ -11,6 +11,7 @@ pub type Call =
   | refresh(Time, Time)
   | request(Time)
   | set_mode(Time, Mode)
+  | state_period(Time, Period)
   | take_report
 
 // What a host can tell from its own calls and their answers.
@@ -54,7 +55,8 @@ pub fn keeps_the_rules(
     invariant if seen.finished == stages { scheduler.finished_at() == seen.finished_at }
     invariant scheduler.is_after(seen.shown_at)
     invariant if seen.woken_for is some(time) {
-      scheduler.aims_from(if seen.woken > watched { time } else { time + seen.half_period + 1 })
+      scheduler.latest_told() >= time
+        and (seen.woken > watched or scheduler.aims_from(time + seen.half_period + 1))
     }
 
     match call {
@@ -86,6 +88,7 @@ pub fn keeps_the_rules(
       }
       :request(now) => scheduler.request(now) catch _ { continue }
       :set_mode(now, mode) => scheduler.set_mode(now, mode) catch _ { continue }
+      :state_period(now, stated) => scheduler.state_period(now, stated) catch _ { continue }
       :take_report => _ = scheduler.take_report()
       :refresh(now, stamp) => {
         old_period = scheduler.period()
@@ -142,9 +145,11 @@ pub fn finds_only_real_rates(
       :finish(now, stage) => scheduler.finish(now, stage) catch _ { continue }
       :request(now) => scheduler.request(now) catch _ { continue }
       :set_mode(now, mode) => scheduler.set_mode(now, mode) catch _ { continue }
+      :state_period(now, stated) => scheduler.state_period(now, stated) catch _ { continue }
       :take_report => _ = scheduler.take_report()
       :refresh(now, stamp) => {
         spec before = scheduler.display_rhythm()
+        spec is_stated = scheduler.period_stated_before(min(stamp, now)) is not none
         counted = refreshes_counted(scheduler)
         _ = scheduler.refresh(now, stamp) catch _ { continue }
         if refreshes_counted(scheduler) == counted { continue }
@@ -154,13 +159,15 @@ pub fn finds_only_real_rates(
         spec unexpected = shift_in(unexpected, is_unexpected)
         if not scheduler.has_new_rate() { continue }
 
-        // The old rate has had 8 stamps, half of the last 8 were beyond its noise, and the period
-        // has moved by over 0.2%. A quarter will do after 16 stamps, if the mean error is halved.
+        // The period has moved by over 0.2%. Unless the host stated it, the old rate has had 8
+        // stamps, and half of the last 8 were beyond its noise. A quarter will do after 16 stamps,
+        // if the mean error is halved.
         spec is_much_closer = stamps_at_this_rate >= 16
           and 2 * scheduler.display_rhythm().current_fit().jitter() < before.current_fit().jitter()
-        spec is_kept = is_kept
-          and stamps_at_this_rate >= 8
+        spec has_evidence = stamps_at_this_rate >= 8
           and unexpected.count_ones() >= (if is_much_closer { 2 } else { 4 })
+        spec is_kept = is_kept
+          and (is_stated or has_evidence)
           and (scheduler.period() - before.period()).abs() > before.period() / 512
         spec stamps_at_this_rate = 0
       }
@@ -213,6 +220,7 @@ pub fn reports_what_happened(
         scheduler.set_mode(now, mode) catch _ { continue }
         spec first_plan = if ends_rest { scheduler.aimed_at() } else { first_plan }
       }
+      :state_period(now, stated) => scheduler.state_period(now, stated) catch _ { continue }
       :take_report => {
         report = scheduler.take_report()
         spec is_kept = is_kept and sums_up(report, delays, repeats, late)

@@ -194,8 +194,11 @@ pub spec fn Rhythm.restarts(self, before: Rhythm, stamp: Time, period: Period) -
   knows_noise =
     before.fit.is_noisy() or (period - before.first_guess).abs() <= before.first_guess / 512
   is_noise = knows_noise and change <= 3 * before.fit.jitter()
+  @starts_from(stamp, period) and @has_new_rate == (change > before.period() / 512 and not is_noise)
+}
+
+pub spec fn Rhythm.starts_from(self, stamp: Time, period: Period) -> Bool {
   self == Rhythm { ..Rhythm(stamp, period), has_new_rate: @has_new_rate }
-    and @has_new_rate == (change > before.period() / 512 and not is_noise)
 }
 
 // The end of a rest makes it stale if the last stamp is over 8 periods old, and does nothing else.

@@ -46,6 +46,7 @@ pub fn serves_every_request(stages: Size, period: Period, margin: Span, calls: [
         scheduler.set_mode(now, next) catch _ { continue }
         mode = next
       }
+      :state_period(now, stated) => scheduler.state_period(now, stated) catch _ { continue }
       :take_report => _ = scheduler.take_report()
       :refresh(now, stamp) => {
         answer = scheduler.refresh(now, stamp) catch _ { continue }
@@ -87,6 +88,7 @@ pub fn reports_the_responses(
       :finish(now, stage) => scheduler.finish(now, stage) catch _ { continue }
       :request(now) => scheduler.request(now) catch _ { continue }
       :set_mode(now, mode) => scheduler.set_mode(now, mode) catch _ { continue }
+      :state_period(now, stated) => scheduler.state_period(now, stated) catch _ { continue }
       :take_report => {
         _ = scheduler.take_report()
         responses.clear()
@@ -155,9 +157,11 @@ pub fn misses_only_what_was_wanted(
           spec plan = scheduler.aimed_at()
         }
       }
+      :state_period(now, stated) => scheduler.state_period(now, stated) catch _ { continue }
       :take_report => _ = scheduler.take_report()
       :refresh(now, stamp) => {
         old_period = scheduler.period()
+        spec is_stated = scheduler.period_stated_before(min(stamp, now)) is not none
         answer = scheduler.refresh(now, stamp) catch _ { continue }
         time = min(stamp, now)
         is_first = last_refresh is none
@@ -175,9 +179,8 @@ pub fn misses_only_what_was_wanted(
 
         if not is_first and not is_new { continue }
         last_refresh = time
-        if is_first or answer is not none or has_new_rate {
-          spec plan = scheduler.aimed_at()
-        }
+        spec is_planned = is_first or answer is not none or has_new_rate or is_stated
+        spec plan = if is_planned { scheduler.aimed_at() } else { plan }
 
         is_past_rest = rest_end is some(end) and time > end and (is_first or not was_resting)
         if is_past_rest or answer is not none { rest_end = none }

@@ -36,8 +36,10 @@ fn Steady.hear(edit self, stamp: Time) -> Bool {
   @strays.count_ones() <= 3 and @breaks != 0xff
 }
 
-// Plays a host that makes any calls at any times, on such a display. It knows the period, and the
-// first refresh is at `start`. There's no exception here for a new rate, since none may be found.
+// Plays a host that makes any calls at any times, on such a display. It knows the period, and may
+// state it at any time, but the stamp that takes that up has to be exact, and the count of 8 starts
+// again. The first refresh is at `start`. There's no exception here for a new rate, since none may
+// be found.
 pub fn wakes_once_for_a_true_refresh(
   stages: Size,
   period: Period,
@@ -50,15 +52,19 @@ pub fn wakes_once_for_a_true_refresh(
 
   claim result
 
-  var scheduler = Scheduler(stages, period, margin), woken_for: Int? = none
+  var scheduler = Scheduler(stages, period, margin), woken_for: Int? = none, stated_at: Time? = none
   var display = Steady { period, last_stamp: start, last_true: start }
   _ = scheduler.refresh(start, start) catch _ { return false }
   for call in calls {
     invariant display.period == period and is_locked(scheduler, display)
     invariant display.is_true_refresh(scheduler.aimed_at())
     invariant if woken_for is some(time) {
-      scheduler.aims_from(if scheduler.stages_woken() > watched { time } else { time + 1 })
+      scheduler.latest_told() >= time
+        and (scheduler.stages_woken() > watched or scheduler.aims_from(time + 1))
     }
+
+    invariant scheduler.waiting_statement()
+      == if stated_at is some(time) { (time, period) } else { none }
 
     match call {
       :pick(now) => {
@@ -77,16 +83,30 @@ pub fn wakes_once_for_a_true_refresh(
         scheduler.set_mode(now, mode) catch _ { continue }
         proof predicts_true_refreshes(scheduler, display)
       }
+      :state_period(now, stated) => {
+        scheduler.state_period(now, stated) catch _ { continue }
+        if stated != period { return true }
+        stated_at = now
+      }
       :take_report => _ = scheduler.take_report()
       :refresh(now, stamp) => {
         spec old_aim = scheduler.aimed_at()
         spec rhythm = scheduler.display_rhythm()
         _ = scheduler.refresh(now, stamp) catch _ { continue }
         spec before = display
-        if not display.hear(min(stamp, now)) { return true }
+        at = min(stamp, now)
+        if stated_at is some(time) and at > time and at - display.last_stamp >= 50_000 {
+          if (at - display.last_true).floor_mod(period) != 0 { return true }
+          display = Steady { period, last_stamp: at, last_true: at }
+          stated_at = none
+          proof restarts_locked(rhythm, scheduler.display_rhythm(), before, display)
+        } else {
+          if not display.hear(at) { return true }
 
-        // The fit is still exact, and remembers no odd stamp that the display didn't give.
-        proof stays_locked(rhythm, scheduler.display_rhythm(), before, display, min(stamp, now))
+          // The fit is still exact, and remembers no odd stamp that the display didn't give.
+          proof stays_locked(rhythm, scheduler.display_rhythm(), before, display, at)
+        }
+
         proof predicts_true_refreshes(scheduler, display)
         proof has_the_same_refreshes(before, display, old_aim)
         if scheduler.has_new_rate() or scheduler.period() != period { return false }
@@ -103,6 +123,16 @@ proof fn predicts_true_refreshes(scheduler: Scheduler, display: Steady) {
   claim every time: Int {
     display.is_true_refresh(scheduler.display_rhythm().first_after(time))
   }
+}
+
+// Stating the display's own period is no new rate, and leaves the rhythm locked to it.
+proof fn restarts_locked(old_rhythm: Rhythm, rhythm: Rhythm, before: Steady, after: Steady) {
+  require is_rhythm_locked(old_rhythm, before)
+  require rhythm.restarts(old_rhythm, after.last_true, before.period)
+  require after
+    == Steady { period: before.period, last_stamp: after.last_true, last_true: after.last_true }
+
+  claim is_rhythm_locked(rhythm, after)
 }
 
 // One stamp that `hear` accepts keeps the rhythm locked to the display.
