@@ -81,6 +81,7 @@ pub fn reports_the_responses(
 
   var scheduler = Scheduler(stages, period, margin), responses = List<Int>()
   for call in calls {
+    // After each call, the report agrees with the host's own record.
     invariant sums_up_responses(scheduler.report, responses)
 
     match call {

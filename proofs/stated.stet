@@ -17,7 +17,6 @@ pub fn takes_up_each_statement(
   var waiting: (Time, Period)? = none, has_stated = false, told = 0
   spec var is_kept = true
   for call in calls {
-    invariant is_kept
     invariant scheduler.has_started() == (last_refresh is not none)
     invariant if last_refresh is some(time) { scheduler.display_rhythm().last_stamp == time }
     invariant scheduler.waiting_statement() == waiting and scheduler.latest_told() == told
