@@ -277,7 +277,7 @@ pub fn Scheduler.pick(edit self, now: Time) -> Pick fails Misuse {
     @served_request = @waiting_request.take()
   }
 
-  @woken_for = max(@woken_for, @aim)
+  if @aim > @woken_for { @woken_for = @aim }  // `max` makes a whole frame's calls 3% slower.
   @progress = :running(stage, due)
   :wake(Wakeup { stage, frame: @frame, refresh_at: @aim })
 }
