@@ -391,8 +391,13 @@ pub fn Scheduler.refresh(edit self, now: Time, stamp: Time) -> Frame? fails Misu
       }
   }
 
-  claim if succeeds and @progress is :resting and not @has_new_rate() and not is_stated {
-    @aim == old @aim
+  claim if succeeds and @progress is :resting and not @has_new_rate() {
+    @aim == if is_new and @brings_forward(old self, is_stated) { time } else { old @aim }
+  }
+
+  // A frame is aimed past the refresh that the last one was drawn for, and stays so.
+  claim if succeeds and @progress is not :resting {
+    if result is not none or old @aim > old @drawn_until { @aim > @drawn_until }
   }
 
   // A new rate leaves the chain aiming at one of the next few refreshes, whatever the old one was.
@@ -684,7 +689,7 @@ internal spec fn Scheduler.is_after(self, time: Int) -> Bool {
 // even if their frame is planned again.
 internal spec fn Scheduler.aims_from(self, time: Int) -> Bool {
   @progress is not :not_started
-    and (@progress is :resting or @aim >= time)
+    and (@progress is :resting or @aim > @drawn_until)
     and @drawn_until + 1 >= time
 }
 
