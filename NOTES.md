@@ -7,6 +7,9 @@
   If a host keeps doing that, as by stating too long a period before every refresh, the times that
   tasks are told would run ever further ahead. So once they're over 4 periods ahead, a finished
   frame waits, though the ticket would have it shown.
+- **May a stated change that's too small to be a new rate cost two refreshes?** It can, if the chain
+  was too slow for the old period and the first new refresh comes early. Rules 3 and 13 clash there,
+  and rule 3 is kept.
 
 ## Rules that must always hold
 1. A frame is never shown before all its stages finish, going by the refresh's stamp.
@@ -29,9 +32,8 @@
     wakeup, and nothing about a frame but its response time.
 13. On a clean display, a change of rate that's rightly stated between the last old refresh and the
     first new one costs at most one refresh, for a chain that draws continuously and fits the new
-    period with its margin.
-14. Rules 1 to 11 hold whenever the period is stated. A host that never states it gets the answers
-    that it would if there were no such call.
+    period with its margin. Rule 3 outranks this one.
+14. A host that never states a period gets the answers that it would if there were no such call.
 
 ## Other rules
 The owner has settled these.
@@ -66,8 +68,7 @@ These are for stating the period.
   times the stamps' mean error. That error may be left over from a wrong guess, so it only counts if
   8 stamps agree and the last was off the fitted line, or the host states the guess again, to 0.2%.
 - If it isn't a new rate, no frame is aimed at or before a refresh that an earlier frame's task was
-  told. That outranks rule 13, and so small a change can cost two refreshes, if the chain was too
-  slow for the old period.
+  told.
 
 These are for drawing on demand.
 - A request waits until the first task is next woken, and that frame serves all that are waiting.

@@ -48,6 +48,7 @@ The delay falls from 16.7 ms to 3.2 ms once each task has run 16 times.
 | `finish(now, stage)` | When the task that was woken has done its part. |
 | `request(now)` | When there's something new to show. |
 | `set_mode(now, mode)` | To draw `:on_demand`, or go back to `:continuous`, which is the default. |
+| `state_period(now, period)` | When you know the display's period. If it's changing, after the old rate's last refresh. |
 | `pick(now)` | After any of those, and when the timer fires. It says what should run. |
 | `report`, `take_report()` | For `shown`, `missed`, `idle`, `late`, `worst_delay`, `mean_delay()`, `worst_response` and `mean_response()`. Taking it starts a new one. |
 | `period()` | For the fitted period. |
@@ -126,11 +127,59 @@ If the last stamp is then over 8 periods old, tasks start at once, until a stamp
 predicted refresh or a new rhythm is taken up. That has two limits:
 - With the interrupt off between them, 8 evenly spaced frames look like a slow display, and that
   rate is taken up. The next request out of step waits about 9 refreshes. So for a blinking cursor,
-  leave the interrupt on, or report one more refresh after each frame.
+  [state the period](#stating-the-period) each time you turn the interrupt on. Or leave it on, or
+  report one more refresh after each frame.
 - A single stamp just before the rest ends counts as recent, even if the phase has moved. The frame
   can then miss one refresh.
 
-## When the display changes its rate
+## Stating the period
+A host that changes the display's rate can say so. **The change then costs at most one refresh,** if
+the stamps are clean and the chain draws continuously and fits the new period with its margin. Make
+the call after the old rate's last refresh, and before the new rate's first.
+
+```stet
+import local/framesched { Scheduler }
+import local/framesched/display { Panel }
+import local/framesched/machine { Machine, Workload }
+
+const ms = 1_000_000
+
+fn main() {
+  var machine =
+    Machine(Scheduler(1, 100 * ms), Panel { period: 100 * ms }, [Workload { least: 4 * ms }])
+  machine.run(100, _ => {})
+  _ = machine.scheduler.take_report()
+
+  // A touch takes the display from 10 Hz to 100 Hz.
+  machine.display.panel.period = 10 * ms
+  machine.scheduler.state_period(machine.now, 10 * ms)
+  machine.run(10, _ => {})
+
+  report = machine.scheduler.report
+  Console.print("{report.shown} shown and {report.missed} missed")
+}
+```
+
+That prints `9 shown and 1 missed`. Without the call, 8 are missed.
+
+- **The call only moves the clock.** It isn't a request, and ends no rest. The statement waits for
+  the first refresh that's stamped later and isn't ignored, and a newer one replaces it.
+- **At that refresh the rhythm starts afresh,** with the stated period as its first guess. So tasks
+  start at once until 8 stamps agree, and a wrong statement is corrected like any wrong guess. A
+  finished frame is shown at that refresh, and any other is planned again. The refresh is counted as
+  usual, and the histories, mode, requests and report are kept.
+- **You needn't remember what you last said.** Stating the period in force starts the rhythm afresh
+  too, so a host that does it every few refreshes never has its tasks woken just in time.
+
+A period that's within 0.2% of the fitted one, or within the stamps' noise, isn't a new rate, so a
+task still isn't woken twice for a refresh. If the statement gets a frame shown before the refresh
+that its tasks were told, the next frame is aimed past that one, which can be a miss. So:
+- A change that small can cost two refreshes, if the chain was too slow for the old period. For such
+  a chain, so can a change to the first guess's period within the display's first 4 refreshes.
+- A finished frame isn't shown early if its tasks were told a time over 4 periods ahead. Stating too
+  long a period before every refresh can bring that about.
+
+## When the display changes its rate unannounced
 **A change from one steady rate to another costs at most 8 refreshes,** if the stamps are clean and
 the chain fits the new period with its margin. The same goes for a wrong first guess. A few odd
 stamps can't be told from noise, so the new rate is taken up at its 8th refresh. If the chain draws
@@ -162,7 +211,7 @@ can't be told from a change of rate, so it counts as one, and the frame in hand 
   times the stamps' mean error, and then each budget, last task first.
 
 ## What's proved
-For any number of stages, and any calls at any times, requests and switches among them
+For any number of stages, and any calls at any times, requests, switches and statements among them
 (proved.stet):
 - A frame is never shown before all its stages finish, going by the refresh's stamp. If a stamp is
   late, a frame that finished between the true refresh and the stamp counts as in time. With 1% of
@@ -170,11 +219,11 @@ For any number of stages, and any calls at any times, requests and switches amon
 - Frames appear in order, and none is left out.
 - Each task is woken once for each frame, and the predicted refreshes that it's woken for are more
   than half a fitted period apart, unless a new rate was taken up between them.
-- A new rate is taken up at most once in 8 stamps, and only if the period moves by over 0.2%. At
-  least 4 of the last 8 stamps must have been unexpected. Once 8 stamps have agreed, that means
-  further from the next predicted refresh than six times the mean error plus 0.4% of the period, or
-  than a quarter of the period. 2 of the last 8 will do if the new rate has had 16 stamps, and its
-  mean error is under half the old one's.
+- A new rate is taken up only if the period moves by over 0.2%. Unless the host stated it, the old
+  rate must have had 8 stamps, and at least 4 of the last 8 must have been unexpected. Once 8 stamps
+  have agreed, that means further from the next predicted refresh than six times the mean error plus
+  0.4% of the period, or than a quarter of the period. 2 of the last 8 will do if the new rate has
+  had 16 stamps, and its mean error is under half the old one's.
 - Every wakeup is for a predicted refresh in the future, and no frame starts until the one before
   it is shown, so there's no backlog.
 - Background work isn't picked while a task is running.
@@ -193,10 +242,19 @@ For the same calls (proofs/on_demand.stet):
   none. The report has exactly the worst and the mean of those.
 - Each refresh that counts and has no new frame is either idle, by the rule above, or missed.
 
+For the same calls (proofs/stated.stet):
+- The latest statement is taken up at the first refresh that's stamped later and isn't ignored, and
+  at no other. The rhythm is then a new scheduler's, with that period. A finished frame is shown
+  there, unless a task has been told a time over 4 periods later at the same rate.
+- For a host that never states a period, no frame is aimed before a refresh that a task was told at
+  the same rate.
+
 On a steady display without noise, whose period is the first guess (proofs/steady.stet):
 - Each wakeup names a true refresh, a later one than that task's last, and no new rate is ever taken
   up. After 8 exact stamps, up to 3 in any 8 may be stray, if they're over 0.4% of a period out.
   Stamps may be lost, so long as one in any 8 is for the refresh after the last exact one.
+- The host may state that period at any time, if the stamp that takes it up is exact. The count of 8
+  exact stamps then starts again.
 
 For each call (framesched.stet and core/):
 - A task's history is its last 16 runs, each timed from when it was due and capped at 4.3 s. Once
@@ -204,8 +262,8 @@ For each call (framesched.stet and core/):
   of them, and is never more than a quarter over the longest.
 - A frame is aimed at the first predicted refresh that its remaining tasks allow, going by the
   shorter of each one's last two runs, and counting at most 3 periods of work. That refresh is over
-  half a period after the one just reported and, at the same rate, after the last frame's. A frame
-  that misses is aimed at the next one.
+  half a period after the one just reported and, at the same rate, after the last frame's and any
+  that its tasks were told. A frame that misses is aimed at the next one.
 - Each wakeup is planned for the last moment that leaves the budgets, the margin and three times the
   mean error, or at once if that has passed or the rhythm is in doubt.
 - `pick` wakes the next task as soon as that moment has come, and until then asks for a timer for it.
@@ -213,12 +271,13 @@ For each call (framesched.stet and core/):
   is over 8 periods old. Any other request or switch leaves the plan as it was, but for withdrawing
   a frame that hasn't begun and is no longer wanted.
 - A frame that finishes in time is shown at the refresh that it's aimed at, and no sooner, unless a
-  new rate is taken up first. Then it's shown at once, and an unfinished one keeps its progress and
-  is planned again.
+  new rate or a statement is taken up first. Then it's shown at once, but for the limit of 4
+  periods, and any other keeps its progress and is planned again.
+- `state_period` changes nothing but the clock and the waiting statement.
 - A call is refused only if `now` goes backward, or the task that finishes isn't running.
-- `pick`, `finish`, `refresh`, `request` and `set_mode` end, and never allocate. No arithmetic or
-  index in the scheduler can fail, short of a counter overflowing. That its arguments are in range
-  is checked at run time.
+- `pick`, `finish`, `refresh`, `request`, `set_mode` and `state_period` end, and never allocate. No
+  arithmetic or index in the scheduler can fail, short of a counter overflowing. That its arguments
+  are in range is checked at run time.
 
 ## What's only tested
 The proofs stop at the fit. On a noisy display they take its period, phase and mean error as given.
@@ -228,6 +287,8 @@ The proofs stop at the fit. On a noisy display they take its period, phase and m
   doubt after a long rest, beyond that an expected one or a new rate does.
 - That a real change of rate is ever taken up, and how many refreshes it costs. These are tried on
   random rates, phases, chains and noise, and after stray and lost stamps.
+- That a stated change costs at most one refresh, and that a noisy display's own period, when it's
+  stated, isn't taken for a new rate.
 - That no task is woken twice for a true refresh of a noisy display. See below.
 - How few refreshes are missed, and how short the input delay is.
 - The simulated display and machine.
