@@ -211,26 +211,33 @@ can't be told from a change of rate, so it counts as one, and the frame in hand 
   times the stamps' mean error, and then each budget, last task first.
 
 ## What's proved
+These rules go by the scheduler's own fit of the display: its period, its predicted refreshes and
+the stamps' mean error. That the fit is near the truth is only tested, except on the steady display
+below. A *new rate* is a change of period that the scheduler takes up at one refresh. The fitted
+period can also move without one, as it does with drift, and no limit on that is proved.
+
 For any number of stages, and any calls at any times, requests, switches and statements among them
 (proved.stet):
 - A frame is never shown before all its stages finish, going by the refresh's stamp. If a stamp is
   late, a frame that finished between the true refresh and the stamp counts as in time. With 1% of
   runs spiking and 10% of stamps stray, that was 403 frames in a million, beside 7,452 misses.
 - Frames appear in order, and none is left out.
-- Each task is woken once for each frame, and the predicted refreshes that it's woken for are more
-  than half a fitted period apart, unless a new rate was taken up between them.
-- A new rate is taken up only if the period moves by over 0.2%. Unless the host stated it, the old
-  rate must have had 8 stamps, and at least 4 of the last 8 must have been unexpected. Once 8 stamps
-  have agreed, that means further from the next predicted refresh than six times the mean error plus
-  0.4% of the period, or than a quarter of the period. 2 of the last 8 will do if the new rate has
-  had 16 stamps, and its mean error is under half the old one's.
+- Each task is woken once for each frame. The predicted refreshes that it's woken for are over half
+  a period apart, unless a new rate was taken up between them.
+- A new rate differs from the old by over 0.2%. Unless the host stated it, it comes at least 8
+  stamps after the last new rate, and at least 4 of the last 8 stamps were unexpected. 2 will do
+  after 16 stamps, if the new rate halves the mean error.
+  - A stamp is unexpected if it misses the next predicted refresh by over six times the mean error
+    plus 0.4% of the period, or by over a quarter of the period.
+  - Until 8 stamps agree, at the start or after a statement, every stamp counts as unexpected.
 - Every wakeup is for a predicted refresh in the future, and no frame starts until the one before
   it is shown, so there's no backlog.
 - Background work isn't picked while a task is running.
 - A frame's input time is when its first task was woken. It's late exactly when it's shown over half
   a fitted period after the refresh first planned for it.
-- The report has exactly the frames, the refreshes without one and the late frames since it was last
-  taken, and the frames' worst and mean input delay.
+- The report has exactly the frames, the late frames and the refreshes without a frame since it was
+  last taken, and the frames' worst and mean input delay. It leaves out the very first refresh, any
+  that the host doesn't report, and any that's ignored for being stamped under 50 us after the last.
 
 For the same calls (proofs/on_demand.stet):
 - On demand, a frame begins only if a request is waiting. The chain rests exactly when it's on
@@ -240,30 +247,34 @@ For the same calls (proofs/on_demand.stet):
   answers a waiting request by waking the first task or by setting a timer.
 - A frame's response time runs from the earliest request that it served, and is none if it served
   none. The report has exactly the worst and the mean of those.
-- Each refresh that counts and has no new frame is either idle, by the rule above, or missed.
+- Each refresh that counts and has no new frame is either [idle](#drawing-on-demand) or missed.
 
 For the same calls (proofs/stated.stet):
 - The latest statement is taken up at the first refresh that's stamped later and isn't ignored, and
-  at no other. The rhythm is then a new scheduler's, with that period. A finished frame is shown
-  there, unless a task has been told a time over 4 periods later at the same rate.
+  at no other. The fit then starts afresh, as a new scheduler's would with that period.
+- A finished frame is shown at that refresh. It may wait only if the statement is no new rate, and a
+  task has been told a time over 4 periods later.
 - For a host that never states a period, no frame is aimed before a refresh that a task was told at
   the same rate.
 
-On a steady display without noise, whose period is the first guess (proofs/steady.stet):
-- Each wakeup names a true refresh, a later one than that task's last, and no new rate is ever taken
-  up. After 8 exact stamps, up to 3 in any 8 may be stray, if they're over 0.4% of a period out.
-  Stamps may be lost, so long as one in any 8 is for the refresh after the last exact one.
-- The host may state that period at any time, if the stamp that takes it up is exact. The count of 8
-  exact stamps then starts again.
+On a steady display whose stamps are exact, and whose period is the first guess to the nanosecond
+(proofs/steady.stet):
+- Each wakeup names a true refresh, later than that task's last, and no new rate is ever taken up.
+- That still holds with some stray stamps: up to 3 in any 8, if they come after 8 exact ones and are
+  over 0.4% of a period out.
+- It holds with lost stamps, if one stamp in any 8 comes exactly a period after the last exact one.
+- It holds if the host states that same period, and the stamp that takes it up is exact. Strays must
+  then wait for 8 exact stamps again.
 
 For each call (framesched.stet and core/):
 - A task's history is its last 16 runs, each timed from when it was due and capped at 4.3 s. Once
   there are 16, its budget is exactly the longest plus a quarter of their spread. So it covers each
   of them, and is never more than a quarter over the longest.
 - A frame is aimed at the first predicted refresh that its remaining tasks allow, going by the
-  shorter of each one's last two runs, and counting at most 3 periods of work. That refresh is over
-  half a period after the one just reported and, at the same rate, after the last frame's and any
-  that its tasks were told. A frame that misses is aimed at the next one.
+  shorter of each one's last two runs, and counting at most 3 periods of work. A frame that misses
+  is aimed at the next one.
+- That aim is over half a period after the refresh just reported. Unless there's a new rate, it's
+  also that far past the previous frame's refresh, and any that earlier frames' tasks were told.
 - Each wakeup is planned for the last moment that leaves the budgets, the margin and three times the
   mean error, or at once if that has passed or the rhythm is in doubt.
 - `pick` wakes the next task as soon as that moment has come, and until then asks for a timer for it.
@@ -271,20 +282,22 @@ For each call (framesched.stet and core/):
   is over 8 periods old. Any other request or switch leaves the plan as it was, but for withdrawing
   a frame that hasn't begun and is no longer wanted.
 - A frame that finishes in time is shown at the refresh that it's aimed at, and no sooner, unless a
-  new rate or a statement is taken up first. Then it's shown at once, but for the limit of 4
-  periods, and any other keeps its progress and is planned again.
+  new rate or a statement is taken up first. Then a finished frame is shown at once, but for the
+  limit of 4 periods above. An unfinished one keeps its progress, and is planned again.
 - `state_period` changes nothing but the clock and the waiting statement.
 - A call is refused only if `now` goes backward, or the task that finishes isn't running.
 - `pick`, `finish`, `refresh`, `request`, `set_mode` and `state_period` end, and never allocate. No
-  arithmetic or index in the scheduler can fail, short of a counter overflowing. That its arguments
-  are in range is checked at run time.
+  arithmetic or index in the scheduler can fail, short of a counter overflowing.
+
+Those rules are for arguments in range: periods from 0.1 ms to 1.05 s, times and margins from 0 to
+2^62 ns, and at least one stage. Any other argument isn't refused, but panics.
 
 ## What's only tested
-The proofs stop at the fit. On a noisy display they take its period, phase and mean error as given.
-- That those are near the truth, and so that noise isn't taken for a new rate. The fit is compared
-  with least squares in floats, and tried on noise, bursts of strays, and changes of rate and phase.
-- Which stamps put the rhythm in doubt, beyond that an expected one doesn't. Also which ones end the
-  doubt after a long rest, beyond that an expected one or a new rate does.
+- That the fit is near the truth, and so that noise isn't taken for a new rate. It's compared with
+  least squares in floats, and tried on noise, bursts of strays, and changes of rate and phase.
+- That a noisy display's rhythm comes out of doubt and stays out, so that tasks are woken just in
+  time and not at once. It's proved that the doubt from a long rest ends at an expected stamp or a
+  new rate.
 - That a real change of rate is ever taken up, and how many refreshes it costs. These are tried on
   random rates, phases, chains and noise, and after stray and lost stamps.
 - That a stated change costs at most one refresh, and that a noisy display's own period, when it's
