@@ -66,3 +66,71 @@ This used callers outside the project, one with a host of its own.
   0.2 ms of noise, and 5 with 1 ms.
 - Stating the period, or reporting one more refresh, cures the blinking cursor.
 - The longest period at the end of the clock, and chains of up to 100,000 tasks, in linear time.
+
+## 2027-01-07, of 2b106d5
+Three more bugs, of which the first matters most. This review looked at errors that come in a
+pattern, coarse timers, long use on demand and the simulated machine. The inputs are as in the review
+above, with the 4.1 ms chain and the right first guess, unless they say otherwise.
+
+### Bug 3: rounded stamps leave a steady display with the wrong period for good
+- **Input:** A steady 144 Hz display. Refresh n, from 1, happens and is reported at n × 6,944,444 ns.
+  Its stamp is that time rounded down to a whole millisecond. The host is the README's first loop.
+- **Right:** `period()` is near 6,944,444, and hardly anything is missed, since the spec is about
+  noisy stamps. With stamps that are early by a random 0 to 1 ms, none of 10,000 is missed, and the
+  mean input delay is 5.1 ms. With a random 0 to 0.1 ms, it's 4.4 ms. That's so at each rate below.
+- **Seen:** `period()` is 7,000,000, and 8 refreshes are missed every second. After an hour:
+
+| Display | Stamps rounded to | `period()` | Missed | Mean input delay |
+|-|-|-:|-:|-:|
+| 144 Hz | 1 ms | 7,000,000 | 28,800 of 518,400 | 5.3 ms |
+| 72 Hz | 1 ms | 14,000,000 | 28,799 of 259,200 | 12.8 ms |
+| 72 Hz | 0.1 ms | 13,900,000 | 0 | 10.6 ms |
+| 90 Hz | 1 ms | 11,000,000 | 0 | 8.7 ms |
+
+It depends on the starting phase. At 144 Hz, 128 of 200 random starts were still stuck after 10,000
+refreshes. With noise before the rounding, that was 124 for 20 us, 16 for 50 us and none for 0.2 ms.
+60, 75 and 120 Hz weren't hit by either rounding, and no rate tried was hit by whole microseconds.
+
+### Bug 4: one stray stamp makes a change of rate cost 16
+- **Input:** After 100 refreshes at 10 Hz, the display goes to 120 Hz unannounced. The second new
+  refresh is stamped and reported 1.25 ms late.
+- **Right:** At most 15 are missed. The README says "One such stamp makes it up to 15."
+- **Seen:** The first 16 are all missed. Of 370,000 random changes with one stray, 1,513 cost 16, and
+  none cost more.
+
+### Bug 5: with no margin, a last task that takes no time halves the frame rate
+- **Input:** A `Machine` has `Scheduler(2, 10 * ms, 0)`, a perfect 100 Hz panel, and workloads of 3 ms
+  and 0. It runs for 1,000 refreshes.
+- **Right:** None is missed, since the chain fits and never varies. That's what happens if the last
+  task is slower, at 1 ns, or the margin is 1 ns.
+- **Seen:** 492 are missed, and 491 frames are late.
+
+### For the owner to decide
+6. **A quick animation with the interrupt off slows later requests for good,** where the README warns
+   only of "the next request out of step". At 60 Hz on demand, request 10 frames 100 ms apart, and
+   then 1,000 that are 1,010 ms apart. `period()` is still 100 ms at the end. Those 1,000 miss 700
+   refreshes, with a mean response of 25 ms and a worst of 85. With any of the README's three
+   remedies, that's none, 11 and 18. Drawing continuously mends it. The frames needn't be evenly
+   spaced to bring on a slow rate: random gaps of 150 to 250 ms, as in typing, gave a 163 ms response.
+7. **A timer that fires only on a tick can cost misses for good,** with tasks that never vary. Of
+   10,000 refreshes, 824 were missed at 100 Hz with a 1 ms tick, and 1,705 at 120 Hz with a 4 ms
+   tick. None was at 60 Hz, or with a 0.1 ms tick. The README doesn't ask for a fine timer.
+8. **A regular stray can keep the rhythm from ever settling.** At 60 Hz, with every 7th stamp 5 ms
+   late from the start, the mean input delay over 10,000 refreshes is 16.7 ms. If 100 clean stamps
+   come first, it's 6.8 ms. Nothing is missed either way.
+9. **A call that's dated ahead of a machine moves its display.** At 100 Hz, with `machine.now` at
+   1,000 ms, `machine.scheduler.request(1002 * ms)` puts the refreshes at 1,012, 1,022 and so on. A
+   9 ms task then misses 4, and none with `request_at`. `state_period` moves them too, and has no
+   such alternative. NOTES.md names this only for a machine that's given another scheduler or display.
+10. **Noise can cost more than the README's "has lost up to 16".** A `Machine` with one 4 ms task, 1 ms
+    of noise and seed 469 misses 26 on going from 10 to 144 Hz after 100 refreshes. 24 of 1,000
+    seeds cost over 16.
+
+### What else was tried, and held
+This used callers outside the project, which aren't committed.
+- Eight changes of rate, each with 1,000 seeds and noise of up to 0.2 ms: never over 8 missed.
+- A rate that slides over 10 to 10,000 refreshes, as from 60 to 120 Hz: at most 12 missed.
+- A new phase after a rest of 3 or 300 periods at 60 Hz, on a young or a settled fit: at most 2
+  missed, or 4 for chains of up to 14 ms. A 16 ms chain missed up to 18.
+- The three remedies for the blinking cursor, with noisy stamps and with irregular requests.
+- Displays that are slower than the limit, up to 10 s: none missed.
