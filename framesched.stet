@@ -472,7 +472,7 @@ pub fn Scheduler.refresh(edit self, now: Time, stamp: Time) -> Frame? fails Misu
   if at - @rhythm.last_stamp < min_period / 2 { return none }
   old_period = @period()
   stated = @take_stated_period(at)
-  if stated is some(period) { @rhythm.restart(at, period) } else { @rhythm.observe(at) }
+  if stated is some(period) { @rhythm.restart(at, period) } else { @rhythm.observe(at, stamp) }
 
   // A time that was predicted by the old rate no longer stands for a refresh, so it can't hold back
   // this frame or the next.

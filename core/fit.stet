@@ -43,6 +43,7 @@ pub fn Fit.jitter(self) -> Int {
   @noise / one
 }
 
+pub fn Fit.stamps_seen(self) -> Int { @count }
 pub fn Fit.is_settled(self) -> Bool { @count >= enough_stamps }
 
 // Whether it has settled, and its last stamp is off the fitted line. If not, its mean error may
@@ -84,10 +85,22 @@ pub fn Fit.observe(edit self, stamp: Time) -> Verdict {
 
   claim if (old self).is_exact() { @keeps_exact(old self, stamp, result) }
 
+  @learn(stamp, @tolerance())
+}
+
+// The same, but whatever the noise so far, a stamp is a stray if it's out by over one part in
+// `parts` of the period.
+pub fn Fit.observe_within(edit self, stamp: Time, parts: Int) -> Verdict {
+  require parts >= 2
+
+  @learn(stamp, @step / parts)
+}
+
+inline fn Fit.learn(edit self, stamp: Time, tolerance: Int) -> Verdict {
   half = @step / 2
   (periods, phase) = split(@since_refresh(stamp) + half, @step)
   error = phase - half
-  if periods < 1 or error.abs() > @tolerance() { return :stray }
+  if periods < 1 or error.abs() > tolerance { return :stray }
 
   // The phase moves by 2(2n - 1) / n(n + 1) of the error, and the period by 6 / n(n + 1) of it.
   n = min(@count + 1, memory)
@@ -122,8 +135,6 @@ inline fn split(elapsed: i128, step: FixedPeriod) -> (Int, Int) {
 }
 
 // The rest is only for claims.
-
-pub spec fn Fit.stamps_seen(self) -> Int { @count }
 
 // How far a stamp is from the next refresh, in fixed point.
 spec fn Fit.error_of(self, stamp: Int) -> Int { ((stamp - @stamp) * one - @offset - @step).abs() }

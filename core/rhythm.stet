@@ -2,8 +2,10 @@
 //
 // One odd stamp shouldn't move the fit, but a run of them means that the display has changed. So
 // while stamps surprise the fit, a rival is fitted to them from scratch, and it takes over if it
-// explains them better.
+// explains them better. Rounded stamps would mislead one rival after another, so they have a fit of
+// their own.
 import ./fit { Fit, Verdict, is_stray }
+import ./rounding { Rounding }
 import ./units { Period, Time, max_period }
 
 // A rival wins if this many of the last 8 stamps were strays. When a display doubles its rate,
@@ -20,10 +22,17 @@ const same_rate = 512
 // After a rest, a last stamp that's more than this many periods old can't vouch for the rhythm.
 const periods_until_stale = 8
 
+// No rate is given up until this many stamps after it was taken up.
+const stamps_between_rates = 8
+
+type Age = Int where 0 <= it <= stamps_between_rates
+
 pub type Rhythm {
   fit: Fit,
   rival: Fit? = none,
+  rounding: Rounding,
   first_guess: Period,
+  age: Age = 0,  // The stamps since the first, or since the last new rate.
   pub readonly last_stamp: Time,
 
   // Whether the last stamp made it take up a new rate. A jump in phase alone isn't one, and nor is
@@ -42,7 +51,12 @@ pub type Rhythm {
   claim is_subset(@strays, @surprises)
 
 pub fn Rhythm.new(stamp: Time, period: Period) -> Rhythm {
-  Rhythm { fit: Fit(stamp, period), first_guess: period, last_stamp: stamp }
+  Rhythm {
+    fit: Fit(stamp, period),
+    rounding: Rounding(stamp),
+    first_guess: period,
+    last_stamp: stamp,
+  }
 }
 
 pub fn Rhythm.period(self) -> Period { @fit.period() }
@@ -86,7 +100,8 @@ pub fn Rhythm.restart(edit self, stamp: Time, period: Period) {
   self = Rhythm { ..Rhythm(stamp, period), has_new_rate }
 }
 
-pub fn Rhythm.observe(edit self, stamp: Time) {
+// Learns from a refresh. `uncut` is the display's own stamp, if `stamp` was cut back from that.
+pub fn Rhythm.observe(edit self, stamp: Time, uncut: Time? = none) {
   claim @last_stamp == stamp
   claim @can_follow(old self, stamp)
 
@@ -117,25 +132,45 @@ pub fn Rhythm.observe(edit self, stamp: Time) {
     @strays = 0
   }
 
+  @rounding.observe(stamp, uncut else stamp, has_strays: @strays != 0)
   @last_stamp = stamp
+  @age = min(@age + 1, stamps_between_rates)
   @has_new_rate = false
 
-  rival = @rival else return
-
-  // A display that halves its rate gives no strays, but every stamp follows a gap.
-  strays = @strays.count_ones()
-  is_lost = strays >= strays_to_switch or @surprises == 0xff
-  is_outdone = strays >= strays_to_switch_if_closer and rival.is_much_closer_than(old_jitter)
-  if (is_lost and rival.can_replace(@fit)) or is_outdone {
-    spec unexpected = shift_in(old @surprises, not (old self).expects(stamp))
-    proof subset_is_smaller(@strays, @surprises)
-    proof subset_is_smaller(@surprises, unexpected)
-    @has_new_rate = is_new_rate(old_period, rival.period(), rival.jitter())
-    @fit = rival
-    @is_stale = false
-    @surprises = 0
-    @strays = 0
+  spec unexpected = shift_in(old @surprises, not (old self).expects(stamp))
+  proof subset_is_smaller(@strays, @surprises)
+  proof subset_is_smaller(@surprises, unexpected)
+  if @rounding.fit() is some(rounded) and @age == stamps_between_rates and @is_adrift() {
+    @take_up(rounded, old_period)
+  } else if @rival is some(rival) and @loses_to_rival(rival, old_jitter) {
+    @take_up(rival, old_period)
   }
+}
+
+// A display that halves its rate gives no strays, but every stamp follows a gap.
+fn Rhythm.is_lost(self) -> Bool {
+  @strays.count_ones() >= strays_to_switch or @surprises == 0xff
+}
+
+// Whether strays have left it lost, or are keeping its fit from settling. Gaps alone may only mean
+// that the host has the interrupt off.
+fn Rhythm.is_adrift(self) -> Bool {
+  (@is_lost() and @strays != 0) or (not @fit.is_settled() and (@strays & 1) == 1)
+}
+
+fn Rhythm.loses_to_rival(self, rival: Fit, old_jitter: Size) -> Bool {
+  (@is_lost() and rival.can_replace(@fit))
+    or (@strays.count_ones() >= strays_to_switch_if_closer
+      and rival.is_much_closer_than(old_jitter))
+}
+
+fn Rhythm.take_up(edit self, fit: Fit, old_period: Period) {
+  @has_new_rate = is_new_rate(old_period, fit.period(), fit.jitter())
+  if @has_new_rate { @age = 0 }
+  @fit = fit
+  @is_stale = false
+  @surprises = 0
+  @strays = 0
 }
 
 fn is_new_rate(old_period: Period, period: Period, jitter: Size) -> Bool {

@@ -1,0 +1,65 @@
+// Recognizes stamps that have been rounded to the ticks of a coarse clock.
+//
+// Their errors aren't random. At 144 Hz, stamps in whole milliseconds are 7 apart 17 times, and
+// then 6. Each run passes for a clean display, and each odd gap for a jump in phase. But the odd
+// gap keeps coming back, so for as long as it does, a fit is made here that takes it as noise.
+import ./fit { Fit }
+import ./units { Period, Time }
+
+// After more equal gaps than this, an odd one is a jump in phase.
+const longest_run = 24
+
+// This many stamps take in a second odd gap, and enough after it to show in the mean error.
+const stamps_to_convince = 32
+
+type Gap = Int where -(1 << 62) <= it <= 1 << 62
+type Run = Int where 0 <= it <= longest_run
+
+pub type Rounding { last_stamp: Time, last_gap: Gap = 0, pattern: Pattern? = none }
+
+// Each gap is the usual one, or is off it by `tick`, which may be negative. `run` counts the usual
+// gaps since the last odd one.
+type Pattern { fit: Fit, last_stamp: Time, usual_gap: Period, tick: Gap, run: Run = 0 }
+
+pub fn Rounding.new(stamp: Time) -> Rounding { Rounding { last_stamp: stamp } }
+
+// The fit to the stamps, once it's clear that they're rounded.
+pub fn Rounding.fit(self) -> Fit? {
+  pattern = try @pattern
+  if pattern.fit.stamps_seen() >= stamps_to_convince { pattern.fit } else { none }
+}
+
+// Learns from a refresh at `at`. The pattern is looked for in the display's own `stamp`, since one
+// that was rounded up may have been cut back to the time of its report. A new pattern is only
+// looked for if `has_strays`, which spares a display that's well fitted the work.
+pub fn Rounding.observe(edit self, at: Time, stamp: Time, has_strays: Bool) {
+  gap = stamp - replace(edit @last_stamp, stamp)
+  gap_before = replace(edit @last_gap, gap)
+  if edit @pattern is some(pattern) and pattern.follow(at, stamp) { return }
+  @pattern = none
+  if not has_strays { return }
+
+  usual_gap = Period.of(gap_before) else return
+  tick = gap - usual_gap
+  if 0 < tick.abs() <= usual_gap / 2 {
+    @pattern = Pattern { fit: Fit(at, usual_gap), last_stamp: stamp, usual_gap, tick }
+  }
+}
+
+// Returns false if the stamp breaks the pattern. One that's lost or late doesn't, by itself.
+fn Pattern.follow(edit self, at: Time, stamp: Time) -> Bool {
+  elapsed = stamp - @last_stamp
+  gaps = if elapsed == 2 * @usual_gap or elapsed == 2 * @usual_gap + @tick { 2 } else { 1 }
+  slip = elapsed - gaps * @usual_gap
+  if slip == 0 and @run + gaps <= longest_run {
+    @run += gaps
+  } else if slip == @tick and @run + gaps > 1 {  // Two odd gaps in a row are a change of rate.
+    @run = 0
+  } else {
+    is_late = max(@tick, 0) < slip < @usual_gap
+    return is_late
+  }
+
+  @last_stamp = stamp
+  @fit.observe_within(at, parts: 2) is not :stray
+}
