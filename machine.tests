@@ -241,6 +241,21 @@ test "stamps that are a fifth of a period out still give nearly every frame" {
   expect machine.measure(3000).missed <= 30
 }
 
+// The limits are what the scheduler did before it looked for patterns in the stamps.
+test "looking for patterns costs displays with random noise, strays and losses nothing" {
+  var missed = 0, delay = 0
+  for seed in 0..2000 {
+    noise = [0, 50 * us, 200 * us, ms][seed % 4]
+    panel = Panel { noise, strays: [0, 20, 100][seed % 3], lost: seed % 5 * 10 }
+    var machine = Machine(Scheduler(3, panel.period), panel, exact_chain(), seed)
+    totals = machine.measure(60)
+    missed += totals.missed
+    delay += totals.mean_delay() else panic("frames were shown")
+  }
+
+  expect missed <= 31 and delay / 2000 <= 8_946_385
+}
+
 // Changes of rate, on a clean display.
 
 const second = 1000 * ms
