@@ -104,7 +104,7 @@ pub fn Host.delays(self) -> List<F64> {
 
 pub fn Host.responses(self) -> List<F64?> { @frames.map(frame => in_ms(frame.response_time)) }
 
-fn Host.work_until(edit self, time: Int) {
+pub fn Host.work_until(edit self, time: Int) {
   while @next_call is some(now) and now <= time {
     if @running.take() is some(stage) { @scheduler.finish(now, stage) }
     @obey(now)

@@ -31,6 +31,11 @@ pub fn Rig.run(edit self, period: Int, refreshes: Int, tick: Int = 1) -> Report 
   @take_report()
 }
 
+pub fn Rig.state_period(edit self, period: Period, wait: Span = ms) {
+  @host.work_until(@time + wait)
+  @host.scheduler.state_period(@time + wait, period)
+}
+
 pub fn Rig.take_report(edit self) -> Report { @host.scheduler.take_report() }
 pub fn Rig.period(self) -> Period { @host.scheduler.period() }
 
