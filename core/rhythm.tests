@@ -30,6 +30,16 @@ test "it finds the rate from noisy stamps and a wrong first guess" {
   expect (rhythm.period() - period).abs() < 5_000 and rhythm.error_after(end, period) < 150_000
 }
 
+test "a wrong first guess leaves no allowance for noise that the stamps don't have" (seed: u32) {
+  var rng = random.new(seed)
+  period = second / rng.between(2, 240)
+  guess = rng.between(period * 3 / 4, period * 3 / 2)
+  noise = rng.below(2) * (guess - period).abs() / 1000
+  var rhythm = Rhythm(0, guess)
+  _ = rhythm.follow(0, period, 15, noise)
+  expect rhythm.uncertainty() is some(spread) and spread <= 6 * noise
+}
+
 test "after the display sleeps, it's unsure until it has the new phase" {
   period = second / 60
   var rhythm = Rhythm(0, period)

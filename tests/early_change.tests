@@ -1,5 +1,6 @@
 // Unannounced changes of rate that come soon after a first guess or a statement.
-import ./rig { Rig, ms, second }
+import random
+import ./rig { Rig, ms, second, us }
 
 test "a wrong first guess doesn't spoil a change after it has been corrected" {
   var rig = Rig(second / 60, work: 12 * ms)
@@ -19,4 +20,46 @@ test "nor does a wrong statement" {
   rig.state_period(second / 60)
   _ = rig.run(second / 75, 22)
   expect rig.run(second / 72, 300).missed <= 8
+}
+
+// Any rate from 10 to 240 Hz, or a period that's near this one, or in a simple ratio to it.
+fn other_period(edit rng: random.Rng, period: Int) -> Int {
+  match rng.below(4) {
+    0 => second / rng.between(10, 240)
+    1 => period * rng.between(2, 4) / rng.between(2, 4)
+    else => period + (rng.between(-period / 3, period / 3) >> rng.below(6))
+  }
+}
+
+// The old rate has `age` refreshes after the guess, which is a new scheduler's or a statement. The
+// change comes at any phase, and the chain may need all of the new period.
+fn expect_change_followed(edit rng: random.Rng, guess: Int, before: Int, age: Int) {
+  after = other_period(edit rng, before)
+
+  // README.md's exception for drift, in parts of 10,000.
+  drift = if age > 16 { 40 } else if age is 8..=9 { 67 } else { 60 }
+  if (after - before).abs() <= before * drift / 10_000 { return }
+
+  room = after - 200 * us
+  work = if rng.below(2) == 0 { room } else { rng.between(1200 * us, room) }
+  is_stated = rng.below(2) == 0
+  var rig = Rig(if is_stated { before } else { guess }, work)
+  if is_stated {
+    _ = rig.run(before, 20)
+    rig.state_period(guess, wait: 0)
+  }
+
+  _ = rig.run(before, age)
+  first = rig.run(if rng.below(2) == 0 { after } else { rng.between(ms, before + after) }, 1)
+  expect first.missed + rig.run(after, 60).missed <= 8
+}
+
+test "from 16 refreshes after any wrong guess, a change costs at most 8" (seed: u32) {
+  var rng = random.new(seed)
+  for _ in 0..20 {
+    before = second / rng.between(10, 240)
+    guess = other_period(edit rng, before)
+    age = rng.between(16, 40)
+    expect_change_followed(edit rng, guess, before, age)
+  }
 }
