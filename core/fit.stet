@@ -113,6 +113,15 @@ inline fn Fit.learn(edit self, stamp: Time, tolerance: Int) -> Verdict {
   if periods == 1 { :next } else { :after_gap }
 }
 
+// The second stamp's error is that of the guess, and the fit starts by counting it as noise. Just
+// as it settles, this takes that out again, if it's over three quarters of the mean error. Any
+// less can't be told from the noise.
+pub fn Fit.forget_guess(edit self, guess: Period) {
+  errors = enough_stamps - 1
+  share = (@step - guess * one).abs() / errors
+  if 4 * share > 3 * @noise { @noise = max(@noise - share, 0) * errors / (errors - 1) }
+}
+
 // The largest error that counts as noise. The floor lets a very clean display drift.
 fn Fit.tolerance(self) -> Int {
   if @is_settled() { min(6 * @noise + @step / 256, @step / 4) } else { @step / 4 }

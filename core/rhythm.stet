@@ -181,9 +181,10 @@ fn is_new_rate(old_period: Period, period: Period, jitter: Size) -> Bool {
 // leave it drifting past the true refreshes for dozens of frames. So it starts again from the first
 // guess if it can't explain a stamp, or if its period grows by 3%, as a late stamp makes it do.
 fn Rhythm.train_fit(edit self, stamp: Time) -> Verdict {
-  was_settled = @fit.is_settled()
+  if @fit.is_settled() { return @fit.observe(stamp) }
   verdict = @fit.observe(stamp)
-  if was_settled or (verdict is not :stray and @period() <= @first_guess + @first_guess / 32) {
+  if verdict is not :stray and @period() <= @first_guess + @first_guess / 32 {
+    if @fit.is_settled() { @fit.forget_guess(@first_guess) }
     return verdict
   }
 
