@@ -22,6 +22,17 @@ test "nor does a wrong statement" {
   expect rig.run(second / 72, 300).missed <= 8
 }
 
+test "a change costs no more for coming soon after a right guess or statement" {
+  var rig = Rig(second / 90, work: 12 * ms)
+  if each(true, false) {
+    _ = rig.run(second / 90, 100)
+    rig.state_period(second / 90)
+  }
+
+  _ = rig.run(second / 90, 6)
+  expect rig.run(second / 80, 300).missed <= 8
+}
+
 // Any rate from 10 to 240 Hz, or a period that's near this one, or in a simple ratio to it.
 fn other_period(edit rng: random.Rng, period: Int) -> Int {
   match rng.below(4) {
