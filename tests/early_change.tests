@@ -74,3 +74,11 @@ test "from 16 refreshes after any wrong guess, a change costs at most 8" (seed: 
     expect_change_followed(edit rng, guess, before, age)
   }
 }
+
+test "however soon after a right guess, a change costs at most 8" (seed: u32) {
+  var rng = random.new(seed)
+  for age in 1..=16 {
+    before = second / rng.between(10, 240)
+    expect_change_followed(edit rng, before, before, age)
+  }
+}
