@@ -34,6 +34,12 @@ pub type Verdict = next | after_gap | stray
 // Starts from one stamp and a guess at the period.
 pub fn Fit.new(stamp: Time, period: Period) -> Fit { Fit { stamp, step: period * one } }
 
+// Starts from two stamps in a row, unless no display could have given them.
+pub fn Fit.through(first: Time, second: Time) -> Fit? {
+  period = try Period.of(second - first)
+  Fit { stamp: second, step: period * one, count: 2 }
+}
+
 pub fn Fit.period(self) -> Period { (@step + one / 2) / one }
 
 pub fn Fit.jitter(self) -> Int {
@@ -45,6 +51,9 @@ pub fn Fit.jitter(self) -> Int {
 
 pub fn Fit.stamps_seen(self) -> Int { @count }
 pub fn Fit.is_settled(self) -> Bool { @count >= enough_stamps }
+
+// Whether it may still be showing the effect of what it took on trust before it settled.
+pub fn Fit.is_young(self) -> Bool { @count <= 2 * enough_stamps }
 
 // Whether it has settled, and its last stamp is off the fitted line. If not, its mean error may
 // only be left over from a wrong first guess.

@@ -3,9 +3,10 @@
 // One odd stamp shouldn't move the fit, but a run of them means that the display has changed. So
 // while stamps surprise the fit, a rival is fitted to them from scratch, and it takes over if it
 // explains them better. Rounded stamps would mislead one rival after another, so they have a fit of
-// their own.
+// their own. And a clean streak of stamps can replace a fit that was misled before it settled.
 import ./fit { Fit, Verdict, is_stray }
 import ./rounding { Rounding }
+import ./streak { Streak }
 import ./units { Period, Time, max_period }
 
 // A rival wins if this many of the last 8 stamps were strays. When a display doubles its rate,
@@ -15,6 +16,9 @@ const strays_to_switch = 4
 // A rival that's much closer to the stamps needs only this many. A noisy fit allows a quarter of a
 // period either way, so it can settle where it accepts two in three stamps of another rate.
 const strays_to_switch_if_closer = 2
+
+// A young fit was misled if its mean error is over this many times a streak's.
+const misled_error_ratio = 8
 
 // Two periods are the same rate if they differ by no more than one part in this many, or 0.2%.
 const same_rate = 512
@@ -31,6 +35,7 @@ pub type Rhythm {
   fit: Fit,
   rival: Fit? = none,
   rounding: Rounding,
+  streak: Streak?,
   first_guess: Period,
   age: Age = 0,  // The stamps since the first, or since the last new rate.
   pub readonly last_stamp: Time,
@@ -54,6 +59,7 @@ pub fn Rhythm.new(stamp: Time, period: Period) -> Rhythm {
   Rhythm {
     fit: Fit(stamp, period),
     rounding: Rounding(stamp),
+    streak: Streak(stamp, period),
     first_guess: period,
     last_stamp: stamp,
   }
@@ -94,8 +100,7 @@ pub fn Rhythm.restart(edit self, stamp: Time, period: Period) {
   claim @restarts(old self, stamp, period)
 
   // The fit's errors may only show that its guess was wrong, unless the host stands by that guess.
-  is_same_guess = (period - @first_guess).abs() <= @first_guess / same_rate
-  noise = if @fit.is_noisy() or is_same_guess { @fit.jitter() } else { 0 }
+  noise = if @fit.is_noisy() or @is_first_guess(period) { @fit.jitter() } else { 0 }
   has_new_rate = is_new_rate(@period(), period, noise)
   self = Rhythm { ..Rhythm(stamp, period), has_new_rate }
 }
@@ -119,6 +124,7 @@ pub fn Rhythm.observe(edit self, stamp: Time, uncut: Time? = none) {
 
   // A rival starts from the first surprising stamp, since the one before it had the old rhythm.
   if @surprises == 0 { @rival = none } else { @train_rival(stamp) }
+  if @fit.is_young() { @train_streak(stamp) } else { @streak = none }
   verdict = @train_fit(stamp)
   @surprises = (@surprises <<% 1) | u8(verdict is not :next)
   @strays = (@strays <<% 1) | u8(verdict is :stray)
@@ -140,11 +146,20 @@ pub fn Rhythm.observe(edit self, stamp: Time, uncut: Time? = none) {
   spec unexpected = shift_in(old @surprises, not (old self).expects(stamp))
   proof subset_is_smaller(@strays, @surprises)
   proof subset_is_smaller(@surprises, unexpected)
-  if @rounding.fit() is some(rounded) and @age == stamps_between_rates and @is_adrift() {
+  if @rounding.fit() is some(rounded) and @is_of_age() and @is_adrift() {
     @take_up(rounded, old_period)
   } else if @rival is some(rival) and @loses_to_rival(rival, old_jitter) {
     @take_up(rival, old_period)
+  } else if @streak?.settled_fit() is some(clean) and @loses_to_streak(clean, old_jitter) {
+    // If the streak bears the guess out, the old period was only as good as its stamps.
+    @take_up(clean, old_period, noise: if @is_first_guess(clean.period()) { old_jitter } else { 0 })
   }
+}
+
+fn Rhythm.is_of_age(self) -> Bool { @age == stamps_between_rates }
+
+fn Rhythm.is_first_guess(self, period: Period) -> Bool {
+  (period - @first_guess).abs() <= @first_guess / same_rate
 }
 
 // A display that halves its rate gives no strays, but every stamp follows a gap.
@@ -164,8 +179,14 @@ fn Rhythm.loses_to_rival(self, rival: Fit, old_jitter: Size) -> Bool {
       and rival.is_much_closer_than(old_jitter))
 }
 
-fn Rhythm.take_up(edit self, fit: Fit, old_period: Period) {
-  @has_new_rate = is_new_rate(old_period, fit.period(), fit.jitter())
+fn Rhythm.loses_to_streak(self, clean: Fit, old_jitter: Size) -> Bool {
+  was_misled = @fit.is_young() and old_jitter > misled_error_ratio * clean.jitter()
+  @is_of_age() and was_misled
+}
+
+// A new rate has to stand out from the fit's own mean error, and from any other `noise`.
+fn Rhythm.take_up(edit self, fit: Fit, old_period: Period, noise: Size = 0) {
+  @has_new_rate = is_new_rate(old_period, fit.period(), max(fit.jitter(), noise))
   if @has_new_rate { @age = 0 }
   @fit = fit
   @is_stale = false
@@ -196,11 +217,12 @@ fn Rhythm.train_fit(edit self, stamp: Time) -> Verdict {
 // A rival has to explain every stamp, or it starts again from the last two.
 fn Rhythm.train_rival(edit self, stamp: Time) {
   if edit @rival is some(rival) and rival.observe(stamp) is :next { return }
-  @rival = Period.of(stamp - @last_stamp).map(period => {
-    var fit = Fit(@last_stamp, period)
-    _ = fit.observe(stamp)
-    fit
-  })
+  @rival = Fit.through(@last_stamp, stamp)
+}
+
+fn Rhythm.train_streak(edit self, stamp: Time) {
+  if edit @streak is some(streak) and streak.follow(stamp) { return }
+  @streak = Streak.through(@last_stamp, stamp)
 }
 
 // The rest is only for claims.

@@ -1,0 +1,43 @@
+// The latest run of stamps that are evenly spaced, to within 0.2% of their period.
+//
+// Any other fit has to take its first stamps on trust, since it doesn't know the noise yet. This
+// one is strict from the start, so it can't mix two rhythms up, and only a clean display gets far.
+import ./fit { Fit }
+import ./units { Period, Time }
+
+// A stamp may be out by one part in this many of the period.
+const evenness = 512
+
+pub type Streak { fit: Fit, standing: Standing }
+
+// It's confirmed if its last stamp came a period after the one before, as it had predicted.
+type Standing = unconfirmed | confirmed
+
+// Starts from a stamp and the host's guess, which counts as a confirmation.
+pub fn Streak.new(stamp: Time, guess: Period) -> Streak {
+  Streak { fit: Fit(stamp, guess), standing: :confirmed }
+}
+
+// Starts from two stamps in a row.
+pub fn Streak.through(first: Time, second: Time) -> Streak? {
+  Streak { fit: try Fit.through(first, second), standing: :unconfirmed }
+}
+
+// Its fit, once that has settled and is confirmed.
+pub fn Streak.settled_fit(self) -> Fit? {
+  if @fit.is_settled() and @standing is :confirmed { @fit } else { none }
+}
+
+// Returns false if it has to start again from the last two stamps.
+pub fn Streak.follow(edit self, stamp: Time) -> Bool {
+  verdict = @fit.observe_within(stamp, evenness)
+  match (@standing, verdict) {
+    (_, :next) => @standing = :confirmed
+
+    // The stamp before this one had the old rhythm, so it's no part of the new one.
+    (:confirmed, _) => self = Streak { fit: Fit(stamp, @fit.period()), standing: :unconfirmed }
+    else => return false
+  }
+
+  true
+}
