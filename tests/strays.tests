@@ -1,5 +1,7 @@
 // Displays that give a stray stamp at regular intervals.
-import ./rig { Rig, ms, second }
+import framesched { Report }
+import random
+import ./rig { Rig, ms, second, us }
 
 test "a regular stray doesn't keep tasks from being woken just in time" {
   period = second / 60
@@ -18,4 +20,69 @@ test "a regular stray doesn't keep tasks from being woken just in time" {
   report = rig.take_report()
   expect report.missed == 0
   expect report.mean_delay() is some(delay) and delay <= (if interval == 7 { 7 } else { 9 }) * ms
+}
+
+// Refresh `first` is stamped and reported late, and so is each `interval`th one after it.
+data Strays { first: Int, interval: Int, lateness: Int, noise: Int = 0 }
+
+fn any_strays(edit rng: random.Rng, period: Int) -> Strays {
+  interval = rng.between(4, 12)
+  lateness = rng.between(period / 200, period * 45 / 100)
+  Strays { first: rng.between(1, interval), interval, lateness }
+}
+
+// Gives 200 refreshes, and returns the report on the last 100.
+fn run_with_strays(edit rig: Rig, period: Int, strays: Strays) -> Report {
+  var rng = random.new(strays.lateness)
+  for n in 1..=200 {
+    rig.time += period
+    lateness = if (n - strays.first) % strays.interval == 0 { strays.lateness } else { 0 }
+    stamp = rig.time + lateness + rng.between(-strays.noise, strays.noise)
+    rig.report(stamp, stamp)
+    if n == 100 { _ = rig.take_report() }
+  }
+
+  rig.take_report()
+}
+
+fn after_clean_stamps(period: Int) -> Rig {
+  var rig = Rig(period, work: 2 * ms)
+  _ = rig.run(period, 100)
+  rig
+}
+
+fn after_guess_or_statement(edit rng: random.Rng, period: Int) -> Rig {
+  if rng.below(2) == 0 { return Rig(period, work: 2 * ms) }
+  var rig = after_clean_stamps(period)
+  rig.state_period(period)
+  rig
+}
+
+test "100 refreshes after a right guess, it's just as if clean stamps had come first" (seed: u32) {
+  var rng = random.new(seed)
+  period = second / rng.between(10, 240)
+  strays = any_strays(edit rng, period)
+  var rig = after_guess_or_statement(edit rng, period), settled = after_clean_stamps(period)
+  expect run_with_strays(edit rig, period, strays) == run_with_strays(edit settled, period, strays)
+}
+
+test "with noise as well, strays that are too late to pass for it add no more delay" (seed: u32) {
+  var rng = random.new(seed)
+  period = second / rng.between(10, 240)
+  lateness = rng.between(period * 30 / 100, period * 45 / 100)
+  strays = Strays { ..any_strays(edit rng, period), lateness, noise: period / 100 }
+  var rig = after_guess_or_statement(edit rng, period), settled = after_clean_stamps(period)
+  delay = run_with_strays(edit rig, period, strays).mean_delay() else panic("frames were shown")
+  expect run_with_strays(edit settled, period, strays).mean_delay() is some(usual)
+    and delay <= usual + strays.noise
+}
+
+test "a regular stray doesn't hide a new rate or phase either" (seed: u32) {
+  var rng = random.new(seed)
+  period = second / rng.between(10, 120)
+  before = [period, period / 2, 2 * period, period * 9 / 10, period * 4 / 3][rng.below(5)]
+  strays = any_strays(edit rng, period)
+  var rig = after_clean_stamps(before), settled = after_clean_stamps(period)
+  rig.time += rng.below(2) * rng.between(before / 10, before * 9 / 10)
+  expect run_with_strays(edit rig, period, strays) == run_with_strays(edit settled, period, strays)
 }
