@@ -131,10 +131,20 @@ pub fn Fit.forget_guess(edit self, guess: Period) {
   if 4 * share > 3 * @noise { @noise = max(@noise - share, 0) * errors / (errors - 1) }
 }
 
-// The largest error that counts as noise. The floor lets a very clean display drift.
-fn Fit.tolerance(self) -> Int {
-  if @is_settled() { min(6 * @noise + @step / 256, @step / 4) } else { @step / 4 }
+// Whether a stamp comes after the next refresh, and whether the noise so far can't explain that.
+pub fn Fit.is_late(self, stamp: Time) -> Bool { @since_refresh(stamp) > @step }
+
+pub fn Fit.is_clearly_late(self, stamp: Time) -> Bool {
+  @since_refresh(stamp) > @step + @noise_limit()
 }
+
+// The largest error that counts as noise.
+fn Fit.tolerance(self) -> Int {
+  if @is_settled() { @noise_limit() } else { @step / 4 }
+}
+
+// The floor lets a very clean display drift.
+fn Fit.noise_limit(self) -> Int { min(6 * @noise + @step / 256, @step / 4) }
 
 // The fixed-point time since the last fitted refresh. After 39 hours it's too large for an Int.
 fn Fit.since_refresh(self, time: Int) -> i128 { (i128(time) - @stamp) * one - @offset }

@@ -3,7 +3,8 @@
 // One odd stamp shouldn't move the fit, but a run of them means that the display has changed. So
 // while stamps surprise the fit, a rival is fitted to them from scratch, and it takes over if it
 // explains them better. Rounded stamps would mislead one rival after another, so they have a fit of
-// their own. And a clean streak of stamps can replace a fit that was misled before it settled.
+// their own. And a clean streak of stamps can replace a fit that was misled before it settled, or
+// one that's lost while regular strays keep any rival from settling.
 import ./fit { Fit, Verdict, is_stray }
 import ./rounding { Rounding }
 import ./streak { Streak }
@@ -124,7 +125,7 @@ pub fn Rhythm.observe(edit self, stamp: Time, uncut: Time? = none) {
 
   // A rival starts from the first surprising stamp, since the one before it had the old rhythm.
   if @surprises == 0 { @rival = none } else { @train_rival(stamp) }
-  if @fit.is_young() { @train_streak(stamp) } else { @streak = none }
+  if @fit.is_young() or @surprises != 0 { @train_streak(stamp) } else { @streak = none }
   verdict = @train_fit(stamp)
   @surprises = (@surprises <<% 1) | u8(verdict is not :next)
   @strays = (@strays <<% 1) | u8(verdict is :stray)
@@ -181,7 +182,7 @@ fn Rhythm.loses_to_rival(self, rival: Fit, old_jitter: Size) -> Bool {
 
 fn Rhythm.loses_to_streak(self, clean: Fit, old_jitter: Size) -> Bool {
   was_misled = @fit.is_young() and old_jitter > misled_error_ratio * clean.jitter()
-  @is_of_age() and was_misled
+  @is_of_age() and (was_misled or @is_adrift())
 }
 
 // A new rate has to stand out from the fit's own mean error, and from any other `noise`.
@@ -203,15 +204,27 @@ fn is_new_rate(old_period: Period, period: Period, jitter: Size) -> Bool {
 // guess if it can't explain a stamp, or if its period grows by 3%, as a late stamp makes it do.
 fn Rhythm.train_fit(edit self, stamp: Time) -> Verdict {
   if @fit.is_settled() { return @fit.observe(stamp) }
-  verdict = @fit.observe(stamp)
-  if verdict is not :stray and @period() <= @first_guess + @first_guess / 32 {
-    if @fit.is_settled() { @fit.forget_guess(@first_guess) }
+  var trained = @fit
+  verdict = trained.observe(stamp)
+  if verdict is not :stray and trained.period() <= @first_guess + @first_guess / 32 {
+    if trained.is_settled() { trained.forget_guess(@first_guess) }
+    @fit = trained
     return verdict
   }
+
+  if @is_regular_stray(stamp) { return :stray }
 
   // Strays are late, so of the last two stamps, the one that gives the earlier phase is trusted.
   @fit = Fit(min(stamp, @last_stamp + @first_guess), @first_guess)
   :stray
+}
+
+// Starting again at every stray would never end if they came under 8 stamps apart. So a further one
+// is passed over if it's alone and late, and the fit has 3 stamps that bear the guess out to 0.8%.
+fn Rhythm.is_regular_stray(self, stamp: Time) -> Bool {
+  bears_guess_out =
+    @fit.stamps_seen() >= 3 and (@period() - @first_guess).abs() <= @first_guess / 128
+  @strays != 0 and (@surprises & 1) == 0 and bears_guess_out and @fit.is_clearly_late(stamp)
 }
 
 // A rival has to explain every stamp, or it starts again from the last two.

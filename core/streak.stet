@@ -2,6 +2,7 @@
 //
 // Any other fit has to take its first stamps on trust, since it doesn't know the noise yet. This
 // one is strict from the start, so it can't mix two rhythms up, and only a clean display gets far.
+// That also lets it tell a lone late stamp from noise, and pass over it.
 import ./fit { Fit }
 import ./units { Period, Time }
 
@@ -10,8 +11,9 @@ const evenness = 512
 
 pub type Streak { fit: Fit, standing: Standing }
 
-// It's confirmed if its last stamp came a period after the one before, as it had predicted.
-type Standing = unconfirmed | confirmed
+// It's confirmed if its last stamp came a period after the one before, as it had predicted. It's
+// interrupted if it passed that stamp over.
+type Standing = unconfirmed | confirmed | interrupted
 
 // Starts from a stamp and the host's guess, which counts as a confirmation.
 pub fn Streak.new(stamp: Time, guess: Period) -> Streak {
@@ -32,10 +34,14 @@ pub fn Streak.settled_fit(self) -> Fit? {
 pub fn Streak.follow(edit self, stamp: Time) -> Bool {
   verdict = @fit.observe_within(stamp, evenness)
   match (@standing, verdict) {
-    (_, :next) => @standing = :confirmed
+    (:unconfirmed | :confirmed, :next) => @standing = :confirmed
+    (:confirmed | :interrupted, :after_gap) => @standing = :unconfirmed
+
+    // An early stamp isn't passed over, since a plan that didn't allow for it would miss it.
+    (:confirmed, :stray) if @fit.is_late(stamp) => @standing = :interrupted
 
     // The stamp before this one had the old rhythm, so it's no part of the new one.
-    (:confirmed, _) => self = Streak { fit: Fit(stamp, @fit.period()), standing: :unconfirmed }
+    (:confirmed, :stray) => self = Streak { fit: Fit(stamp, @fit.period()), standing: :unconfirmed }
     else => return false
   }
 

@@ -84,5 +84,12 @@ test "a regular stray doesn't hide a new rate or phase either" (seed: u32) {
   strays = any_strays(edit rng, period)
   var rig = after_clean_stamps(before), settled = after_clean_stamps(period)
   rig.time += rng.below(2) * rng.between(before / 10, before * 9 / 10)
-  expect run_with_strays(edit rig, period, strays) == run_with_strays(edit settled, period, strays)
+  report = run_with_strays(edit rig, period, strays)
+  usual = run_with_strays(edit settled, period, strays)
+  expect report.missed == usual.missed and (rig.period() - period).abs() <= period / 500
+
+  // A rival may have taken a small stray for noise, and then the plans allow for that.
+  expect report.mean_delay() is some(delay)
+    and usual.mean_delay() is some(usual_delay)
+    and delay <= usual_delay + strays.lateness
 }
