@@ -52,9 +52,6 @@ pub fn Fit.jitter(self) -> Int {
 pub fn Fit.stamps_seen(self) -> Int { @count }
 pub fn Fit.is_settled(self) -> Bool { @count >= enough_stamps }
 
-// Whether it may still be showing the effect of what it took on trust before it settled.
-pub fn Fit.is_young(self) -> Bool { @count <= 2 * enough_stamps }
-
 // Whether it has settled, and its last stamp is off the fitted line. If not, its mean error may
 // only be left over from a wrong first guess.
 pub fn Fit.is_noisy(self) -> Bool { @is_settled() and @offset.abs() >= one }
@@ -97,12 +94,11 @@ pub fn Fit.observe(edit self, stamp: Time) -> Verdict {
   @learn(stamp, @tolerance())
 }
 
-// The same, but whatever the noise so far, a stamp is a stray if it's out by over one part in
-// `parts` of the period.
-pub fn Fit.observe_within(edit self, stamp: Time, parts: Int) -> Verdict {
-  require parts >= 2
+// The same, but whatever the noise so far, a stamp is a stray if it's out by over `limit`.
+pub fn Fit.observe_within(edit self, stamp: Time, limit: Int) -> Verdict {
+  require 0 <= limit <= max_period
 
-  @learn(stamp, @step / parts)
+  @learn(stamp, limit * one)
 }
 
 inline fn Fit.learn(edit self, stamp: Time, tolerance: Int) -> Verdict {

@@ -38,7 +38,8 @@ pub type Rhythm {
   rounding: Rounding,
   streak: Streak?,
   first_guess: Period,
-  age: Age = 0,  // The stamps since the first, or since the last new rate.
+  is_first_fit: Bool = true,  // Whether `fit` grew from the guess, and didn't take over.
+  age: Age = 0,               // The stamps since the first, or since the last new rate.
   pub readonly last_stamp: Time,
 
   // Whether the last stamp made it take up a new rate. A jump in phase alone isn't one, and nor is
@@ -125,7 +126,7 @@ pub fn Rhythm.observe(edit self, stamp: Time, uncut: Time? = none) {
 
   // A rival starts from the first surprising stamp, since the one before it had the old rhythm.
   if @surprises == 0 { @rival = none } else { @train_rival(stamp) }
-  if @fit.is_young() or @surprises != 0 { @train_streak(stamp) } else { @streak = none }
+  if @is_young() or @surprises != 0 { @train_streak(stamp) } else { @streak = none }
   verdict = @train_fit(stamp)
   @surprises = (@surprises <<% 1) | u8(verdict is not :next)
   @strays = (@strays <<% 1) | u8(verdict is :stray)
@@ -139,7 +140,7 @@ pub fn Rhythm.observe(edit self, stamp: Time, uncut: Time? = none) {
     @strays = 0
   }
 
-  @rounding.observe(stamp, uncut else stamp, has_strays: @strays != 0)
+  @rounding.observe(stamp, uncut else stamp, is_surprised: @surprises != 0)
   @last_stamp = stamp
   @age = min(@age + 1, stamps_between_rates)
   @has_new_rate = false
@@ -157,6 +158,10 @@ pub fn Rhythm.observe(edit self, stamp: Time, uncut: Time? = none) {
   }
 }
 
+// Whether the fit may still show what it took on trust before it settled. A change of rate among
+// its first 8 stamps has had 8 more by the 16th.
+fn Rhythm.is_young(self) -> Bool { @is_first_fit and @fit.stamps_seen() <= 16 }
+
 fn Rhythm.is_of_age(self) -> Bool { @age == stamps_between_rates }
 
 fn Rhythm.is_first_guess(self, period: Period) -> Bool {
@@ -168,11 +173,8 @@ fn Rhythm.is_lost(self) -> Bool {
   @strays.count_ones() >= strays_to_switch or @surprises == 0xff
 }
 
-// Whether strays have left it lost, or are keeping its fit from settling. Gaps alone may only mean
-// that the host has the interrupt off.
-fn Rhythm.is_adrift(self) -> Bool {
-  (@is_lost() and @strays != 0) or (not @fit.is_settled() and (@strays & 1) == 1)
-}
+// Whether it's lost, or strays are keeping its fit from settling.
+fn Rhythm.is_adrift(self) -> Bool { @is_lost() or (not @fit.is_settled() and (@strays & 1) == 1) }
 
 fn Rhythm.loses_to_rival(self, rival: Fit, old_jitter: Size) -> Bool {
   (@is_lost() and rival.can_replace(@fit))
@@ -181,8 +183,10 @@ fn Rhythm.loses_to_rival(self, rival: Fit, old_jitter: Size) -> Bool {
 }
 
 fn Rhythm.loses_to_streak(self, clean: Fit, old_jitter: Size) -> Bool {
-  was_misled = @fit.is_young() and old_jitter > misled_error_ratio * clean.jitter()
-  @is_of_age() and (was_misled or @is_adrift())
+  was_misled = @is_young() and old_jitter > misled_error_ratio * clean.jitter()
+
+  // Gaps with no strays may only mean that the host has the interrupt off.
+  @is_of_age() and (was_misled or (@is_adrift() and @strays != 0))
 }
 
 // A new rate has to stand out from the fit's own mean error, and from any other `noise`.
@@ -190,6 +194,7 @@ fn Rhythm.take_up(edit self, fit: Fit, old_period: Period, noise: Size = 0) {
   @has_new_rate = is_new_rate(old_period, fit.period(), max(fit.jitter(), noise))
   if @has_new_rate { @age = 0 }
   @fit = fit
+  @is_first_fit = false
   @is_stale = false
   @surprises = 0
   @strays = 0

@@ -4,7 +4,7 @@
 // then 6. Each run passes for a clean display, and each odd gap for a jump in phase. But the odd
 // gap keeps coming back, so for as long as it does, a fit is made here that takes it as noise.
 import ./fit { Fit }
-import ./units { Period, Time }
+import ./units { Period, Time, max_period }
 
 // After more equal gaps than this, an odd one is a jump in phase.
 const longest_run = 24
@@ -13,13 +13,21 @@ const longest_run = 24
 const stamps_to_convince = 32
 
 type Gap = Int where -(1 << 62) <= it <= 1 << 62
+type Tick = Int where -max_period / 2 <= it <= max_period / 2
 type Run = Int where 0 <= it <= longest_run
 
 pub type Rounding { last_stamp: Time, last_gap: Gap = 0, pattern: Pattern? = none }
 
 // Each gap is the usual one, or is off it by `tick`, which may be negative. `run` counts the usual
 // gaps since the last odd one.
-type Pattern { fit: Fit, last_stamp: Time, usual_gap: Period, tick: Gap, run: Run = 0 }
+type Pattern {
+  fit: Fit,
+  last_stamp: Time,
+  usual_gap: Period,
+  tick: Tick,
+  run: Run = 0,
+  follows_loss: Bool = false,
+}
 
 pub fn Rounding.new(stamp: Time) -> Rounding { Rounding { last_stamp: stamp } }
 
@@ -31,13 +39,13 @@ pub fn Rounding.fit(self) -> Fit? {
 
 // Learns from a refresh at `at`. The pattern is looked for in the display's own `stamp`, since one
 // that was rounded up may have been cut back to the time of its report. A new pattern is only
-// looked for if `has_strays`, which spares a display that's well fitted the work.
-pub fn Rounding.observe(edit self, at: Time, stamp: Time, has_strays: Bool) {
+// looked for if the rhythm `is_surprised`, which spares a well-fitted display the work.
+pub fn Rounding.observe(edit self, at: Time, stamp: Time, is_surprised: Bool) {
   gap = stamp - replace(edit @last_stamp, stamp)
   gap_before = replace(edit @last_gap, gap)
   if edit @pattern is some(pattern) and pattern.follow(at, stamp) { return }
   @pattern = none
-  if not has_strays { return }
+  if not is_surprised { return }
 
   usual_gap = Period.of(gap_before) else return
   tick = gap - usual_gap
@@ -50,6 +58,9 @@ pub fn Rounding.observe(edit self, at: Time, stamp: Time, has_strays: Bool) {
 fn Pattern.follow(edit self, at: Time, stamp: Time) -> Bool {
   elapsed = stamp - @last_stamp
   gaps = if elapsed == 2 * @usual_gap or elapsed == 2 * @usual_gap + @tick { 2 } else { 1 }
+
+  // Two losses in a row may mean that the rate has halved.
+  if gaps == 2 and @follows_loss { return false }
   slip = elapsed - gaps * @usual_gap
   if slip == 0 and @run + gaps <= longest_run {
     @run += gaps
@@ -61,5 +72,8 @@ fn Pattern.follow(edit self, at: Time, stamp: Time) -> Bool {
   }
 
   @last_stamp = stamp
-  @fit.observe_within(at, parts: 2) is not :stray
+  @follows_loss = gaps == 2
+
+  // Rounding explains an error of about a tick. A nearby rate may have the same two gaps.
+  @fit.observe_within(at, 3 * @tick.abs() / 2) is not :stray
 }

@@ -32,7 +32,7 @@ pub fn Streak.settled_fit(self) -> Fit? {
 
 // Returns false if it has to start again from the last two stamps.
 pub fn Streak.follow(edit self, stamp: Time) -> Bool {
-  verdict = @fit.observe_within(stamp, evenness)
+  verdict = @fit.observe_within(stamp, @fit.period() / evenness)
   match (@standing, verdict) {
     (:unconfirmed | :confirmed, :next) => @standing = :confirmed
     (:confirmed | :interrupted, :after_gap) => @standing = :unconfirmed

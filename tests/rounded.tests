@@ -99,3 +99,25 @@ test "rounding is still found among stray or lost stamps" {
 
   expect rig.take_report().missed == 0 and (rig.period() - period).abs() <= period / 500
 }
+
+test "a little noise before the rounding does no harm either" {
+  period = 21_304_982
+  var rng = random.new(each(0..40)), rig = Rig(second / 166)
+  for n in 1..=500 {
+    rig.time += period
+    rig.report(rig.time + 40 * us, (rig.time + rng.below(40 * us)) / (100 * us) * (100 * us))
+    if n == 300 { _ = rig.take_report() }
+  }
+
+  report = rig.take_report()
+  expect_as_good_as_noise(rig, report, period, 100 * us, 4100 * us)
+}
+
+test "a new rate isn't mistaken for the old one with lost stamps" {
+  (before, after) = each((144, 72), (186, 99), (143, 71), (1000, 380))
+  var rig = Rig(second / before, work: 1200 * us)
+  _ = rig.run(second / before, each(100..120), ms)
+  _ = rig.run(second / after, 300, ms)
+  report = rig.run(second / after, 100, ms)
+  expect_as_good_as_noise(rig, report, second / after, ms, 1200 * us)
+}
