@@ -61,6 +61,16 @@ test "a chain that takes exactly one period gets every refresh" {
   expect machine.measure(100).missed == 0
 }
 
+test "with no margin, a last task that takes no time costs no refresh" {
+  runs: List<Int> = each([3 * ms, 0], [0])
+  workloads = runs.map(least => Workload { least })
+  var machine = Machine(Scheduler(runs.size, 10 * ms, 0), Panel { period: 10 * ms }, workloads)
+  shown = screens(machine.record(1000))
+  totals = machine.scheduler.report
+  expect (totals.shown, totals.missed, totals.late) == (999, 0, 0)
+  expect shown[999] is some(last) and last.shown_at - last.input_at - runs.sum() is 0..=1
+}
+
 test "a change of rate costs a few refreshes" {
   var machine = machine_for(Panel { noise: 100 * us })
   machine.display.panel.period = 1000 * ms / each(24, 30, 50, 90, 120, 144)
