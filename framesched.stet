@@ -591,15 +591,16 @@ inline fn Scheduler.plan_frame(edit self) {
 // The rest is only for claims, here and in proved.stet.
 
 // Each task wakes at the last moment that leaves the margins, and a budget for each task from it
-// on.
+// on. That's always before the frame's refresh, or `pick` would give the refresh up.
 spec fn Scheduler.is_planned_at(self, now: Int) -> Bool {
   every i, task in @tasks {
-    task.wake_at
-      == if @rhythm.uncertainty() is some(spread) {
-        max(now, @aim - spread - @margin - total_budget(@tasks[i..]))
-      } else {
-        now
-      }
+    task.wake_at < @aim
+      and task.wake_at
+        == if @rhythm.uncertainty() is some(spread) {
+          max(now, @aim - spread - @margin - total_budget(@tasks[i..]))
+        } else {
+          now
+        }
   }
 }
 

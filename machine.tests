@@ -71,6 +71,21 @@ test "with no margin, a last task that takes no time costs no refresh" {
   expect shown[999] is some(last) and last.shown_at - last.input_at - runs.sum() is 0..=1
 }
 
+test "on a perfect display, no chain that's shorter than the period needs a margin" (seed: u32) {
+  var rng = random.new(seed)
+  period = any_period(edit rng)
+  var room = period - 1
+  workloads = List.filled_by(rng.between(1, 4), _ => {
+    least = [0, min(1, room), rng.between(0, room), room][rng.below(4)]
+    room -= least
+    Workload { least }
+  })
+
+  var machine = Machine(Scheduler(workloads.size, period, 0), Panel { period }, workloads)
+  totals = machine.measure(60)
+  expect (totals.shown, totals.missed, totals.late) == (59, 0, 0)
+}
+
 test "a change of rate costs a few refreshes" {
   var machine = machine_for(Panel { noise: 100 * us })
   machine.display.panel.period = 1000 * ms / each(24, 30, 50, 90, 120, 144)
