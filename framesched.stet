@@ -584,20 +584,28 @@ inline fn Scheduler.plan_frame(edit self) {
   @latest_plan = @aim
 
   // While the rhythm is in doubt, no wait is safe.
-  deadline = if @rhythm.uncertainty() is some(spread) { @aim - spread - @margin } else { @clock }
+  deadline = if @rhythm.uncertainty() is some(spread) {
+    // Even a task that takes no time has to be woken before the refresh.
+    @aim - max(spread + @margin, 1 - @tasks[@tasks.size - 1].history.budget)
+  } else {
+    @clock
+  }
+
   set_wakeups(edit @tasks, @clock, deadline)
 }
 
 // The rest is only for claims, here and in proved.stet.
 
 // Each task wakes at the last moment that leaves the margins, and a budget for each task from it
-// on. That's always before the frame's refresh, or `pick` would give the refresh up.
+// on. That's always before the frame's refresh, or `pick` would give the refresh up. So if the last
+// task would have no lead at all, each wakes a nanosecond sooner.
 spec fn Scheduler.is_planned_at(self, now: Int) -> Bool {
   every i, task in @tasks {
     task.wake_at < @aim
       and task.wake_at
         == if @rhythm.uncertainty() is some(spread) {
-          max(now, @aim - spread - @margin - total_budget(@tasks[i..]))
+          has_no_lead = spread + @margin + @tasks[@tasks.size - 1].history.budget == 0
+          max(now, @aim - spread - @margin - total_budget(@tasks[i..]) - Int(has_no_lead))
         } else {
           now
         }
