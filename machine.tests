@@ -71,6 +71,12 @@ test "with no margin, a last task that takes no time costs no refresh" {
   expect shown[999] is some(last) and last.shown_at - last.input_at - runs.sum() is 0..=1
 }
 
+test "with no margin, a first guess that was too long costs no refresh" {
+  scheduler = Scheduler(1, 10 * ms + each(1, ms), 0)
+  var machine = Machine(scheduler, Panel { period: 10 * ms }, [Workload { least: 3 * ms }])
+  expect machine.measure(1000).missed == 0
+}
+
 test "on a perfect display, no chain that's shorter than the period needs a margin" (seed: u32) {
   var rng = random.new(seed)
   period = any_period(edit rng)
