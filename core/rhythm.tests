@@ -40,6 +40,14 @@ test "a wrong first guess leaves no allowance for noise that the stamps don't ha
   expect rhythm.uncertainty() is some(spread) and spread <= 6 * noise
 }
 
+test "whatever the first guess, exact stamps are soon predicted to the nanosecond" (seed: u32) {
+  var rng = random.new(seed)
+  period = second / rng.between(2, 240)
+  var rhythm = Rhythm(0, period + (rng.between(-period / 2, period) >> rng.below(24)))
+  end = rhythm.follow(0, period, 15)
+  expect rhythm.error_after(end, period) == 0
+}
+
 test "after the display sleeps, it's unsure until it has the new phase" {
   period = second / 60
   var rhythm = Rhythm(0, period)
