@@ -112,7 +112,10 @@ inline fn Fit.learn(edit self, stamp: Time, tolerance: Int) -> Verdict {
   share = error / (n * (n + 1))
   @stamp = stamp
   @offset = -share * ((n - 1) * (n - 2))
-  @step = (@step + 6 * share / periods).clamp(min_period * one, max_period * one)
+
+  // The second stamp replaces the guess, and rounding mustn't leave a trace of that.
+  correction = if n == 2 { error } else { 6 * share }
+  @step = (@step + correction / periods).clamp(min_period * one, max_period * one)
   @noise += (error.abs() - @noise) / min(@count, 16)
   @count = n
   if periods == 1 { :next } else { :after_gap }
