@@ -108,14 +108,16 @@ inline fn Fit.learn(edit self, stamp: Time, tolerance: Int) -> Verdict {
   if periods < 1 or error.abs() > tolerance { return :stray }
 
   // The phase moves by 2(2n - 1) / n(n + 1) of the error, and the period by 6 / n(n + 1) of it.
+  // A steady display's cases are split off, so that they don't divide by a variable.
   n = min(@count + 1, memory)
-  share = error / (n * (n + 1))
+  share = if n == memory { error / (memory * (memory + 1)) } else { error / (n * (n + 1)) }
   @stamp = stamp
   @offset = -share * ((n - 1) * (n - 2))
 
   // The second stamp replaces the guess, and rounding mustn't leave a trace of that.
   correction = if n == 2 { error } else { 6 * share }
-  @step = (@step + correction / periods).clamp(min_period * one, max_period * one)
+  per_period = if periods == 1 { correction } else { correction / periods }
+  @step = (@step + per_period).clamp(min_period * one, max_period * one)
   @noise += (error.abs() - @noise) / min(@count, 16)
   @count = n
   if periods == 1 { :next } else { :after_gap }

@@ -126,7 +126,7 @@ pub fn Rhythm.observe(edit self, stamp: Time, uncut: Time? = none) {
 
   // A rival starts from the first surprising stamp, since the one before it had the old rhythm.
   if @surprises == 0 { @rival = none } else { @train_rival(stamp) }
-  if @is_young() or @surprises != 0 { @train_streak(stamp) } else { @streak = none }
+  if @may_give_way() { @train_streak(stamp) } else { @streak = none }
   verdict = @train_fit(stamp)
   @surprises = (@surprises <<% 1) | u8(verdict is not :next)
   @strays = (@strays <<% 1) | u8(verdict is :stray)
@@ -148,6 +148,11 @@ pub fn Rhythm.observe(edit self, stamp: Time, uncut: Time? = none) {
   spec unexpected = shift_in(old @surprises, not (old self).expects(stamp))
   proof subset_is_smaller(@strays, @surprises)
   proof subset_is_smaller(@surprises, unexpected)
+  if @may_give_way() { @consider_other_fits(old_period, old_jitter) }
+}
+
+// Takes up another fit if there's cause to. The period and mean error are from before this stamp.
+fn Rhythm.consider_other_fits(edit self, old_period: Period, old_jitter: Size) {
   if @rounding.fit() is some(rounded) and @is_of_age() and @is_adrift() {
     @take_up(rounded, old_period)
   } else if @rival is some(rival) and @loses_to_rival(rival, old_jitter) {
@@ -157,6 +162,8 @@ pub fn Rhythm.observe(edit self, stamp: Time, uncut: Time? = none) {
     @take_up(clean, old_period, noise: if @is_first_guess(clean.period()) { old_jitter } else { 0 })
   }
 }
+
+fn Rhythm.may_give_way(self) -> Bool { @surprises != 0 or @is_young() }
 
 // Whether the fit may still show what it took on trust before it settled. A change of rate among
 // its first 8 stamps has had 8 more by the 16th.
