@@ -134,11 +134,21 @@ pub fn finds_only_real_rates(
   var scheduler = Scheduler(stages, period, margin)
   spec var is_kept = true
   spec var stamps_at_this_rate = 0
-  spec var unexpected: u8 = 0  // A bit for each of the last 8 stamps.
+  spec var has_found_rate = false  // Since the first guess, or the last statement.
+  spec var unexpected: u8 = 0      // A bit for each of the last 8 stamps.
   for call in calls {
     invariant is_kept
     invariant scheduler.display_rhythm().rival_stamps() <= stamps_at_this_rate
     invariant is_subset(scheduler.display_rhythm().recent_surprises(), unexpected)
+    invariant scheduler.display_rhythm().stamps_at_rate() <= stamps_at_this_rate
+    invariant if has_found_rate {
+      scheduler.has_started() and not scheduler.display_rhythm().has_first_fit()
+    }
+
+    // A fit that hasn't settled has expected none of its stamps.
+    invariant if scheduler.display_rhythm().current_fit().stamps_seen() < 8 {
+      latest_run(unexpected) >= scheduler.display_rhythm().stamps_at_rate()
+    }
 
     match call {
       :pick(now) => _ = scheduler.pick(now) catch _ { continue }
@@ -156,25 +166,46 @@ pub fn finds_only_real_rates(
         spec stamps_at_this_rate += 1
         spec is_unexpected = not before.expects(min(stamp, now))
         proof shifting_keeps_subsets(before.recent_surprises(), unexpected, is_unexpected)
+        proof shifting_lengthens_the_run(unexpected)
         spec unexpected = shift_in(unexpected, is_unexpected)
+        spec has_found_rate = has_found_rate and not is_stated
         if not scheduler.has_new_rate() { continue }
 
         // The period has moved by over 0.2%. Unless the host stated it, the old rate has had 8
         // stamps, and half of the last 8 were beyond its noise. A quarter will do after 16 stamps,
-        // if the mean error is halved.
-        spec is_much_closer = stamps_at_this_rate >= 16
-          and 2 * scheduler.display_rhythm().current_fit().jitter() < before.current_fit().jitter()
+        // if the mean error is halved. None is needed if it's cut to under an eighth, by the first
+        // rate that's found after a guess, while the fit has at most 16 stamps.
+        spec old_fit = before.current_fit()
+        spec jitter = scheduler.display_rhythm().current_fit().jitter()
+        spec is_much_closer = stamps_at_this_rate >= 16 and 2 * jitter < old_fit.jitter()
+        spec was_misled =
+          not has_found_rate and old_fit.stamps_seen() <= 16 and 8 * jitter < old_fit.jitter()
         spec has_evidence = stamps_at_this_rate >= 8
-          and unexpected.count_ones() >= (if is_much_closer { 2 } else { 4 })
+          and (was_misled or unexpected.count_ones() >= (if is_much_closer { 2 } else { 4 }))
         spec is_kept = is_kept
           and (is_stated or has_evidence)
           and (scheduler.period() - before.period()).abs() > before.period() / 512
         spec stamps_at_this_rate = 0
+        spec has_found_rate = not is_stated
       }
     }
   }
 
   proof_only(is_kept)
+}
+
+// How many of the newest bits are set.
+spec fn latest_run(bits: u8) -> Int {
+  opaque
+
+  claim result >= 0
+
+  (~bits).trailing_zeros()
+}
+
+proof fn shifting_lengthens_the_run(bits: u8) {
+  claim latest_run(shift_in(bits, true)) == min(latest_run(bits) + 1, 8)
+  claim shift_in(bits, true).count_ones() >= min(latest_run(bits) + 1, 8)
 }
 
 // The same host, keeping its own record of each frame and each refresh without one since it last

@@ -193,7 +193,7 @@ pub spec fn Fit.is_exact(self) -> Bool { @offset == 0 and @noise == 0 and @step 
 pub spec fn Fit.exact_stamp(self) -> Int { @stamp }
 
 // An exact fit stays so if a stamp is just as predicted, or is far enough out to be ignored.
-spec fn Fit.keeps_exact(self, before: Fit, stamp: Int, verdict: Verdict) -> Bool {
+pub spec fn Fit.keeps_exact(self, before: Fit, stamp: Int, verdict: Verdict) -> Bool {
   period = before.period()
   elapsed = stamp - before.stamp
   if elapsed > 0 and elapsed.floor_mod(period) == 0 {

@@ -148,11 +148,18 @@ pub fn Rhythm.observe(edit self, stamp: Time, uncut: Time? = none) {
   spec unexpected = shift_in(old @surprises, not (old self).expects(stamp))
   proof subset_is_smaller(@strays, @surprises)
   proof subset_is_smaller(@surprises, unexpected)
+  prove if (old @fit).is_exact() and old_period == @first_guess and (old self).can_bear(stamp) {
+    old_jitter == 0 and not @is_adrift() and @keeps_exact(old self, stamp)
+  }
+
   if @may_give_way() { @consider_other_fits(old_period, old_jitter) }
 }
 
 // Takes up another fit if there's cause to. The period and mean error are from before this stamp.
 fn Rhythm.consider_other_fits(edit self, old_period: Period, old_jitter: Size) {
+  // A fit with no error is kept unless it's adrift.
+  claim if old_jitter == 0 and not (old self).is_adrift() { self == old self }
+
   if @rounding.fit() is some(rounded) and @is_of_age() and @is_adrift() {
     @take_up(rounded, old_period)
   } else if @rival is some(rival) and @loses_to_rival(rival, old_jitter) {
@@ -215,6 +222,10 @@ fn is_new_rate(old_period: Period, period: Period, jitter: Size) -> Bool {
 // leave it drifting past the true refreshes for dozens of frames. So it starts again from the first
 // guess if it can't explain a stamp, or if its period grows by 3%, as a late stamp makes it do.
 fn Rhythm.train_fit(edit self, stamp: Time) -> Verdict {
+  claim if (old @fit).is_exact() and (old self).period() == @first_guess {
+    @fit.keeps_exact(old @fit, stamp, result)
+  }
+
   if @fit.is_settled() { return @fit.observe(stamp) }
   var trained = @fit
   verdict = trained.observe(stamp)
@@ -252,22 +263,35 @@ fn Rhythm.train_streak(edit self, stamp: Time) {
 
 // The rest is only for claims.
 
-// What one stamp may do. A new rate needs 8 stamps of its own, at least 4 of which the old fit
-// didn't expect, and a period that's really different. With 16 stamps and under half the old mean
-// error, 2 of the last 8 will do.
+// What one stamp may do. A new rate needs evidence, and a period that's really different.
 pub spec fn Rhythm.can_follow(self, before: Rhythm, stamp: Int) -> Bool {
   unexpected = shift_in(before.surprises, not before.expects(stamp))
   change = (@period() - before.period()).abs()
-  is_much_closer = before.rival_stamps() >= 15 and 2 * @fit.jitter() < before.fit.jitter()
   is_subset(@surprises, unexpected)
     and @rival_stamps() <= before.rival_stamps() + 1
+    and @age <= before.age + 1
+    and (before.is_first_fit or not @is_first_fit)
+    and (before.fit.stamps_seen() < 8 or @fit.stamps_seen() >= 8)
     and if @has_new_rate {
-      before.rival_stamps() >= 7
+      @has_evidence(before, unexpected.count_ones())
         and @rival_stamps() == 0
-        and unexpected.count_ones() >= (if is_much_closer { 2 } else { 4 })
+        and @age == 0
+        and not @is_first_fit
         and change > before.period() / 512
         and change > 3 * @fit.jitter()
     }
+}
+
+// A rival needs 8 stamps of its own, at least 4 of which the old fit didn't expect. With 16 stamps
+// and under half the old mean error, 2 of the last 8 will do. Any other fit needs 8 stamps since
+// the last new rate. 4 of the last 8 have to be unexpected, unless the old fit hadn't settled, or
+// it was the first, with at most 16 stamps and over 8 times the new mean error.
+spec fn Rhythm.has_evidence(self, before: Rhythm, unexpected: Int) -> Bool {
+  is_much_closer = before.rival_stamps() >= 15 and 2 * @fit.jitter() < before.fit.jitter()
+  seen = before.fit.stamps_seen()
+  was_misled = before.is_first_fit and seen <= 16 and 8 * @fit.jitter() < before.fit.jitter()
+  (before.rival_stamps() >= 7 and unexpected >= (if is_much_closer { 2 } else { 4 }))
+    or (before.age >= 7 and (unexpected >= 4 or seen < 8 or was_misled))
 }
 
 // A statement leaves it just like a new rhythm. It's a new rate if the period moves by over 0.2%,
@@ -298,8 +322,7 @@ pub spec fn Rhythm.keeps_exact(self, before: Rhythm, stamp: Int) -> Bool {
   seen = before.fit.stamps_seen()
   strays = shift_in(before.strays, not is_true)
   surprises = shift_in(before.surprises, elapsed != period)
-  is_clear = elapsed > 0 and (is_true or (seen >= 8 and is_stray(elapsed, period)))
-  if is_clear and strays.count_ones() <= 3 and surprises != 0xff {
+  if before.can_bear(stamp) {
     not @has_new_rate
       and @fit.is_exact()
       and @period() == period
@@ -310,6 +333,17 @@ pub spec fn Rhythm.keeps_exact(self, before: Rhythm, stamp: Int) -> Bool {
   }
 }
 
+// Whether a stamp is clearly true or stray to an exact fit, and isn't one odd stamp too many.
+pub spec fn Rhythm.can_bear(self, stamp: Int) -> Bool {
+  period = @period()
+  elapsed = stamp - @fit.exact_stamp()
+  is_true = elapsed.floor_mod(period) == 0
+  elapsed > 0
+    and (is_true or (@fit.stamps_seen() >= 8 and is_stray(elapsed, period)))
+    and shift_in(@strays, not is_true).count_ones() <= 3
+    and shift_in(@surprises, elapsed != period) != 0xff
+}
+
 // The first predicted refresh after a time.
 pub spec fn Rhythm.first_after(self, time: Int) -> Int { @fit.first_after(time) }
 
@@ -317,6 +351,8 @@ pub spec fn Rhythm.expects(self, stamp: Int) -> Bool { @fit.expects(stamp) }
 pub spec fn Rhythm.recent_surprises(self) -> u8 { @surprises }
 pub spec fn Rhythm.recent_strays(self) -> u8 { @strays }
 pub spec fn Rhythm.current_fit(self) -> Fit { @fit }
+pub spec fn Rhythm.stamps_at_rate(self) -> Int { @age }
+pub spec fn Rhythm.has_first_fit(self) -> Bool { @is_first_fit }
 pub spec fn Rhythm.guessed_period(self) -> Int { @first_guess }
 
 // How many stamps speak for another rhythm.
