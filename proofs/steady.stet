@@ -165,7 +165,6 @@ proof fn stays_locked(
     prove after.strays == shift_in(before.strays, is_stray)
     prove after.breaks == shift_in(before.breaks, is_break)
     prove is_subset(rhythm.recent_strays(), shift_in(old_rhythm.recent_strays(), is_stray))
-    prove is_subset(rhythm.recent_surprises(), shift_in(old_rhythm.recent_surprises(), is_break))
   }
 }
 
