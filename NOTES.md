@@ -1,15 +1,7 @@
 # Notes
 
 ## Open questions about the spec
-- **Should stating the rate that's already in force lift rule 3?** It doesn't, since that's no new
-  rate and the ticket doesn't name the rule. So if such a statement gets a frame shown before the
-  refresh that its tasks were told, the next frame is aimed past that refresh, which can be a miss.
-  If a host keeps doing that, as by stating too long a period before every refresh, the times that
-  tasks are told would run ever further ahead. So once they're over 4 periods ahead, a finished
-  frame waits, though the ticket would have it shown.
-- **May a stated change that's too small to be a new rate cost two refreshes?** It can, if the chain
-  was too slow for the old period and the first new refresh comes early. Rules 3 and 13 clash there,
-  and rule 3 is kept.
+None.
 
 ## Rules that must always hold
 1. A frame is never shown before all its stages finish, going by the refresh's stamp.
@@ -53,6 +45,11 @@ The owner has settled these.
   spaced frames pass for a slow display, unless the host states the period.
 - A stray stamp that ends a long silence doesn't put the rhythm in doubt, so a request just after it
   can miss one refresh.
+- Stating the rate that's already in force doesn't lift rule 3. If it gets a frame shown before the
+  refresh that its tasks were told, the next frame is aimed past that refresh, which can be a miss.
+  Once the times that tasks were told are over 4 periods ahead, a finished frame waits.
+- A stated change that's too small to be a new rate can cost two refreshes, if the chain was too slow
+  for the old period and the first new refresh comes early.
 
 These are for stating the period.
 - The call only moves the clock, and is refused if `now` goes backward. It isn't a request, and ends
@@ -62,8 +59,8 @@ These are for stating the period.
 - At that refresh the rhythm starts afresh from the stamp, with the stated period as its first
   guess, even if that's the period in force. The refresh is counted like any other, and the
   histories, mode, requests and report are kept.
-- A finished frame is shown at that very refresh, but for the open question above. Any other keeps
-  its number and progress, and is planned again.
+- A finished frame is shown at that very refresh, but for the limit of 4 periods above. Any other
+  keeps its number and progress, and is planned again.
 - The stated period is a new rate if it's further from the fitted one than 0.2%, and than three
   times the stamps' mean error. That error may be left over from a wrong guess, so it only counts if
   8 stamps agree and the last was off the fitted line, or the host states the guess again, to 0.2%.
@@ -118,12 +115,26 @@ These are the rest.
 - Periods run from 0.1 ms to 1.05 s, and times from 0 to 2^62 ns, to fit the fixed-point arithmetic.
   A slower display still gets its frames, but the chain doesn't wait for it, and they count as late.
 - Until 8 stamps agree, a stamp that's over a quarter of a period out, or that makes the period 3%
-  longer than the first guess, sends the fit back to that guess.
+  longer than the first guess, sends the fit back to that guess. A stamp that's clearly late is
+  passed over instead, if there was another stray among the last 8, the last stamp was on time, and
+  the fit has 3 stamps and is within 0.8% of the guess.
+- When 8 stamps agree, the guess's error is taken out of their mean error, if it's over three
+  quarters of that.
 - A new rhythm whose stamps are far noisier than the old one's is taken up at its 16th stamp, and
   not its 8th, since it may only be a burst of strays.
-- A new rhythm is only taken up if 4 of the last 8 stamps were stray, or all 8 were stray or
-  followed a gap. 2 strays will do if it has fitted 16 stamps with under half the old mean error.
-  Once the fit accepts a stamp that's a period after the last, to 0.2%, the count starts again.
+- The rhythm is lost if 4 of the last 8 stamps were stray, or all 8 were stray or followed a gap. A
+  new one may then be taken up. 2 strays will do if it has fitted 16 stamps with under half the old
+  mean error. Once the fit accepts a stamp that's a period after the last, to 0.2%, the count starts
+  again.
+- Two more kinds of rhythm are taken up if the old one is lost, or if a stray comes before it has
+  settled. Both wait for 8 stamps after the first, a statement or a new rate.
+  - A streak is 8 stamps that are evenly spaced to 0.2%, apart from lone late or lost ones. Gaps
+    without a stray don't get it taken up. It also replaces the fit that grew from a guess, if that
+    has at most 16 stamps and over 8 times its mean error. If its period is the guess, to 0.2%, it's
+    only a new rate if it's further from the old period than three times the old mean error.
+  - Stamps count as rounded after 32 whose gaps have just two lengths, apart from lone late or lost
+    ones. The odd gap is within half of the usual one, never comes twice in a row, and comes back
+    after at most 24. So equal jumps in phase that come that often pass for rounding.
 - A simulated machine that's given another scheduler or display goes on from the latest of their
   times, and runs the task that the scheduler is waiting for. It acts at once on a plan that changed
   between runs.

@@ -128,14 +128,17 @@ predicted refresh or a new rhythm is taken up. That has two limits:
 - With the interrupt off between them, 8 evenly spaced frames look like a slow display, and that
   rate is taken up. The next request out of step waits about 9 refreshes. So for a blinking cursor,
   [state the period](#stating-the-period) each time you turn the interrupt on. Or leave it on, or
-  report one more refresh after each frame.
+  report one more refresh after each frame. **Stating it at each end of a rest slows a drag,** since
+  the chain may rest between any two frames, and tasks start at once after each statement. With a
+  125 Hz mouse at 60 Hz, input delay went from 5.5 to 12.8 ms.
 - A single stamp just before the rest ends counts as recent, even if the phase has moved. The frame
   can then miss one refresh.
 
 ## Stating the period
 A host that changes the display's rate can say so. **The change then costs at most one refresh,** if
 the stamps are clean and the chain draws continuously and fits the new period with its margin. Make
-the call after the old rate's last refresh, and before the new rate's first.
+the call after the old rate's last refresh, and before the new rate's first. A statement that's made
+too early is a wrong one, since an old refresh takes it up.
 
 ```stet
 import local/framesched { Scheduler }
@@ -182,17 +185,22 @@ that its tasks were told, the next frame is aimed past that one, which can be a 
 ## When the display changes its rate unannounced
 **A change from one steady rate to another costs at most 8 refreshes,** if the stamps are clean and
 the chain fits the new period with its margin. The same goes for a wrong first guess. A few odd
-stamps can't be told from noise, so the new rate is taken up at its 8th refresh. If the chain draws
+stamps can't be told from noise, so the new rate is taken up by its 8th refresh. If the chain draws
 continuously, each one after that shows a new frame. The frame in hand is shown by the first refresh
 that its remaining work allows, which may be long before the `refresh_at` that its tasks were told.
 
+That holds however soon the change follows a right first guess or statement. After a wrong one, it
+holds once the old rate has had 16 refreshes. A statement that's made too early is a wrong one.
+
 It can cost more in three cases:
 - A stray or lost stamp can start the count again, if it comes during the change or among the last
-  two stamps before it. So can a second change. One such stamp makes it up to 15.
+  two stamps before it. One such stamp makes it up to 15. A second change can start it again too,
+  and one that comes under 16 refreshes after a wrong guess or statement may count as a second.
 - Noise can hide the change for a while. With 1 ms of it, a 4 ms chain has lost up to 16.
-- A change of under 0.4% is followed gradually, as drift. One of up to 0.6% may be too, in the old
-  rate's first 16 refreshes, or up to 0.67% if it has had only 8 or 9. A 4 ms chain still loses no
-  more than 8.
+- A change of under 0.4% may be followed gradually, as drift. One of up to 0.6% may be too, in the
+  old rate's first 16 refreshes, or up to 0.67% if it has had only 8 or 9. With the default margin, a
+  4 ms chain still loses no more than 8. Drift can leave the predictions 1 ns late for good, so a
+  margin of 0 only suits a display that doesn't drift.
 
 In all three, the fit can be slightly out for a while, and a chain passes over a refresh that it
 seems too slow for. One that takes over about 90% of the period can then miss every other refresh,
@@ -201,10 +209,28 @@ and has lost up to 70.
 Several strays close together can leave the period out on a steady display. The fit's correction
 can't be told from a change of rate, so it counts as one, and the frame in hand is planned again.
 
+## Rounded stamps and regular strays
+**Stamps that are rounded to 1 or 0.1 ms do as well as random noise of that size,** by the 1,000th
+refresh at a rate, and usually far sooner. At 144 Hz in whole milliseconds, a 4.1 ms chain then misses
+nothing, and its input delay is about 5.1 ms. The limits are:
+- **Where more than 24 gaps in a row between stamps come out equal, the next may still pass for a
+  jump in phase,** and cost a refresh. That happens if the period is under a 25th of a tick from a
+  whole number of ticks, as at 143 Hz in whole milliseconds.
+- A stamp that's rounded up past `now` is cut back to it. If the period is very near a half or a
+  third of a tick over a whole number, that can still cost a few refreshes in 100. So round down.
+- A tick that's over a quarter of the period can, rarely, leave the period wrong.
+
+**A late stamp that comes regularly,** as often as every 4th, costs no more for being there from the
+start. Within 100 refreshes of a right first guess or statement, the delay is what it is when clean
+stamps came first. If the other stamps are noisy, a small stray may be allowed for as noise instead,
+and strays that leave no 8 good stamps in a row can hide a change of rate or phase until you state
+the period.
+
 ## How it works
 - **The rhythm** (core/fit.stet, core/rhythm.stet) is a least-squares line in fixed point that
   ignores stray stamps. It starts again if one of its first 8 misleads it. A second fit takes over
-  when the display changes its rate or phase.
+  when the display changes its rate or phase. So can a streak of evenly spaced stamps
+  (core/streak.stet), or a fit to stamps that show the pattern of rounding (core/rounding.stet).
 - **A task's budget** (core/history.stet) is the longest of its last 16 runs, plus a quarter of
   their spread.
 - **The plan** (core/plan.stet) starts at the predicted refresh, and takes off the margin, three
@@ -227,6 +253,8 @@ For any number of stages, and any calls at any times, requests, switches and sta
 - A new rate differs from the old by over 0.2%. Unless the host stated it, it comes at least 8
   stamps after the last new rate, and at least 4 of the last 8 stamps were unexpected. 2 will do
   after 16 stamps, if the new rate halves the mean error.
+  - None need be unexpected if it's the first new rate found since the first guess or the last
+    statement, the old fit has at most 16 stamps, and the mean error falls to under an eighth.
   - A stamp is unexpected if it misses the next predicted refresh by over six times the mean error
     plus 0.4% of the period, or by over a quarter of the period.
   - Until 8 stamps agree, at the start or after a statement, every stamp counts as unexpected.
@@ -276,7 +304,8 @@ For each call (framesched.stet and core/):
 - That aim is over half a period after the refresh just reported. Unless there's a new rate, it's
   also that far past the previous frame's refresh, and any that earlier frames' tasks were told.
 - Each wakeup is planned for the last moment that leaves the budgets, the margin and three times the
-  mean error, or at once if that has passed or the rhythm is in doubt.
+  mean error, or at once if that has passed or the rhythm is in doubt. It's always before the
+  frame's refresh, so it's 1 ns sooner if the last task's budget, the margin and the error are all 0.
 - `pick` wakes the next task as soon as that moment has come, and until then asks for a timer for it.
 - The end of a rest plans a frame in just that way, and puts the rhythm in doubt if the last stamp
   is over 8 periods old. Any other request or switch leaves the plan as it was, but for withdrawing
@@ -299,7 +328,9 @@ Those rules are for arguments in range: periods from 0.1 ms to 1.05 s, times and
   time and not at once. It's proved that the doubt from a long rest ends at an expected stamp or a
   new rate.
 - That a real change of rate is ever taken up, and how many refreshes it costs. These are tried on
-  random rates, phases, chains and noise, and after stray and lost stamps.
+  random rates, phases, chains and noise, after stray and lost stamps, and soon after a guess.
+- That rounded stamps are recognized, and that regular strays don't keep the rhythm from settling.
+  These are tried on random rates, phases, ticks and strays.
 - That a stated change costs at most one refresh, and that a noisy display's own period, when it's
   stated, isn't taken for a new rate.
 - That no task is woken twice for a true refresh of a noisy display. See below.
@@ -316,11 +347,11 @@ first guess was 60 Hz, and strays were up to half a period late.
 |-|-|-|-:|
 | 60 Hz | 0.2 or 1 ms | none | 0 |
 | 60 Hz | 0.2 ms | 2% | 0 |
-| 60 Hz | 0.2 ms | 10% | 9 |
-| 60 Hz | 0.2 ms | 20% | 82 |
-| 60 Hz | 1 ms | 10% | 54 |
-| 60 Hz | 3.3 ms | none | 1,167 |
-| 50 Hz | 0.2 ms | 10% | 1,052 |
+| 60 Hz | 0.2 ms | 10% | 10 |
+| 60 Hz | 0.2 ms | 20% | 69 |
+| 60 Hz | 1 ms | 10% | 50 |
+| 60 Hz | 3.3 ms | none | 1,153 |
+| 50 Hz | 0.2 ms | 10% | 1,058 |
 | 71 Hz | 0.2 ms | 10% | 5,878 |
 | 30 or 120 Hz | 0.2 ms | 10% | most |
 
