@@ -48,8 +48,8 @@ The owner has settled these.
 - Stating the rate that's already in force doesn't lift rule 3. If it gets a frame shown before the
   refresh that its tasks were told, the next frame is aimed past that refresh, which can be a miss.
   Once the times that tasks were told are over 4 periods ahead, a finished frame waits.
-- A stated change that's too small to be a new rate can cost two refreshes, if the chain was too slow
-  for the old period and the first new refresh comes early.
+- A stated change that's too small to be a new rate can cost two refreshes, if the chain was too
+  slow for the old period and the first new refresh comes early.
 
 These are for stating the period.
 - The call only moves the clock, and is refused if `now` goes backward. It isn't a request, and ends

@@ -198,8 +198,8 @@ It can cost more in three cases:
   and one that comes under 16 refreshes after a wrong guess or statement may count as a second.
 - Noise can hide the change for a while. With 1 ms of it, a 4 ms chain has lost up to 16.
 - A change of under 0.4% may be followed gradually, as drift. One of up to 0.6% may be too, in the
-  old rate's first 16 refreshes, or up to 0.67% if it has had only 8 or 9. With the default margin, a
-  4 ms chain still loses no more than 8. Drift can leave the predictions 1 ns late for good, so a
+  old rate's first 16 refreshes, or up to 0.67% if it has had only 8 or 9. With the default margin,
+  a 4 ms chain still loses no more than 8. Drift can leave the predictions 1 ns late for good, so a
   margin of 0 only suits a display that doesn't drift.
 
 In all three, the fit can be slightly out for a while, and a chain passes over a refresh that it
@@ -211,8 +211,8 @@ can't be told from a change of rate, so it counts as one, and the frame in hand 
 
 ## Rounded stamps and regular strays
 **Stamps that are rounded to 1 or 0.1 ms do as well as random noise of that size,** by the 1,000th
-refresh at a rate, and usually far sooner. At 144 Hz in whole milliseconds, a 4.1 ms chain then misses
-nothing, and its input delay is about 5.1 ms. The limits are:
+refresh at a rate, and usually far sooner. At 144 Hz in whole milliseconds, a 4.1 ms chain then
+misses nothing, and its input delay is about 5.1 ms. The limits are:
 - **Where more than 24 gaps in a row between stamps come out equal, the next may still pass for a
   jump in phase,** and cost a refresh. That happens if the period is under a 25th of a tick from a
   whole number of ticks, as at 143 Hz in whole milliseconds.
@@ -222,9 +222,9 @@ nothing, and its input delay is about 5.1 ms. The limits are:
 
 **A late stamp that comes regularly,** as often as every 4th, costs no more for being there from the
 start. Within 100 refreshes of a right first guess or statement, the delay is what it is when clean
-stamps came first. If the other stamps are noisy, a small stray may be allowed for as noise instead,
-and strays that leave no 8 good stamps in a row can hide a change of rate or phase until you state
-the period.
+stamps came first. If the other stamps are noisy, a small stray may be allowed for as noise instead.
+Strays that leave no 8 good stamps in a row can hide a change of rate or phase until you state the
+period, if the other stamps are noisy, or if the gap beside each stray passes for the old period.
 
 ## How it works
 - **The rhythm** (core/fit.stet, core/rhythm.stet) is a least-squares line in fixed point that
@@ -305,7 +305,8 @@ For each call (framesched.stet and core/):
   also that far past the previous frame's refresh, and any that earlier frames' tasks were told.
 - Each wakeup is planned for the last moment that leaves the budgets, the margin and three times the
   mean error, or at once if that has passed or the rhythm is in doubt. It's always before the
-  frame's refresh, so it's 1 ns sooner if the last task's budget, the margin and the error are all 0.
+  frame's refresh, so it's 1 ns sooner if the last task's budget, the margin and the error are all
+  0.
 - `pick` wakes the next task as soon as that moment has come, and until then asks for a timer for it.
 - The end of a rest plans a frame in just that way, and puts the rhythm in doubt if the last stamp
   is over 8 periods old. Any other request or switch leaves the plan as it was, but for withdrawing

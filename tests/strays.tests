@@ -82,6 +82,10 @@ test "a regular stray doesn't hide a new rate or phase either" (seed: u32) {
   period = second / rng.between(10, 120)
   before = [period, period / 2, 2 * period, period * 9 / 10, period * 4 / 3][rng.below(5)]
   strays = any_strays(edit rng, period)
+
+  // README.md gives this limit: a gap that passes for the old period starts the count again.
+  if ((before - period).abs() - strays.lateness).abs() <= before / 512 { return }
+
   var rig = after_clean_stamps(before), settled = after_clean_stamps(period)
   rig.time += rng.below(2) * rng.between(before / 10, before * 9 / 10)
   report = run_with_strays(edit rig, period, strays)
