@@ -4,28 +4,26 @@
 None.
 
 ## Rules that must always hold
+These hold across rests, switches of mode, statements and changes of rate.
 1. A frame is never shown before all its stages finish, going by the refresh's stamp.
 2. Frames never appear out of order.
-3. Each task is woken at most once for a given predicted refresh. Once a new rate is taken up, a
-   time that a task was told under the old rate no longer stands for a refresh.
+3. Each task is woken once for each frame, and at most once for a given predicted refresh. Once a
+   new rate is taken up, a time that a task was told under the old rate no longer stands for a
+   refresh.
 4. After a miss, the chain aims at a future refresh and builds no backlog.
 5. A task is woken as late as its recent running times allow, and background work never keeps the
    processor once a task is due.
-6. No missed refresh that the display reports is left out of the report.
+6. Each refresh that the host reports is counted exactly once, as shown, missed or idle, unless it's
+   the very first or is ignored as a repeat.
 7. Scheduling takes no more memory as time goes on, and no timestamp can crash it.
-8. On a clean display that changes to any steady rate, a chain that draws continuously, and fits the
-   new period with its margin, shows a new frame at every refresh after the one at which the new
-   rate is taken up.
-9. Across a change of rate, rules 1, 2 and 4 still hold, and each task is woken once for each frame.
-10. On demand, a frame begins only if a request is waiting, and the chain never rests while one is.
-    So no request is lost.
-11. Each refresh that counts is counted exactly once, as shown, missed or idle.
-12. All of these hold across rests and switches. For a host that never switches, requests change no
-    wakeup, and nothing about a frame but its response time.
-13. On a clean display, a change of rate that's rightly stated between the last old refresh and the
-    first new one costs at most one refresh, for a chain that draws continuously and fits the new
-    period with its margin. Rule 3 outranks this one.
-14. A host that never states a period gets the answers that it would if there were no such call.
+8. Take a clean display that changes to any steady rate, and a chain that draws continuously and
+   fits the new period with its margin. Every refresh after the one at which the new rate is taken
+   up shows a new frame. A change that's rightly stated, between the last old refresh and the first
+   new one, costs at most one refresh, unless rule 3 needs more.
+9. On demand, a frame begins only if a request is waiting, and the chain never rests while one is.
+   So no request is lost.
+10. For a host that only draws continuously, requests change no wakeup, and nothing about a frame
+    but its response time.
 
 ## Other rules
 The owner has settled these.
