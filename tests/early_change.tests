@@ -1,36 +1,37 @@
 // Unannounced changes of rate that come soon after a first guess or a statement.
 import random
-import ./rig { Rig, ms, second, us }
+import ./helpers/host { Host }
+import ./helpers/times { ms, second, us }
 
 test "a wrong first guess doesn't spoil a change after it has been corrected" {
-  var rig = Rig(second / 60, work: 12 * ms)
-  _ = rig.run(second / 75, 22)
-  expect rig.run(second / 72, 300).missed <= 8
+  var host = Host(second / 60, work: 12 * ms)
+  _ = host.run(second / 75, 22)
+  expect host.run(second / 72, 300).missed <= 8
 }
 
 test "nor does it on a fast display" {
-  var rig = Rig(second / 165)
-  _ = rig.run(second / 219, 26)
-  expect rig.run(second / 211, 300).missed <= 8
+  var host = Host(second / 165)
+  _ = host.run(second / 219, 26)
+  expect host.run(second / 211, 300).missed <= 8
 }
 
 test "nor does a wrong statement" {
-  var rig = Rig(second / 75, work: 12 * ms)
-  _ = rig.run(second / 75, 1000)
-  rig.state_period(second / 60)
-  _ = rig.run(second / 75, 22)
-  expect rig.run(second / 72, 300).missed <= 8
+  var host = Host(second / 75, work: 12 * ms)
+  _ = host.run(second / 75, 1000)
+  host.state_period(host.last_refresh() + ms, second / 60)
+  _ = host.run(second / 75, 22)
+  expect host.run(second / 72, 300).missed <= 8
 }
 
 test "a change costs no more for coming soon after a right guess or statement" {
-  var rig = Rig(second / 90, work: 12 * ms)
+  var host = Host(second / 90, work: 12 * ms)
   if each(true, false) {
-    _ = rig.run(second / 90, 100)
-    rig.state_period(second / 90)
+    _ = host.run(second / 90, 100)
+    host.state_period(host.last_refresh() + ms, second / 90)
   }
 
-  _ = rig.run(second / 90, 6)
-  expect rig.run(second / 80, 300).missed <= 8
+  _ = host.run(second / 90, 6)
+  expect host.run(second / 80, 300).missed <= 8
 }
 
 // Any rate from 10 to 240 Hz, or a period that's near this one, or in a simple ratio to it.
@@ -54,15 +55,15 @@ fn expect_change_followed(edit rng: random.Rng, guess: Int, before: Int, age: In
   room = after - 200 * us
   work = if rng.below(2) == 0 { room } else { rng.between(1200 * us, room) }
   is_stated = rng.below(2) == 0
-  var rig = Rig(if is_stated { before } else { guess }, work)
+  var host = Host(if is_stated { before } else { guess }, work)
   if is_stated {
-    _ = rig.run(before, 20)
-    rig.state_period(guess, wait: 0)
+    _ = host.run(before, 20)
+    host.state_period(host.last_refresh(), guess)
   }
 
-  _ = rig.run(before, age)
-  first = rig.run(if rng.below(2) == 0 { after } else { rng.between(ms, before + after) }, 1)
-  expect first.missed + rig.run(after, 60).missed <= 8
+  _ = host.run(before, age)
+  first = host.run(if rng.below(2) == 0 { after } else { rng.between(ms, before + after) }, 1)
+  expect first.missed + host.run(after, 60).missed <= 8
 }
 
 test "from 16 refreshes after any wrong guess, a change costs at most 8" (seed: u32) {

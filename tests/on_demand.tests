@@ -1,126 +1,133 @@
 // Drawing on demand. The tasks take 0.3, 3 and 0.8 ms, and the display refreshes every 10.
 import framesched { Mode }
-import ./host { Host, counts, in_ms, ns, resting, warmed_up }
+import ./helpers/host { Host, counts, resting, warmed_up }
+import ./helpers/times { ms, us }
 
 test "several requests at rest get one frame, just in time, and then the chain rests again" {
   var host = resting()
-  expect host.is_resting_at(1052.0)
-  for time in [1052.0, 1053.0, 1055.0] {
+  expect host.is_resting_at(1052 * ms)
+  for time in [1052 * ms, 1053 * ms, 1055 * ms] {
     host.request(time)
     expect not host.scheduler.is_resting()
   }
 
   before = copy host.scheduler
-  expect host.scheduler.request(ns(1051.0)) fails :clock_went_back
+  expect host.scheduler.request(1051 * ms) fails :clock_went_back
   expect host.scheduler == before
 
-  expect not host.is_resting_at(1059.9) and host.is_resting_at(1060.0)
-  report = host.report_at(1100.0)
-  expect host.wakeups == [1055.7, 1056.0, 1059.0] and host.screens() == [(100, 1060.0)]
-  expect in_ms(report.worst_delay) == 4.3 and host.responses() == [8.0]
+  expect not host.is_resting_at(1_059_900 * us) and host.is_resting_at(1060 * ms)
+  report = host.report_at(1100 * ms)
+  expect host.wakeups == [1_055_700 * us, 1056 * ms, 1059 * ms]
+    and host.screens() == [(100, 1060 * ms)]
+  expect report.worst_delay == 4300 * us and host.responses() == [8 * ms]
   expect counts(report) == (1, 0, 9)
 }
 
 test "a request that only just leaves time for the work starts it at once" {
   var host = resting()
-  host.request(1055.8)
-  expect counts(host.report_at(1100.0)) == (1, 0, 9)
-  expect host.wakeups[0] == 1055.8 and host.screens() == [(100, 1060.0)]
-  expect host.responses() == [4.2]
+  host.request(1_055_800 * us)
+  expect counts(host.report_at(1100 * ms)) == (1, 0, 9)
+  expect host.wakeups[0] == 1_055_800 * us and host.screens() == [(100, 1060 * ms)]
+  expect host.responses() == [4200 * us]
 }
 
 test "any number of requests after a frame has begun get one more" {
   var host = resting()
-  for time in [1052.0, 1056.5, 1058.0] { host.request(time) }
-  expect not host.is_resting_at(1060.0) and host.is_resting_at(1070.0)
-  report = host.report_at(1100.0)
-  expect host.screens() == [(100, 1060.0), (101, 1070.0)] and counts(report) == (2, 0, 8)
-  expect in_ms(report.worst_response) == 13.5 and in_ms(report.mean_response()) == 10.75
+  for time in [1052 * ms, 1_056_500 * us, 1058 * ms] { host.request(time) }
+  expect not host.is_resting_at(1060 * ms) and host.is_resting_at(1070 * ms)
+  report = host.report_at(1100 * ms)
+  expect host.screens() == [(100, 1060 * ms), (101, 1070 * ms)] and counts(report) == (2, 0, 8)
+  expect report.worst_response == 13_500 * us and report.mean_response() == 10_750 * us
 }
 
 test "requests during an overrun build no backlog" {
   var host = resting()
-  host.runs[1] = 20.0
-  for time in [1052.0, 1061.0, 1071.0, 1075.0] { host.request(time) }
-  host.runs[1] = 3.0
-  report = host.report_at(1100.0)
-  expect host.screens() == [(100, 1080.0), (101, 1090.0)] and host.responses() == [28.0, 29.0]
+  host.runs[1] = 20 * ms
+  for time in [1052 * ms, 1061 * ms, 1071 * ms, 1075 * ms] { host.request(time) }
+  host.runs[1] = 3 * ms
+  report = host.report_at(1100 * ms)
+  expect host.screens() == [(100, 1080 * ms), (101, 1090 * ms)]
+    and host.responses() == [28 * ms, 29 * ms]
   expect host.frames[0].is_late and counts(report) == (2, 2, 6) and report.late == 1
 }
 
 test "a frame that has begun outlasts a switch, and going to continuous isn't a request" {
   var host = warmed_up()
-  host.set_mode(1007.0, :on_demand)
-  host.set_mode(1052.0, :continuous)
-  host.request(1083.0)
-  report = host.report_at(1100.0)
-  expect host.screens()
-    == [(100, 1010.0), (101, 1060.0), (102, 1070.0), (103, 1080.0), (104, 1090.0), (105, 1100.0)]
-  expect host.responses() == [none, none, none, none, 7.0, none] and counts(report) == (6, 0, 4)
-  expect in_ms(report.worst_response) == 7.0 and in_ms(report.mean_response()) == 7.0
+  host.set_mode(1007 * ms, :on_demand)
+  host.set_mode(1052 * ms, :continuous)
+  host.request(1083 * ms)
+  report = host.report_at(1100 * ms)
+  expect host.screens() == [
+    (100, 1010 * ms),
+    (101, 1060 * ms),
+    (102, 1070 * ms),
+    (103, 1080 * ms),
+    (104, 1090 * ms),
+    (105, 1100 * ms),
+  ]
+  expect host.responses() == [none, none, none, none, 7 * ms, none] and counts(report) == (6, 0, 4)
+  expect report.worst_response == 7 * ms and report.mean_response() == 7 * ms
 }
 
 test "a new scheduler on demand wakes nothing without a request" {
   var host = Host()
-  host.next_refresh = 10.0
-  host.set_mode(0.0, :on_demand)
+  host.set_mode(0, :on_demand)
   expect host.scheduler.is_resting()
-  expect counts(host.report_at(100.0)) == (0, 0, 9) and host.wakeups.is_empty()
+  expect counts(host.report_at(100 * ms)) == (0, 0, 9) and host.wakeups.is_empty()
 }
 
 test "a request before the first refresh waits for it" {
   var host = Host()
-  host.next_refresh = 10.0
-  host.set_mode(0.0, :on_demand)
-  host.request(5.0)
+  host.set_mode(0, :on_demand)
+  host.request(5 * ms)
   expect not host.scheduler.is_resting()
-  expect counts(host.report_at(100.0)) == (1, 0, 8) and host.wakeups[0] == 10.0
-  expect host.screens() == [(0, 20.0)] and host.responses() == [15.0]
+  expect counts(host.report_at(100 * ms)) == (1, 0, 8) and host.wakeups[0] == 10 * ms
+  expect host.screens() == [(0, 20 * ms)] and host.responses() == [15 * ms]
 }
 
 test "a frame that hasn't begun outlasts a switch if a request is waiting" {
   var host = warmed_up()
-  host.request(1001.0)
-  host.set_mode(1002.0, :on_demand)
-  expect counts(host.report_at(1100.0)) == (1, 0, 9) and host.screens() == [(100, 1010.0)]
+  host.request(1001 * ms)
+  host.set_mode(1002 * ms, :on_demand)
+  expect counts(host.report_at(1100 * ms)) == (1, 0, 9) and host.screens() == [(100, 1010 * ms)]
 }
 
 test "a withdrawn frame leaves its refresh free for the next" {
   var host = resting()
-  host.request(1002.0)
-  host.run_until(1100.0)
-  expect host.screens() == [(100, 1010.0)]
+  host.request(1002 * ms)
+  host.run_until(1100 * ms)
+  expect host.screens() == [(100, 1010 * ms)]
 }
 
 test "a rest doesn't let the tasks run twice for a refresh that was reported early" {
   var host = resting()
-  host.runs = [0.0, 0.0, 0.0]
-  for n in 0..20 { host.request(1001.0 + 10.0 * F64(n)) }
+  host.runs = [0, 0, 0]
+  for n in 0..20 { host.request(1001 * ms + n * 10 * ms) }
 
   // The last frame is aimed at 1200, and is ready at 1199.8.
-  host.refresh(1199.85, 1199.85)
-  expect host.screens().last() == (119, 1199.85) and host.scheduler.is_resting()
-  host.request(1199.9)
-  expect host.scheduler.pick(ns(1199.9)) == :background_until(ns(1209.8))
+  host.refresh(1_199_850 * us, 1_199_850 * us)
+  expect host.screens().last() == (119, 1_199_850 * us) and host.scheduler.is_resting()
+  host.request(1_199_900 * us)
+  expect host.scheduler.pick(1_199_900 * us) == :background_until(1_209_800 * us)
 }
 
 test "switching to the mode in force has no effect" {
   mode = each(Mode.all)
   var host = warmed_up()
-  host.set_mode(1000.0, mode)
-  if each(true, false) { host.request(1001.0) }
-  time = each(1002.0, 1007.0, 1009.9)
+  host.set_mode(1000 * ms, mode)
+  if each(true, false) { host.request(1001 * ms) }
+  time = each(1002 * ms, 1007 * ms, 1_009_900 * us)
   host.run_until(time)
-  _ = host.scheduler.pick(ns(time))
+  _ = host.scheduler.pick(time)
   before = copy host.scheduler
-  host.scheduler.set_mode(ns(time), mode)
+  host.scheduler.set_mode(time, mode)
   expect host.scheduler == before
 }
 
 test "a switch from the past is refused, and changes nothing" {
   var host = if each(true, false) { resting() } else { warmed_up() }
   before = copy host.scheduler
-  expect host.scheduler.set_mode(ns(999.0), each(Mode.all)) fails :clock_went_back
+  expect host.scheduler.set_mode(999 * ms, each(Mode.all)) fails :clock_went_back
   expect host.scheduler == before
 }
 
@@ -128,203 +135,204 @@ test "a switch from the past is refused, and changes nothing" {
 
 test "a request that's too late for the next refresh doesn't make it a miss" {
   var host = resting()
-  host.request(1057.0)
-  report = host.report_at(1100.0)
-  expect host.wakeups[0] == 1065.7 and host.screens() == [(100, 1070.0)]
-  expect host.responses() == [13.0] and counts(report) == (1, 0, 9) and report.late == 0
+  host.request(1057 * ms)
+  report = host.report_at(1100 * ms)
+  expect host.wakeups[0] == 1_065_700 * us and host.screens() == [(100, 1070 * ms)]
+  expect host.responses() == [13 * ms] and counts(report) == (1, 0, 9) and report.late == 0
 }
 
 test "a refresh that's stamped by the end of the rest is idle, though it's reported after" {
   var host = resting()
-  host.run_until(1050.0)
-  host.next_refresh = 1080.0
-  host.request(each(1070.0, 1071.0))
-  host.refresh(1072.0, 1060.0)
-  host.refresh(1072.0, 1070.0)
-  host.next_refresh = 1080.0
-  expect counts(host.report_at(1100.0)) == (1, 0, 9) and host.screens() == [(100, 1080.0)]
+  host.run_until(1050 * ms)
+  host.next_refresh = 1080 * ms
+  host.request(each(1070 * ms, 1071 * ms))
+  host.refresh(1072 * ms, 1060 * ms)
+  host.refresh(1072 * ms, 1070 * ms)
+  host.next_refresh = 1080 * ms
+  expect counts(host.report_at(1100 * ms)) == (1, 0, 9) and host.screens() == [(100, 1080 * ms)]
 }
 
 test "a refresh that's reported late doesn't use up the one that may be passed over" {
   var host = resting()
-  host.run_until(1040.0)
-  host.next_refresh = 1060.0
-  host.request(1057.0)
-  host.refresh(1058.0, 1050.0)
-  host.next_refresh = 1060.0
-  expect counts(host.report_at(1100.0)) == (1, 0, 9) and host.screens() == [(100, 1070.0)]
+  host.run_until(1040 * ms)
+  host.next_refresh = 1060 * ms
+  host.request(1057 * ms)
+  host.refresh(1058 * ms, 1050 * ms)
+  host.next_refresh = 1060 * ms
+  expect counts(host.report_at(1100 * ms)) == (1, 0, 9) and host.screens() == [(100, 1070 * ms)]
 }
 
 test "an overrun after a rest is a miss, even if the frame moves on before it's reported" {
   var host = resting()
-  host.runs[1] = 4.1
-  host.request(1052.0)
+  host.runs[1] = 4100 * us
+  host.request(1052 * ms)
 
   // The last task is woken at 1060.1, and is told 1070.
-  host.refresh(1060.2, 1060.0)
-  expect counts(host.report_at(1100.0)) == (1, 1, 8) and host.screens() == [(100, 1070.0)]
+  host.refresh(1_060_200 * us, 1060 * ms)
+  expect counts(host.report_at(1100 * ms)) == (1, 1, 8) and host.screens() == [(100, 1070 * ms)]
 }
 
 test "a slow chain passes over only one refresh as idle, and none without a rest" {
   var host = warmed_up()
-  host.runs[1] = 23.0
-  host.run_until(1990.0)
-  host.set_mode(1991.0, :on_demand)
-  _ = host.report_at(2100.0)
-  host.request(2101.0)
-  expect counts(host.report_at(2110.0)) == (0, 0, 1)
-  host.request(2111.0)
-  expect counts(host.report_at(2130.0)) == (1, 1, 0)
-  expect counts(host.report_at(2160.0)) == (1, 2, 0)
+  host.runs[1] = 23 * ms
+  host.run_until(1990 * ms)
+  host.set_mode(1991 * ms, :on_demand)
+  _ = host.report_at(2100 * ms)
+  host.request(2101 * ms)
+  expect counts(host.report_at(2110 * ms)) == (0, 0, 1)
+  host.request(2111 * ms)
+  expect counts(host.report_at(2130 * ms)) == (1, 1, 0)
+  expect counts(host.report_at(2160 * ms)) == (1, 2, 0)
 }
 
 // After 1000 the display refreshes every 100, up to 3000, and then every 10.
 fn speeding_up() -> Host {
   var host = resting()
-  host.next_refresh = 1100.0
-  host.period = 100.0
-  host.run_until(2900.0)
-  host.period = 10.0
-  host.run_until(3000.0)
-  expect host.scheduler.period() == ns(100.0)
+  host.next_refresh = 1100 * ms
+  host.period = 100 * ms
+  host.run_until(2900 * ms)
+  host.period = 10 * ms
+  host.run_until(3000 * ms)
+  expect host.scheduler.period() == 100 * ms
   host
 }
 
 test "the rate is followed at rest, and a frame is planned again when it changes" {
   var host = speeding_up()
-  host.request(3001.0)
+  host.request(3001 * ms)
   expect counts(host.scheduler.report) == (0, 0, 20)
-  host.run_until(3010.0)
+  host.run_until(3010 * ms)
   expect counts(host.scheduler.report) == (0, 0, 21)
-  report = host.report_at(3090.0)
-  expect host.screens() == [(100, 3090.0)] and counts(report) == (1, 7, 21)
-  expect in_ms(report.worst_delay) == 4.3 and host.responses() == [89.0]
+  report = host.report_at(3090 * ms)
+  expect host.screens() == [(100, 3090 * ms)] and counts(report) == (1, 7, 21)
+  expect report.worst_delay == 4300 * us and host.responses() == [89 * ms]
 }
 
 test "a refresh that the frame was aimed past is idle, though it brings a faster rate" {
   var host = speeding_up()
-  host.request(3077.0)
-  expect counts(host.report_at(3090.0)) == (1, 0, 28) and host.screens() == [(100, 3090.0)]
+  host.request(3077 * ms)
+  expect counts(host.report_at(3090 * ms)) == (1, 0, 28) and host.screens() == [(100, 3090 * ms)]
 }
 
 test "so is one that brings a slower rate" {
   var host = resting()
-  host.next_refresh = 1100.0
-  host.period = 100.0
-  host.request(1797.0)
-  expect counts(host.report_at(1900.0)) == (1, 0, 8) and host.screens() == [(100, 1900.0)]
+  host.next_refresh = 1100 * ms
+  host.period = 100 * ms
+  host.request(1797 * ms)
+  expect counts(host.report_at(1900 * ms)) == (1, 0, 8) and host.screens() == [(100, 1900 * ms)]
 }
 
 test "a frame that's planned again before the first refresh after its rest can miss that one" {
   var host = speeding_up()
-  host.run_until(3070.0)
-  host.next_refresh = 3090.0
-  host.request(3081.0)
-  host.runs[1] = 9.0
-  host.refresh(3082.0, 3080.0)
-  host.next_refresh = 3090.0
-  expect counts(host.report_at(3100.0)) == (1, 1, 28) and host.screens() == [(100, 3100.0)]
+  host.run_until(3070 * ms)
+  host.next_refresh = 3090 * ms
+  host.request(3081 * ms)
+  host.runs[1] = 9 * ms
+  host.refresh(3082 * ms, 3080 * ms)
+  host.next_refresh = 3090 * ms
+  expect counts(host.report_at(3100 * ms)) == (1, 1, 28) and host.screens() == [(100, 3100 * ms)]
 }
 
 test "the very first refresh may be the first after a rest, and then the second is a miss" {
   var host = Host()
-  host.next_refresh = 10.0
-  host.period = 2.0
-  host.set_mode(0.0, :on_demand)
-  host.request(5.0)
-  expect counts(host.report_at(12.0)) == (0, 1, 0)
+  host.period = 2 * ms
+  host.set_mode(0, :on_demand)
+  host.request(5 * ms)
+  expect counts(host.report_at(12 * ms)) == (0, 1, 0)
 }
 
 // A host that turns the display's interrupt off.
 
 // No refresh is reported between 1000 and `time`.
-fn asleep_until(time: F64) -> Host {
+fn asleep_until(time: Int) -> Host {
   var host = resting()
   host.next_refresh = time
   host
 }
 
 test "after a long sleep the tasks start at once, until a stamp falls on a predicted refresh" {
-  var host = asleep_until(6060.0)
-  host.request(6052.0)
-  host.request(6062.0)
-  host.run_until(6100.0)
-  expect host.wakeups == [6052.0, 6052.3, 6055.3, 6065.7, 6066.0, 6069.0]
-  expect host.screens() == [(100, 6060.0), (101, 6070.0)]
-  expect in_ms(host.frames[0].shown_at - host.frames[0].input_at) == 8.0
+  var host = asleep_until(6060 * ms)
+  host.request(6052 * ms)
+  host.request(6062 * ms)
+  host.run_until(6100 * ms)
+  expect host.wakeups
+    == [6052 * ms, 6_052_300 * us, 6_055_300 * us, 6_065_700 * us, 6066 * ms, 6069 * ms]
+  expect host.screens() == [(100, 6060 * ms), (101, 6070 * ms)]
+  expect host.delays()[0] == 8 * ms
 }
 
 test "a display that wakes with a new phase gets every frame, and just in time once it's taken up" {
-  var host = asleep_until(6057.0)
-  host.set_mode(6052.0, :continuous)
+  var host = asleep_until(6057 * ms)
+  host.set_mode(6052 * ms, :continuous)
   if each(true, false) {
-    host.request(6052.0)
-    host.request(6062.0)
+    host.request(6052 * ms)
+    host.request(6062 * ms)
   }
 
-  expect counts(host.report_at(6127.0)) == (8, 0, 0)
-  report = host.report_at(6227.0)
-  expect counts(report) == (10, 0, 0) and in_ms(report.worst_delay) == 4.3
+  expect counts(host.report_at(6127 * ms)) == (8, 0, 0)
+  report = host.report_at(6227 * ms)
+  expect counts(report) == (10, 0, 0) and report.worst_delay == 4300 * us
 }
 
 test "the rhythm is only in doubt if the last stamp is over 8 periods old" {
-  var host = asleep_until(1090.0)
-  (time, first_wakeup) = each((1080.0, 1085.7), (1080.000001, 1080.000001))
+  var host = asleep_until(1090 * ms)
+  (time, first_wakeup) = each((1080 * ms, 1_085_700 * us), (1080 * ms + 1, 1080 * ms + 1))
   host.request(time)
-  host.run_until(1090.0)
-  expect host.wakeups[0] == first_wakeup and host.screens() == [(100, 1090.0)]
+  host.run_until(1090 * ms)
+  expect host.wakeups[0] == first_wakeup and host.screens() == [(100, 1090 * ms)]
 }
 
 test "the doubt outlasts a stray stamp and another rest" {
-  var host = asleep_until(6057.0)
-  host.request(6052.0)
-  expect host.is_resting_at(6058.0)
-  host.request(6058.0)
-  expect counts(host.report_at(6067.0)) == (2, 0, 0) and host.wakeups[3] == 6058.0
+  var host = asleep_until(6057 * ms)
+  host.request(6052 * ms)
+  expect host.is_resting_at(6058 * ms)
+  host.request(6058 * ms)
+  expect counts(host.report_at(6067 * ms)) == (2, 0, 0) and host.wakeups[3] == 6058 * ms
 }
 
 test "a frame that was planned in doubt keeps its wakeups when the doubt ends" {
-  var host = asleep_until(6060.0)
-  host.request(6059.9)
-  expect counts(host.report_at(6070.0)) == (1, 0, 1) and host.wakeups == [6059.9, 6060.2, 6063.2]
+  var host = asleep_until(6060 * ms)
+  host.request(6_059_900 * us)
+  expect counts(host.report_at(6070 * ms)) == (1, 0, 1)
+    and host.wakeups == [6_059_900 * us, 6_060_200 * us, 6_063_200 * us]
 }
 
 test "a sleep puts nothing in doubt for a chain that never rested" {
   var host = warmed_up()
-  host.next_refresh = 6057.0
-  host.request(6052.0)
-  host.run_until(6066.0)
-  expect host.wakeups[3] == 6065.7
+  host.next_refresh = 6057 * ms
+  host.request(6052 * ms)
+  host.run_until(6066 * ms)
+  expect host.wakeups[3] == 6_065_700 * us
 }
 
 // A frame is requested every 500, and the interrupt stays on for `extra` refreshes after each.
 fn blinking(frames: Int, extra: Int) -> Host {
   var host = resting()
   for n in 1..=frames {
-    time = 1000.0 + 500.0 * F64(n)
-    host.next_refresh = time + 10.0
-    host.request(time + 2.0)
-    expect counts(host.report_at(time + 10.0 * F64(1 + extra))) == (1, 0, extra)
+    time = 1000 * ms + n * 500 * ms
+    host.next_refresh = time + 10 * ms
+    host.request(time + 2 * ms)
+    expect counts(host.report_at(time + (1 + extra) * 10 * ms)) == (1, 0, extra)
   }
 
   host
 }
 
 test "one more stamp after each frame keeps the rate, however evenly the frames are spaced" {
-  expect blinking(40, extra: 1).scheduler.period() == ns(10.0)
+  expect blinking(40, extra: 1).scheduler.period() == 10 * ms
 }
 
 // README.md gives these two as limits.
 test "without it, 8 evenly spaced frames pass for a slow display" {
   var host = blinking(8, extra: 0)
-  expect host.scheduler.period() == ns(500.0)
-  host.next_refresh = 5110.0
-  host.request(5102.0)
-  expect counts(host.report_at(5190.0)) == (1, 7, 1) and host.scheduler.period() == ns(10.0)
+  expect host.scheduler.period() == 500 * ms
+  host.next_refresh = 5110 * ms
+  host.request(5102 * ms)
+  expect counts(host.report_at(5190 * ms)) == (1, 7, 1) and host.scheduler.period() == 10 * ms
 }
 
 test "one stamp before the end of a long rest leaves no doubt, even at a new phase" {
-  var host = asleep_until(6057.0)
-  host.request(6058.0)
-  expect counts(host.report_at(6077.0)) == (1, 1, 1) and host.wakeups[0] == 6065.7
+  var host = asleep_until(6057 * ms)
+  host.request(6058 * ms)
+  expect counts(host.report_at(6077 * ms)) == (1, 1, 1) and host.wakeups[0] == 6_065_700 * us
 }

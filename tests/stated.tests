@@ -1,151 +1,151 @@
 // Stating the display's period. The tasks take 0.3, 3 and 0.8 ms.
-import framesched { Scheduler }
-import ./host { Host, counts, ns, resting, warmed_up }
+import ./helpers/host { Host, counts, resting, warmed_up }
+import ./helpers/times { ms, us }
 
 // The display has refreshed every 100 up to 9900. After 10,000 it will refresh every 10.
 fn about_to_speed_up() -> Host {
-  var host = Host()
-  host.scheduler = Scheduler(3, ns(100.0))
-  host.period = 100.0
-  host.run_until(9900.0)
-  host.period = 10.0
+  var host = Host(100 * ms)
+  host.next_refresh = 0
+  host.run_until(9900 * ms)
+  host.period = 10 * ms
   host
 }
 
 // It has shown frame 99 at the last slow refresh, and taken the report.
 fn speeding_up() -> Host {
   var host = about_to_speed_up()
-  _ = host.report_at(10_000.0)
-  expect host.screens().last() == (99, 10_000.0)
+  _ = host.report_at(10_000 * ms)
+  expect host.screens().last() == (99, 10_000 * ms)
   host.forget()
   host
 }
 
 fn expect_one_miss(edit host: Host) {
-  expect host.period_at(10_009.9) == 100.0
-  for n in 1..=10 { expect host.period_at(10_000.0 + 10.0 * F64(n)) == 10.0 }
-  expect counts(host.report_at(10_100.0)) == (9, 1, 0)
-  expect host.wakeups[..3] == [10_010.0, 10_010.3, 10_013.3]
-  expect host.screens()[0] == (100, 10_020.0) and not host.frames[0].is_late
-  expect host.delays()[..7] == [10.0; 7]
-  expect host.wakeups[3 * 7] == 10_085.7 and host.screens()[7] == (107, 10_090.0)
+  expect host.period_at(10_009_900 * us) == 100 * ms
+  for n in 1..=10 { expect host.period_at(10_000 * ms + n * 10 * ms) == 10 * ms }
+  expect counts(host.report_at(10_100 * ms)) == (9, 1, 0)
+  expect host.wakeups[..3] == [10_010 * ms, 10_010_300 * us, 10_013_300 * us]
+  expect host.screens()[0] == (100, 10_020 * ms) and not host.frames[0].is_late
+  expect host.delays()[..7] == [10 * ms; 7]
+  expect host.wakeups[3 * 7] == 10_085_700 * us and host.screens()[7] == (107, 10_090 * ms)
 }
 
 test "a stated change to a faster rate costs one refresh" {
   var host = speeding_up()
-  host.state_period(10_002.0, 10.0)
+  host.state_period(10_002 * ms, 10 * ms)
   expect_one_miss(edit host)
 }
 
 test "a newer statement replaces a waiting one, and one from the past is refused" {
   var host = speeding_up()
-  host.state_period(10_001.0, 50.0)
-  host.state_period(10_002.0, 10.0)
+  host.state_period(10_001 * ms, 50 * ms)
+  host.state_period(10_002 * ms, 10 * ms)
   before = copy host.scheduler
-  expect host.scheduler.state_period(ns(10_001.0), ns(20.0)) fails :clock_went_back
+  expect host.scheduler.state_period(10_001 * ms, 20 * ms) fails :clock_went_back
   expect host.scheduler == before
   expect_one_miss(edit host)
 }
 
 test "a statement waits through a refresh that's stamped at the time of the call" {
   var host = about_to_speed_up()
-  host.run_until(9999.9)
-  host.scheduler.state_period(ns(10_000.0), ns(10.0))
-  _ = host.report_at(10_000.0)
+  host.run_until(9_999_900 * us)
+  host.scheduler.state_period(10_000 * ms, 10 * ms)
+  _ = host.report_at(10_000 * ms)
   host.forget()
   expect_one_miss(edit host)
 }
 
 test "it waits through one that's ignored" {
   var host = speeding_up()
-  host.state_period(10_000.01, 10.0)
-  host.refresh(10_000.04, 10_000.04)
-  host.next_refresh = 10_010.0
+  host.state_period(10_000_010 * us, 10 * ms)
+  host.refresh(10_000_040 * us, 10_000_040 * us)
+  host.next_refresh = 10_010 * ms
   expect_one_miss(edit host)
 }
 
 test "it waits through an old refresh that's reported late, or is stamped in the future" {
   var host = about_to_speed_up()
-  host.next_refresh = 10_010.0
-  host.state_period(10_001.0, 10.0)
-  (time, stamp) = each((10_002.0, 10_000.0), (10_001.0, 10_005.0))
+  host.next_refresh = 10_010 * ms
+  host.state_period(10_001 * ms, 10 * ms)
+  (time, stamp) = each((10_002 * ms, 10_000 * ms), (10_001 * ms, 10_005 * ms))
   host.refresh(time, stamp)
-  host.next_refresh = 10_010.0
-  expect host.period_at(10_009.9) == 100.0 and host.period_at(10_010.0) == 10.0
+  host.next_refresh = 10_010 * ms
+  expect host.period_at(10_009_900 * us) == 100 * ms and host.period_at(10_010 * ms) == 10 * ms
 }
 
 test "a statement ends no rest, and its refresh can be idle" {
   var host = speeding_up()
-  host.set_mode(10_000.0, :on_demand)
-  host.state_period(10_002.0, 10.0)
+  host.set_mode(10_000 * ms, :on_demand)
+  host.state_period(10_002 * ms, 10 * ms)
   expect host.scheduler.is_resting()
-  host.request(10_002.0)
-  expect counts(host.report_at(10_100.0)) == (1, 0, 9) and host.wakeups[0] == 10_010.0
-  expect host.screens() == [(100, 10_020.0)] and host.responses() == [18.0]
+  host.request(10_002 * ms)
+  expect counts(host.report_at(10_100 * ms)) == (1, 0, 9) and host.wakeups[0] == 10_010 * ms
+  expect host.screens() == [(100, 10_020 * ms)] and host.responses() == [18 * ms]
 }
 
 test "a statement is taken up at rest, and wakes nothing" {
   var host = speeding_up()
-  host.set_mode(10_000.0, :on_demand)
-  host.state_period(10_002.0, 10.0)
-  expect host.period_at(10_010.0) == 10.0
-  expect counts(host.report_at(10_100.0)) == (0, 0, 10) and host.wakeups.is_empty()
+  host.set_mode(10_000 * ms, :on_demand)
+  host.state_period(10_002 * ms, 10 * ms)
+  expect host.period_at(10_010 * ms) == 10 * ms
+  expect counts(host.report_at(10_100 * ms)) == (0, 0, 10) and host.wakeups.is_empty()
 }
 
 test "a statement mends a slow first guess" {
-  var host = Host()
-  host.scheduler = Scheduler(3, ns(100.0))
-  host.state_period(5.0, 10.0)
-  report = host.report_at(50.0)
-  expect host.screens() == [(0, 10.0), (1, 20.0), (2, 30.0), (3, 40.0), (4, 50.0)]
+  var host = Host(100 * ms)
+  host.next_refresh = 0
+  host.period = 10 * ms
+  host.state_period(5 * ms, 10 * ms)
+  report = host.report_at(50 * ms)
+  expect host.screens() == [(0, 10 * ms), (1, 20 * ms), (2, 30 * ms), (3, 40 * ms), (4, 50 * ms)]
   expect counts(report) == (5, 0, 0) and report.late == 0
 }
 
 test "the very first refresh takes up a statement, if it's stamped later, and isn't counted" {
-  var host = Host()
-  host.scheduler = Scheduler(3, ns(100.0))
-  (time, first_period) = each((9.0, 10.0), (10.0, 100.0))
-  host.scheduler.state_period(ns(time), ns(10.0))
-  host.next_refresh = 10.0
-  expect host.scheduler.period() == ns(100.0)
-  expect host.period_at(10.0) == first_period and host.period_at(20.0) == 10.0
-  expect counts(host.report_at(50.0)) == (4, 0, 0)
+  var host = Host(100 * ms)
+  host.set_period(10 * ms)
+  (time, first_period) = each((9 * ms, 10 * ms), (10 * ms, 100 * ms))
+  host.scheduler.state_period(time, 10 * ms)
+  expect host.scheduler.period() == 100 * ms
+  expect host.period_at(10 * ms) == first_period and host.period_at(20 * ms) == 10 * ms
+  expect counts(host.report_at(50 * ms)) == (4, 0, 0)
 }
 
 test "a stated change to a slower rate costs nothing" {
   var host = warmed_up()
-  host.next_refresh = 1016.0
-  host.period = 16.0
-  host.state_period(1002.0, 16.0)
-  report = host.report_at(1032.0)
-  expect host.screens() == [(100, 1016.0), (101, 1032.0)] and host.delays() == [10.3, 16.0]
-  expect host.wakeups[0] == 1005.7 and host.wakeups[3] == 1016.0
+  host.next_refresh = 1016 * ms
+  host.period = 16 * ms
+  host.state_period(1002 * ms, 16 * ms)
+  report = host.report_at(1032 * ms)
+  expect host.screens() == [(100, 1016 * ms), (101, 1032 * ms)]
+    and host.delays() == [10_300 * us, 16 * ms]
+  expect host.wakeups[0] == 1_005_700 * us and host.wakeups[3] == 1016 * ms
   expect counts(report) == (2, 0, 0) and report.late == 0
 }
 
 test "a frame that's part done keeps its number and progress, and is planned again" {
   var host = warmed_up()
-  host.next_refresh = 1007.0
-  host.period = 5.0
-  host.state_period(1002.0, 5.0)
-  expect counts(host.report_at(1017.0)) == (2, 1, 0)
-  expect host.wakeups[..4] == [1005.7, 1006.0, 1009.0, 1012.0]
-  expect host.screens() == [(100, 1012.0), (101, 1017.0)]
+  host.next_refresh = 1007 * ms
+  host.period = 5 * ms
+  host.state_period(1002 * ms, 5 * ms)
+  expect counts(host.report_at(1017 * ms)) == (2, 1, 0)
+  expect host.wakeups[..4] == [1_005_700 * us, 1006 * ms, 1009 * ms, 1012 * ms]
+  expect host.screens() == [(100, 1012 * ms), (101, 1017 * ms)]
 }
 
 test "stating the period with each request keeps a blinking cursor from slowing the rate" {
   var host = resting()
-  times = List.filled_by(10, n => 1502.0 + 500.0 * F64(n)) + [6252.0]
+  times = List.filled_by(10, n => 1502 * ms + n * 500 * ms) + [6252 * ms]
   for time in times {
-    host.next_refresh = time + 8.0
-    host.state_period(time, 10.0)
+    host.next_refresh = time + 8 * ms
+    host.state_period(time, 10 * ms)
     host.request(time)
-    expect host.period_at(time) == 10.0 and host.period_at(time + 8.0) == 10.0
+    expect host.period_at(time) == 10 * ms and host.period_at(time + 8 * ms) == 10 * ms
     expect host.scheduler.is_resting()
   }
 
   for n, time in times {
-    expect host.wakeups[3 * n] == time and host.responses()[n] == 8.0
+    expect host.wakeups[3 * n] == time and host.responses()[n] == 8 * ms
   }
 
   expect counts(host.scheduler.report) == (11, 0, 0)
@@ -153,11 +153,11 @@ test "stating the period with each request keeps a blinking cursor from slowing 
 
 test "a wrong statement is corrected like any wrong guess" {
   var host = warmed_up()
-  host.state_period(1002.0, 20.0)
-  for n in 1..=8 { expect host.period_at(1000.0 + 10.0 * F64(n)) == 20.0 }
-  expect host.screens()[0] == (100, 1010.0) and host.period_at(1090.0) == 10.0
-  _ = host.report_at(1090.0)
-  expect counts(host.report_at(2090.0)) == (100, 0, 0) and host.period_at(2090.0) == 10.0
+  host.state_period(1002 * ms, 20 * ms)
+  for n in 1..=8 { expect host.period_at(1000 * ms + n * 10 * ms) == 20 * ms }
+  expect host.screens()[0] == (100, 1010 * ms) and host.period_at(1090 * ms) == 10 * ms
+  _ = host.report_at(1090 * ms)
+  expect counts(host.report_at(2090 * ms)) == (100, 0, 0) and host.period_at(2090 * ms) == 10 * ms
 }
 
 // Stating the period that's already in force.
@@ -165,59 +165,60 @@ test "a wrong statement is corrected like any wrong guess" {
 test "restating the period costs a steady chain no refresh, however often it's done" {
   var host = warmed_up()
   gap = each(1, 3, 20)
-  for n in 0..100 by gap { host.state_period(1002.0 + 10.0 * F64(n), 10.0) }
-  report = host.report_at(2000.0)
+  for n in 0..100 by gap { host.state_period(1002 * ms + n * 10 * ms, 10 * ms) }
+  report = host.report_at(2000 * ms)
   expect counts(report) == (100, 0, 0) and report.late == 0
 }
 
 test "a finished frame is shown early, but no task is woken again for the refresh it was told" {
   var host = resting()
-  host.next_refresh = 6062.0
-  host.state_period(6057.0, each(10.0, 10.01))
-  host.request(6057.0)
-  host.request(6058.0)
-  host.run_until(6100.0)
-  expect host.screens() == [(100, 6062.0), (101, 6082.0)]
-  expect host.told[0] == 6070.0 and host.told[1].floor() == 6082.0
+  host.next_refresh = 6062 * ms
+  host.state_period(6057 * ms, each(10 * ms, 10_010 * us))
+  host.request(6057 * ms)
+  host.request(6058 * ms)
+  host.run_until(6100 * ms)
+  expect host.screens() == [(100, 6062 * ms), (101, 6082 * ms)]
+  expect host.told[0] == 6070 * ms and host.told[1] / ms == 6082
 }
 
 test "a new rate does free the refresh that was told" {
   var host = resting()
-  host.next_refresh = 6062.0
-  host.period = 8.0
-  host.state_period(6057.0, 8.0)
-  host.request(6057.0)
-  host.request(6058.0)
-  host.run_until(6100.0)
-  expect host.screens() == [(100, 6062.0), (101, 6070.0)] and host.told == [6070.0, 6070.0]
+  host.next_refresh = 6062 * ms
+  host.period = 8 * ms
+  host.state_period(6057 * ms, 8 * ms)
+  host.request(6057 * ms)
+  host.request(6058 * ms)
+  host.run_until(6100 * ms)
+  expect host.screens() == [(100, 6062 * ms), (101, 6070 * ms)]
+    and host.told == [6070 * ms, 6070 * ms]
 }
 
 test "no task is woken again for the refresh that an unfinished frame is brought forward from" {
   var host = warmed_up()
-  host.runs[1] = 23.0
-  host.set_mode(1950.0, :on_demand)
-  host.run_until(2010.0)
+  host.runs[1] = 23 * ms
+  host.set_mode(1950 * ms, :on_demand)
+  host.run_until(2010 * ms)
   host.forget()
 
   // Drawing is quick again, but the frame is planned by its last two runs, and is running at 2020.
-  host.runs[1] = 5.0
-  host.state_period(2015.8, 10.0)
-  host.set_mode(2015.8, :continuous)
-  host.run_until(2060.0)
-  expect host.wakeups[0] == 2015.8 and host.told[..3] == [2040.0, 2050.0, 2060.0]
-  expect host.screens().map(screen => screen.1) == [2030.0, 2050.0, 2060.0]
+  host.runs[1] = 5 * ms
+  host.state_period(2_015_800 * us, 10 * ms)
+  host.set_mode(2_015_800 * us, :continuous)
+  host.run_until(2060 * ms)
+  expect host.wakeups[0] == 2_015_800 * us and host.told[..3] == [2040 * ms, 2050 * ms, 2060 * ms]
+  expect host.screens().map(screen => screen.1) == [2030 * ms, 2050 * ms, 2060 * ms]
 }
 
 test "stating too long a period before every refresh doesn't run the chain far ahead" {
   var host = warmed_up()
   for n in 0..1000 {
-    time = 1002.0 + 10.0 * F64(n)
-    host.state_period(time, 20.0)
-    expect host.told.all(told => told <= time + 5.0 * 20.0)
+    time = 1002 * ms + n * 10 * ms
+    host.state_period(time, 20 * ms)
+    expect host.told.all(told => told <= time + 5 * 20 * ms)
   }
 
-  for n in 1..host.told.size { expect host.told[n] >= host.told[n - 1] + 20.0 }
+  for n in 1..host.told.size { expect host.told[n] >= host.told[n - 1] + 20 * ms }
   expect host.frames.size >= 500
-  _ = host.report_at(11_080.0)
-  expect counts(host.report_at(12_080.0)) == (100, 0, 0)
+  _ = host.report_at(11_080 * ms)
+  expect counts(host.report_at(12_080 * ms)) == (100, 0, 0)
 }

@@ -1,23 +1,24 @@
 // Displays that give a stray stamp at regular intervals.
 import framesched { Report }
 import random
-import ./rig { Rig, ms, second, us }
+import ./helpers/host { Host }
+import ./helpers/times { ms, second, us }
 
 test "a regular stray doesn't keep tasks from being woken just in time" {
   period = second / 60
   interval = each(4..=7)
   clean = each(0, 100)
-  var rig = Rig(period)
-  _ = rig.run(period, clean)
-  if clean > 0 { rig.state_period(period, wait: 6 * ms) }
+  var host = Host(period)
+  _ = host.run(period, clean)
+  if clean > 0 { host.state_period(host.last_refresh() + 6 * ms, period) }
   for n in clean + 1..=1200 {
     stamp = n * period + if n % interval == 0 { 5 * ms } else { 0 }
-    rig.report(stamp, stamp)
-    if n == 200 { _ = rig.take_report() }
+    host.refresh(stamp, stamp)
+    if n == 200 { _ = host.take_report() }
   }
 
   // Each stray has one frame start at once, so more of them mean more delay.
-  report = rig.take_report()
+  report = host.take_report()
   expect report.missed == 0
   expect report.mean_delay() is some(delay) and delay <= (if interval == 7 { 7 } else { 9 }) * ms
 }
@@ -32,38 +33,38 @@ fn any_strays(edit rng: random.Rng, period: Int) -> Strays {
 }
 
 // Gives 200 refreshes, and returns the report on the last 100.
-fn run_with_strays(edit rig: Rig, period: Int, strays: Strays) -> Report {
+fn run_with_strays(edit host: Host, period: Int, strays: Strays) -> Report {
   var rng = random.new(strays.lateness)
+  host.set_period(period)
   for n in 1..=200 {
-    rig.time += period
     lateness = if (n - strays.first) % strays.interval == 0 { strays.lateness } else { 0 }
-    stamp = rig.time + lateness + rng.between(-strays.noise, strays.noise)
-    rig.report(stamp, stamp)
-    if n == 100 { _ = rig.take_report() }
+    stamp = host.next_refresh + lateness + rng.between(-strays.noise, strays.noise)
+    host.refresh(stamp, stamp)
+    if n == 100 { _ = host.take_report() }
   }
 
-  rig.take_report()
+  host.take_report()
 }
 
-fn after_clean_stamps(period: Int) -> Rig {
-  var rig = Rig(period, work: 2 * ms)
-  _ = rig.run(period, 100)
-  rig
+fn after_clean_stamps(period: Int) -> Host {
+  var host = Host(period, work: 2 * ms)
+  _ = host.run(period, 100)
+  host
 }
 
-fn after_guess_or_statement(edit rng: random.Rng, period: Int) -> Rig {
-  if rng.below(2) == 0 { return Rig(period, work: 2 * ms) }
-  var rig = after_clean_stamps(period)
-  rig.state_period(period)
-  rig
+fn after_guess_or_statement(edit rng: random.Rng, period: Int) -> Host {
+  if rng.below(2) == 0 { return Host(period, work: 2 * ms) }
+  var host = after_clean_stamps(period)
+  host.state_period(host.last_refresh() + ms, period)
+  host
 }
 
 test "100 refreshes after a right guess, it's just as if clean stamps had come first" (seed: u32) {
   var rng = random.new(seed)
   period = second / rng.between(10, 240)
   strays = any_strays(edit rng, period)
-  var rig = after_guess_or_statement(edit rng, period), settled = after_clean_stamps(period)
-  expect run_with_strays(edit rig, period, strays) == run_with_strays(edit settled, period, strays)
+  var host = after_guess_or_statement(edit rng, period), settled = after_clean_stamps(period)
+  expect run_with_strays(edit host, period, strays) == run_with_strays(edit settled, period, strays)
 }
 
 test "with noise as well, strays that are too late to pass for it add no more delay" (seed: u32) {
@@ -71,8 +72,8 @@ test "with noise as well, strays that are too late to pass for it add no more de
   period = second / rng.between(10, 240)
   lateness = rng.between(period * 30 / 100, period * 45 / 100)
   strays = Strays { ..any_strays(edit rng, period), lateness, noise: period / 100 }
-  var rig = after_guess_or_statement(edit rng, period), settled = after_clean_stamps(period)
-  delay = run_with_strays(edit rig, period, strays).mean_delay() else panic("frames were shown")
+  var host = after_guess_or_statement(edit rng, period), settled = after_clean_stamps(period)
+  delay = run_with_strays(edit host, period, strays).mean_delay() else panic("frames were shown")
   expect run_with_strays(edit settled, period, strays).mean_delay() is some(usual)
     and delay <= usual + strays.noise
 }
@@ -86,11 +87,11 @@ test "a regular stray doesn't hide a new rate or phase either" (seed: u32) {
   // README.md gives this limit: a gap that passes for the old period starts the count again.
   if ((before - period).abs() - strays.lateness).abs() <= before / 512 { return }
 
-  var rig = after_clean_stamps(before), settled = after_clean_stamps(period)
-  rig.time += rng.below(2) * rng.between(before / 10, before * 9 / 10)
-  report = run_with_strays(edit rig, period, strays)
+  var host = after_clean_stamps(before), settled = after_clean_stamps(period)
+  host.next_refresh += rng.below(2) * rng.between(before / 10, before * 9 / 10)
+  report = run_with_strays(edit host, period, strays)
   usual = run_with_strays(edit settled, period, strays)
-  expect report.missed == usual.missed and (rig.period() - period).abs() <= period / 500
+  expect report.missed == usual.missed and (host.scheduler.period() - period).abs() <= period / 500
 
   // A rival may have taken a small stray for noise, and then the plans allow for that.
   expect report.mean_delay() is some(delay)
