@@ -1,35 +1,24 @@
 import random
+import ./tests/helpers/host { Host }
+import ./tests/helpers/times { ms, second, us }
 
 // These tests count in microseconds, on a display that refreshes every 10,000.
-const us = 1000
 const period = 10_000 * us
 
 const resting_period = 100_000 * us
 
-// The warm-up ends with this refresh, and the helpers count time from it.
+// Training ends with this refresh, and the helpers count time from it.
 const start = 20 * resting_period
 
 fn at(time: Int) -> Int { start + time * us }
 
 // A scheduler with a margin of 500 that has learned that its tasks take 100, 3000 and 400. Its next
 // frame is number 20.
-fn warmed_up(step: Period = period) -> Scheduler {
-  var scheduler = Scheduler(3, step, margin: 500 * us)
-  first = start - 20 * step
-  _ = scheduler.refresh(first, first)
-  for n in 1..=20 {
-    var now = first + (n - 1) * step
-    for stage, run in [100, 3000, 400] {
-      if scheduler.pick(now) is :background_until(due) { now = due }
-      _ = scheduler.pick(now)
-      now += run * us
-      scheduler.finish(now, stage)
-    }
-
-    _ = scheduler.refresh(first + n * step, first + n * step)
-  }
-
-  scheduler
+fn trained(step: Period = period) -> Scheduler {
+  var host = Host.driving(Scheduler(3, step, margin: 500 * us), [100 * us, 3000 * us, 400 * us])
+  host.next_refresh = start - 20 * step
+  host.run_until(start)
+  host.scheduler
 }
 
 fn wake(stage: Stage, frame: Size, refresh: Int) -> Pick {
@@ -57,14 +46,14 @@ test "nothing is woken before the first refresh, and the first frame starts at o
 }
 
 test "background work runs until the last safe moment, and is then preempted" {
-  var scheduler = warmed_up()
+  var scheduler = trained()
   expect scheduler.pick(at(6000) - 1) == :background_until(at(6000))
   expect scheduler.pick(at(6000)) == wake(0, 20, 10_000)
   expect scheduler.pick(at(6050)) == :keep_running(0)
 }
 
 test "a finished frame is shown at its refresh, and the next is planned" {
-  var scheduler = warmed_up()
+  var scheduler = trained()
   scheduler.run_as_planned()
   expect scheduler.pick(at(9500)) == :background
   expect scheduler.tick(10_000)
@@ -74,14 +63,14 @@ test "a finished frame is shown at its refresh, and the next is planned" {
 }
 
 test "background work gets the gap when a stage finishes early" {
-  var scheduler = warmed_up()
+  var scheduler = trained()
   scheduler.run(0, 6000, 6100)
   scheduler.run(1, 6100, 7000)
   expect scheduler.pick(at(7000)) == :background_until(at(9100))
 }
 
 test "a frame that overruns three refreshes leaves no backlog" {
-  var scheduler = warmed_up()
+  var scheduler = trained()
   scheduler.run(0, 6000, 6100)
   expect scheduler.pick(at(6100)) == wake(1, 20, 10_000)
   for time in [10_000, 20_000, 30_000] {
@@ -99,7 +88,7 @@ test "a frame that overruns three refreshes leaves no backlog" {
 }
 
 test "a frame that finishes between a refresh and its report waits for the next" {
-  var scheduler = warmed_up()
+  var scheduler = trained()
   scheduler.run(0, 6000, 6100)
   scheduler.run(1, 6100, 9100)
   scheduler.run(2, 9100, each(10_000, 10_001))
@@ -109,24 +98,24 @@ test "a frame that finishes between a refresh and its report waits for the next"
 }
 
 test "a host that wakes up after the refresh is given a future one" {
-  var scheduler = warmed_up()
+  var scheduler = trained()
   expect scheduler.pick(at(each(50_000, 59_999))) == wake(0, 20, 60_000)
 }
 
 test "a miss that's stamped a little early isn't aimed at again" {
-  var scheduler = warmed_up()
+  var scheduler = trained()
   expect scheduler.tick(9990) is none
   expect scheduler.pick(at(9990)) is :wake(wakeup) and wakeup.refresh_at > at(19_000)
 }
 
 test "a repeated or old report changes nothing but the clock" {
-  var scheduler = warmed_up()
+  var scheduler = trained()
   expect scheduler.refresh(at(7), at(each(0, 7, -10_000))) is none
-  expect scheduler == Scheduler { ..warmed_up(), clock: at(7) }
+  expect scheduler == Scheduler { ..trained(), clock: at(7) }
 }
 
 test "a spurious refresh doesn't let a task run twice for the real one" {
-  var scheduler = warmed_up()
+  var scheduler = trained()
   scheduler.run_as_planned()
   expect scheduler.tick(9600) is not none
   expect scheduler.tick(10_000) is none
@@ -134,7 +123,7 @@ test "a spurious refresh doesn't let a task run twice for the real one" {
 }
 
 test "a frame that's planned after two stray stamps starts at once" {
-  var scheduler = warmed_up()
+  var scheduler = trained()
   scheduler.run_as_planned()
   expect scheduler.tick(11_000) is not none
   scheduler.run(0, 16_000, 16_100)
@@ -145,14 +134,14 @@ test "a frame that's planned after two stray stamps starts at once" {
 }
 
 test "a stamp from the far future is taken as now" {
-  var scheduler = warmed_up()
+  var scheduler = trained()
   scheduler.run_as_planned()
   expect scheduler.refresh(at(10_000), 1 << 62)?.shown_at == at(10_000)
   expect scheduler.pick(at(10_000)) == :background_until(at(16_000))
 }
 
 test "it works at the very end of the clock" {
-  var scheduler = warmed_up()
+  var scheduler = trained()
   end = 1 << 62
   for stage in 0..3 {
     expect scheduler.pick(end) is :wake(wakeup) and wakeup.refresh_at > end
@@ -163,7 +152,7 @@ test "it works at the very end of the clock" {
 }
 
 test "misuse is refused, and changes nothing" {
-  var scheduler = warmed_up()
+  var scheduler = trained()
   expect scheduler.finish(at(10), 0) fails :not_running
   _ = scheduler.pick(at(6000))
   before = copy scheduler
@@ -175,7 +164,7 @@ test "misuse is refused, and changes nothing" {
 }
 
 test "the report has the input delay and the misses since it was last taken" {
-  var scheduler = warmed_up()
+  var scheduler = trained()
   expect scheduler.take_report().shown == 20
   expect scheduler.report.mean_delay() is none and scheduler.report.worst_delay is none
 
@@ -197,14 +186,14 @@ test "the report has the input delay and the misses since it was last taken" {
 
 // A resting display has sped up, and the new rate will be taken up at `time`. Frame 20 was planned
 // for 100,000, with its first wakeup at 96,000.
-fn speeding_up(time: Int) -> Scheduler {
-  var scheduler = warmed_up(resting_period)
+fn before_new_rate_at(time: Int) -> Scheduler {
+  var scheduler = trained(resting_period)
   for n in reverse 1..8 { expect scheduler.tick(time - n * 10_000) is none }
   scheduler
 }
 
 test "a frame that hasn't begun keeps its wakeups through stray stamps, until a rate is taken up" {
-  var scheduler = speeding_up(80_000)
+  var scheduler = before_new_rate_at(80_000)
   expect scheduler.pick(at(70_000)) == :background_until(at(96_000))
   expect scheduler.tick(80_000) is none
   expect scheduler.pick(at(80_000)) == :background_until(at(86_000))
@@ -217,7 +206,7 @@ test "a frame that hasn't begun keeps its wakeups through stray stamps, until a 
 }
 
 test "a frame that's part done goes on by the new rate, and is late by its first plan" {
-  var scheduler = speeding_up(97_000)
+  var scheduler = before_new_rate_at(97_000)
   scheduler.run(0, 96_000, 96_100)
   expect scheduler.pick(at(96_100)) is :wake(_)
   is_running = each(true, false)
@@ -236,7 +225,7 @@ test "a frame that's part done goes on by the new rate, and is late by its first
 }
 
 test "a finished frame is shown as the rate is taken up, unless it finished after the stamp" {
-  var scheduler = speeding_up(103_000)
+  var scheduler = before_new_rate_at(103_000)
   scheduler.run(0, 96_000, 96_100)
   scheduler.run(1, 96_100, 99_100)
   is_in_time = each(true, false)
@@ -253,40 +242,28 @@ test "a finished frame is shown as the rate is taken up, unless it finished afte
   expect scheduler.pick(at(time + 6000)) == wake(0, 21, time + 10_000)
 }
 
-// Follows a display through some refreshes that are `step` apart, with one task that takes 4,000.
-fn Scheduler.follow(edit self, step: Int, refreshes: Size) {
-  for _ in 0..refreshes {
-    var now = @clock
-    refresh = now + step
-    if @pick(now) is :background_until(due) and due + 4000 * us <= refresh { now = due }
-    if @pick(now) is :wake(_) | :keep_running(_) { @finish(now + 4000 * us, 0) }
-    _ = @refresh(refresh, refresh)
-  }
-}
-
 test "a display that rests at 1 Hz is followed, though its clock is 20 parts in a million slow" {
-  var scheduler = Scheduler(1, 8_333_500)
-  scheduler.follow(8_333_500, 30)
-  scheduler.follow(1_000_020_000, 30)
-  _ = scheduler.take_report()
-  scheduler.follow(1_000_020_000, 30)
-  expect scheduler.report.mean_delay() == 4200 * us and scheduler.report.late == 0
+  var host = Host.driving(Scheduler(1, 8_333_500), [4 * ms])
+  _ = host.run(8_333_500, 30)
+  _ = host.run(1_000_020_000, 30)
+  totals = host.run(1_000_020_000, 30)
+  expect totals.mean_delay() == 4200 * us and totals.late == 0
 }
 
 // The simulated display can't show this, since its periods have the same limits as the scheduler's.
 test "any rate from 1 to 240 Hz is followed exactly, by a clock that's up to 1% out" (seed: u32) {
   var rng = random.new(seed)
   hertz = rng.between(1, 240 >> rng.below(8))
-  step = 1_000_000_000 / hertz * rng.between(990_000, 1_010_000) / 1_000_000
-  var scheduler = Scheduler(1, period)
-  scheduler.follow(step, 30)
-  expect scheduler.period() == step
+  step = second / hertz * rng.between(990_000, 1_010_000) / 1_000_000
+  var host = Host.driving(Scheduler(1, 10 * ms), [4 * ms])
+  _ = host.run(step, 30)
+  expect host.scheduler.period() == step
 }
 
 // Requests.
 
 test "a frame serves the requests made before it begins, and is timed from the earliest" {
-  var scheduler = warmed_up()
+  var scheduler = trained()
   scheduler.request(at(1000))
   scheduler.request(at(6000))
   scheduler.run(0, 6000, 6100)
@@ -302,23 +279,22 @@ test "a frame serves the requests made before it begins, and is timed from the e
 }
 
 test "the worst and the mean response leave out frames that served no request" {
-  var scheduler = Scheduler(1, period)
-  scheduler.follow(period, 30)
-  expect scheduler.report.worst_response is none and scheduler.report.mean_response() is none
-  for wait in [1, 2] {
-    scheduler.request(scheduler.clock + wait)
-    scheduler.follow(period - wait, 1)
-    scheduler.follow(period, 3)
-  }
+  var host = Host.driving(Scheduler(1, 10 * ms), [4 * ms])
+  host.run_until(300 * ms)
+  expect host.scheduler.report.worst_response is none
+    and host.scheduler.report.mean_response() is none
+  host.request(300 * ms + 1)
+  host.request(340 * ms + 2)
 
   // The mean is rounded down.
-  totals = scheduler.take_report()
-  expect totals.worst_response == period - 1 and totals.mean_response() == period - 2
-  expect scheduler.report.worst_response is none and scheduler.report.mean_response() is none
+  totals = host.report_at(380 * ms)
+  expect totals.worst_response == 10 * ms - 1 and totals.mean_response() == 10 * ms - 2
+  expect host.scheduler.report.worst_response is none
+    and host.scheduler.report.mean_response() is none
 }
 
 test "a request from the past is refused, and changes nothing" {
-  var scheduler = warmed_up()
+  var scheduler = trained()
   expect scheduler.request(at(0) - 1) fails :clock_went_back
-  expect scheduler == warmed_up()
+  expect scheduler == trained()
 }

@@ -1,7 +1,6 @@
 import ./framesched { Period, Report }
-
-const us = 1000
-const ms = 1000 * us
+import ./tests/helpers/host { Host }
+import ./tests/helpers/times { ms, second, us }
 
 // Together these take 3.4 to 4.7 ms.
 const drag = [
@@ -240,31 +239,11 @@ test "whatever came before, a steady display soon gets a fresh frame at every re
   }
 
   // Each task now takes 1 ms, on a 100 Hz display.
-  for n in 0..1000 {
-    if n == 900 { _ = scheduler.take_report() }
-    refresh = now + 10 * ms
-    loop {
-      stage = match scheduler.pick(now) {
-        :wake(wakeup) => wakeup.stage
-        :keep_running(running) => running
-        :background_until(due) if due < refresh => {
-          now = due
-          continue
-        }
-        else => break
-      }
-
-      if now + ms > refresh { break }
-      now += ms
-      scheduler.finish(now, stage)
-    }
-
-    now = refresh
-    _ = scheduler.refresh(now, now)
-  }
-
-  expect scheduler.report.shown == 100
-  expect scheduler.report.worst_delay is some(delay) and delay < 3300 * us
+  var host = Host.driving(scheduler, [ms, ms, ms], now)
+  _ = host.run(10 * ms, 900)
+  totals = host.run(10 * ms, 100)
+  expect totals.shown == 100
+  expect totals.worst_delay is some(delay) and delay < 3300 * us
 }
 
 test "stamps that are a fifth of a period out still give nearly every frame" {
@@ -289,7 +268,6 @@ test "looking for patterns costs displays with random noise, strays and losses n
 
 // Changes of rate, on a clean display.
 
-const second = 1000 * ms
 const rates = [1, 10, 24, 30, 48, 60, 90, 120, 144]
 
 // These take 4.1 ms, unless drawing is given another time.

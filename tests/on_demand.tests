@@ -186,7 +186,7 @@ test "a slow chain passes over only one refresh as idle, and none without a rest
 }
 
 // After 1000 the display refreshes every 100, up to 3000, and then every 10.
-fn speeding_up() -> Host {
+fn resting_at_last_slow_refresh() -> Host {
   var host = resting()
   host.next_refresh = 1100 * ms
   host.period = 100 * ms
@@ -198,7 +198,7 @@ fn speeding_up() -> Host {
 }
 
 test "the rate is followed at rest, and a frame is planned again when it changes" {
-  var host = speeding_up()
+  var host = resting_at_last_slow_refresh()
   host.request(3001 * ms)
   expect counts(host.scheduler.report) == (0, 0, 20)
   host.run_until(3010 * ms)
@@ -209,7 +209,7 @@ test "the rate is followed at rest, and a frame is planned again when it changes
 }
 
 test "a refresh that the frame was aimed past is idle, though it brings a faster rate" {
-  var host = speeding_up()
+  var host = resting_at_last_slow_refresh()
   host.request(3077 * ms)
   expect counts(host.report_at(3090 * ms)) == (1, 0, 28) and host.screens() == [(100, 3090 * ms)]
 }
@@ -223,7 +223,7 @@ test "so is one that brings a slower rate" {
 }
 
 test "a frame that's planned again before the first refresh after its rest can miss that one" {
-  var host = speeding_up()
+  var host = resting_at_last_slow_refresh()
   host.run_until(3070 * ms)
   host.next_refresh = 3090 * ms
   host.request(3081 * ms)

@@ -35,7 +35,7 @@ test "one jump in phase isn't taken for rounding" {
 }
 
 // A period whose rounded stamps never have over 24 equal gaps in a row. Half have at least 7.
-fn any_period(edit rng: random.Rng, tick: Int) -> Int {
+fn any_period_between_ticks(edit rng: random.Rng, tick: Int) -> Int {
   whole_ticks = rng.between(3 * ms, (200 * ms) >> rng.below(6)) / tick * tick
   whole_ticks + (2 * rng.below(2) - 1) * rng.between(tick / 25, tick / (2 + 6 * rng.below(2)))
 }
@@ -52,8 +52,8 @@ test "rounding does no more harm than noise, at any rate and phase, and after an
 ) {
   var rng = random.new(seed)
   tick = [ms, 100 * us, rng.between(us, ms)][rng.below(3)]
-  period = any_period(edit rng, tick)
-  before = if rng.below(2) == 0 { period } else { any_period(edit rng, tick) }
+  period = any_period_between_ticks(edit rng, tick)
+  before = if rng.below(2) == 0 { period } else { any_period_between_ticks(edit rng, tick) }
   var host = Host(before, work: 1200 * us)
   host.next_refresh += rng.below(second)
   _ = host.run(before, rng.below(2) * rng.below(100), tick)

@@ -3,7 +3,7 @@ import ./helpers/host { Host, counts, resting, warmed_up }
 import ./helpers/times { ms, us }
 
 // The display has refreshed every 100 up to 9900. After 10,000 it will refresh every 10.
-fn about_to_speed_up() -> Host {
+fn before_last_slow_refresh() -> Host {
   var host = Host(100 * ms)
   host.next_refresh = 0
   host.run_until(9900 * ms)
@@ -12,8 +12,8 @@ fn about_to_speed_up() -> Host {
 }
 
 // It has shown frame 99 at the last slow refresh, and taken the report.
-fn speeding_up() -> Host {
-  var host = about_to_speed_up()
+fn at_last_slow_refresh() -> Host {
+  var host = before_last_slow_refresh()
   _ = host.report_at(10_000 * ms)
   expect host.screens().last() == (99, 10_000 * ms)
   host.forget()
@@ -31,13 +31,13 @@ fn expect_one_miss(edit host: Host) {
 }
 
 test "a stated change to a faster rate costs one refresh" {
-  var host = speeding_up()
+  var host = at_last_slow_refresh()
   host.state_period(10_002 * ms, 10 * ms)
   expect_one_miss(edit host)
 }
 
 test "a newer statement replaces a waiting one, and one from the past is refused" {
-  var host = speeding_up()
+  var host = at_last_slow_refresh()
   host.state_period(10_001 * ms, 50 * ms)
   host.state_period(10_002 * ms, 10 * ms)
   before = copy host.scheduler
@@ -47,7 +47,7 @@ test "a newer statement replaces a waiting one, and one from the past is refused
 }
 
 test "a statement waits through a refresh that's stamped at the time of the call" {
-  var host = about_to_speed_up()
+  var host = before_last_slow_refresh()
   host.run_until(9_999_900 * us)
   host.scheduler.state_period(10_000 * ms, 10 * ms)
   _ = host.report_at(10_000 * ms)
@@ -56,7 +56,7 @@ test "a statement waits through a refresh that's stamped at the time of the call
 }
 
 test "it waits through one that's ignored" {
-  var host = speeding_up()
+  var host = at_last_slow_refresh()
   host.state_period(10_000_010 * us, 10 * ms)
   host.refresh(10_000_040 * us, 10_000_040 * us)
   host.next_refresh = 10_010 * ms
@@ -64,7 +64,7 @@ test "it waits through one that's ignored" {
 }
 
 test "it waits through an old refresh that's reported late, or is stamped in the future" {
-  var host = about_to_speed_up()
+  var host = before_last_slow_refresh()
   host.next_refresh = 10_010 * ms
   host.state_period(10_001 * ms, 10 * ms)
   (time, stamp) = each((10_002 * ms, 10_000 * ms), (10_001 * ms, 10_005 * ms))
@@ -74,7 +74,7 @@ test "it waits through an old refresh that's reported late, or is stamped in the
 }
 
 test "a statement ends no rest, and its refresh can be idle" {
-  var host = speeding_up()
+  var host = at_last_slow_refresh()
   host.set_mode(10_000 * ms, :on_demand)
   host.state_period(10_002 * ms, 10 * ms)
   expect host.scheduler.is_resting()
@@ -84,7 +84,7 @@ test "a statement ends no rest, and its refresh can be idle" {
 }
 
 test "a statement is taken up at rest, and wakes nothing" {
-  var host = speeding_up()
+  var host = at_last_slow_refresh()
   host.set_mode(10_000 * ms, :on_demand)
   host.state_period(10_002 * ms, 10 * ms)
   expect host.period_at(10_010 * ms) == 10 * ms
