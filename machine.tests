@@ -1,30 +1,15 @@
 import ./framesched { Period, Report }
 import ./tests/helpers/host { Host }
-import ./tests/helpers/times { ms, second, us }
-
-// Together these take 3.4 to 4.7 ms.
-const drag = [
-  Workload { least: 100 * us, spread: 100 * us },
-  Workload { least: 2500 * us, spread: 1000 * us },
-  Workload { least: 800 * us, spread: 200 * us },
-]
-
-fn machine_for(panel: Panel, workloads: [Workload] = drag, seed: Int = 0) -> Machine {
-  var machine = Machine(Scheduler(workloads.size, 16_666_667), panel, workloads, seed)
-  _ = machine.measure(100)
-  machine
+import ./tests/helpers/simulation {
+  drag, exact_chain, machine_for, measure, record, repeated_wakeups, request_at_random, screens,
 }
-
-fn Machine.measure(edit self, refreshes: Size) -> Report {
-  @run(refreshes, _ => {})
-  @scheduler.take_report()
-}
+import ./tests/helpers/times { any_period, may_pass_for_drift, ms, second, us }
 
 test "in a perfect world, the delay is the work and the margin, and the rest is background time" {
   var machine =
     machine_for(Panel { period: 10 * ms }, [Workload { least: ms }, Workload { least: 3 * ms }])
   before = machine.background_time
-  totals = machine.measure(100)
+  totals = measure(edit machine, 100)
   expect totals.missed == 0 and totals.mean_delay() == 4200 * us and totals.worst_delay == 4200 * us
   expect machine.background_time - before == 600 * ms
 }
@@ -34,37 +19,37 @@ test "with noise everywhere, input is under 6 ms old and hardly a refresh is mis
   var machine =
     machine_for(Panel { period, noise: 200 * us, report_delay: 30 * us }, seed: each(0..3))
   machine.preempt_delay = 50 * us
-  totals = machine.measure(3000)
+  totals = measure(edit machine, 3000)
   expect totals.missed <= 3 and totals.mean_delay() is some(delay) and delay < 6 * ms
 }
 
 test "a spike costs the refreshes that it covers, and no more" {
   var machine = machine_for(Panel {})
   machine.workloads[1].least = 500 * ms
-  _ = machine.measure(1)
+  _ = measure(edit machine, 1)
   machine.workloads[1] = drag[1]
-  totals = machine.measure(100)
+  totals = measure(edit machine, 100)
   expect totals.missed == 29 and totals.late == 1
-  expect machine.measure(100).worst_delay is some(delay) and delay < 6 * ms
+  expect measure(edit machine, 100).worst_delay is some(delay) and delay < 6 * ms
 }
 
 test "a chain that's slower than the display settles on every other refresh" {
   var machine = machine_for(Panel {}, [Workload { least: 20 * ms }])
-  totals = machine.measure(100)
+  totals = measure(edit machine, 100)
   expect (totals.shown, totals.missed, totals.late) == (50, 50, 0)
   expect totals.worst_delay == 20_200 * us
 }
 
 test "a chain that takes exactly one period gets every refresh" {
   var machine = machine_for(Panel { period: 10 * ms }, [Workload { least: 10 * ms }])
-  expect machine.measure(100).missed == 0
+  expect measure(edit machine, 100).missed == 0
 }
 
 test "with no margin, a last task that takes no time costs no refresh" {
   runs: List<Int> = each([3 * ms, 0], [0])
   workloads = runs.map(least => Workload { least })
   var machine = Machine(Scheduler(runs.size, 10 * ms, 0), Panel { period: 10 * ms }, workloads)
-  shown = screens(machine.record(1000))
+  shown = screens(record(edit machine, 1000))
   totals = machine.scheduler.report
   expect (totals.shown, totals.missed, totals.late) == (999, 0, 0)
   expect shown[999] is some(last) and last.shown_at - last.input_at - runs.sum() is 0..=1
@@ -73,7 +58,7 @@ test "with no margin, a last task that takes no time costs no refresh" {
 test "with no margin, a first guess that was too long costs no refresh" {
   scheduler = Scheduler(1, 10 * ms + each(1, ms), 0)
   var machine = Machine(scheduler, Panel { period: 10 * ms }, [Workload { least: 3 * ms }])
-  expect machine.measure(1000).missed == 0
+  expect measure(edit machine, 1000).missed == 0
 }
 
 test "on a perfect display, no chain that's shorter than the period needs a margin" (seed: u32) {
@@ -87,52 +72,52 @@ test "on a perfect display, no chain that's shorter than the period needs a marg
   })
 
   var machine = Machine(Scheduler(workloads.size, period, 0), Panel { period }, workloads)
-  totals = machine.measure(60)
+  totals = measure(edit machine, 60)
   expect (totals.shown, totals.missed, totals.late) == (59, 0, 0)
 }
 
 test "a change of rate costs a few refreshes" {
   var machine = machine_for(Panel { noise: 100 * us })
   machine.display.panel.period = 1000 * ms / each(24, 30, 50, 90, 120, 144)
-  expect machine.measure(30).missed <= 8
-  totals = machine.measure(200)
+  expect measure(edit machine, 30).missed <= 8
+  totals = measure(edit machine, 200)
   expect totals.missed == 0 and totals.mean_delay() is some(delay) and delay < 6 * ms
 }
 
 test "a host whose timers are later than the whole chain still gets its frames" {
   var machine = machine_for(Panel {}, [Workload { least: 100 * us }])
   machine.preempt_delay = 4 * ms
-  expect machine.measure(1000).missed <= 10
+  expect measure(edit machine, 1000).missed <= 10
 }
 
 test "reports that lag by more than a period don't stop the frames" {
   var machine = machine_for(Panel { report_delay: 20 * ms })
-  expect machine.measure(100).shown == 50
+  expect measure(edit machine, 100).shown == 50
 }
 
 test "stray and lost stamps don't spoil the rhythm" {
   var machine = machine_for(Panel { noise: 200 * us, lost: 20, strays: 20 }, seed: each(0..3))
-  totals = machine.measure(3000)
+  totals = measure(edit machine, 3000)
   expect totals.missed <= 3 and totals.mean_delay() is some(delay) and delay < 6500 * us
 }
 
 test "another display can be put in between runs" {
   var machine = machine_for(Panel {})
   machine.display = Display(Panel { period: 10 * ms })
-  expect machine.measure(100).missed <= 8 and machine.scheduler.period() == 10 * ms
+  expect measure(edit machine, 100).missed <= 8 and machine.scheduler.period() == 10 * ms
 }
 
 test "another scheduler can be put in while a task is running" {
   var machine = machine_for(Panel {}, [Workload { least: 20 * ms }])
-  _ = machine.measure(each(0, 1))
+  _ = measure(edit machine, each(0, 1))
   machine.scheduler = Scheduler(1, 16_666_667, margin: ms)
-  _ = machine.measure(100)
-  expect machine.measure(100).mean_delay() == 21 * ms
+  _ = measure(edit machine, 100)
+  expect measure(edit machine, 100).mean_delay() == 21 * ms
 }
 
 test "a machine can be made with a scheduler that has been used" {
   var machine = Machine(machine_for(Panel {}).scheduler, Panel {}, drag)
-  expect machine.measure(100).missed <= 8
+  expect measure(edit machine, 100).missed <= 8
 }
 
 // The proofs only know predicted refreshes. This checks the rules against the display's true ones,
@@ -156,19 +141,14 @@ fn expect_rules_hold(seed: u32) {
 
   var machine = machine_for(panel, workloads, seed)
   machine.preempt_delay = rng.below(period / 10)
-  var events = List<Event>()
-  machine.run(200, event => events.push(event))
+  events = record(edit machine, 200)
+  expect repeated_wakeups(events, period) == 0
 
-  var woken = Set<(Stage, Int)>(), inputs = Map<Int, Int>(), finished = 0
+  var inputs = Map<Int, Int>(), finished = 0
   var frames = List<Frame>(), missed = 0
   for event in events {
     match event {
-      :woke(now, wakeup) => {
-        nearest = (wakeup.refresh_at + period / 2) / period
-        expect not woken.has((wakeup.stage, nearest))
-        woken.add((wakeup.stage, nearest))
-        if wakeup.stage == 0 { inputs[wakeup.frame] = now }
-      }
+      :woke(now, wakeup) => if wakeup.stage == 0 { inputs[wakeup.frame] = now }
       :finished(_, _) => finished += 1
       :refreshed(refresh, shown) => if shown is some(frame) {
         // The first frame may have begun before the recording did.
@@ -202,23 +182,15 @@ test "they hold when a few strays come close together on a noisy display" {
   expect_rules_hold(each(297_753, 365_037))
 }
 
-// Counts the wakeups that name a true refresh that their task has had already, or has passed. It
-// watches from the very first stamp, since that's when the fit is easiest to mislead.
-fn repeated_wakeups(panel: Panel, seed: Int, refreshes: Size = 40) -> Int {
-  var machine = Machine(Scheduler(drag.size, 16_666_667), panel, drag, seed)
-  var last = List.filled(drag.size, 0), repeats = 0
-  machine.run(refreshes, event => if event is :woke(_, wakeup) {
-    nearest = (wakeup.refresh_at + panel.period / 2) / panel.period
-    if nearest <= last[wakeup.stage] { repeats += 1 }
-    last[wakeup.stage] = nearest
-  })
-
-  repeats
-}
-
+// The first stamps are when the fit is easiest to mislead.
 test "strays from the very first stamp don't get a task woken twice for a true refresh" {
   panel = Panel { noise: 200 * us, strays: each(20, 100), lost: each(0, 30) }
-  expect List.filled_by(1000, seed => seed).filter(seed => repeated_wakeups(panel, seed) > 0) == []
+  bad_seeds = List.filled_by(1000, seed => seed).filter(seed => {
+    var machine = Machine(Scheduler(drag.size, 16_666_667), panel, drag, seed)
+    repeated_wakeups(record(edit machine, 40), panel.period) > 0
+  })
+
+  expect bad_seeds == []
 }
 
 type Call = pick | finish(u8) | refresh(i32) | state_period(Period)
@@ -248,7 +220,7 @@ test "whatever came before, a steady display soon gets a fresh frame at every re
 
 test "stamps that are a fifth of a period out still give nearly every frame" {
   var machine = machine_for(Panel { noise: 3333 * us }, seed: each(0..5))
-  expect machine.measure(3000).missed <= 30
+  expect measure(edit machine, 3000).missed <= 30
 }
 
 // The limits are what the scheduler did before it looked for patterns in the stamps.
@@ -258,7 +230,7 @@ test "looking for patterns costs displays with random noise, strays and losses n
     noise = [0, 50 * us, 200 * us, ms][seed % 4]
     panel = Panel { noise, strays: [0, 20, 100][seed % 3], lost: seed % 5 * 10 }
     var machine = Machine(Scheduler(3, panel.period), panel, exact_chain(), seed)
-    totals = machine.measure(60)
+    totals = measure(edit machine, 60)
     missed += totals.missed
     delay += totals.mean_delay() else panic("frames were shown")
   }
@@ -270,34 +242,13 @@ test "looking for patterns costs displays with random noise, strays and losses n
 
 const rates = [1, 10, 24, 30, 48, 60, 90, 120, 144]
 
-// These take 4.1 ms, unless drawing is given another time.
-fn exact_chain(drawing: Span = 3 * ms) -> List<Workload> {
-  [300 * us, drawing, 800 * us].map(least => Workload { least })
-}
-
-fn Machine.record(edit self, refreshes: Size) -> List<Event> {
-  var events = List<Event>()
-  @run(refreshes, event => events.push(event))
-  events
-}
-
-// What each refresh showed.
-fn screens(events: [Event]) -> List<Frame?> {
-  var shown = List<Frame?>()
-  for event in events {
-    if event is :refreshed(_, frame) { shown.push(frame) }
-  }
-
-  shown
-}
-
 // What's shown at 300 refreshes that follow 100 at another rate. Refresh 1 is at index 0.
 fn after_change(old_rate: Int, new_rate: Int, drawing: Span = 3 * ms) -> List<Frame?> {
   period = second / old_rate
   var machine = Machine(Scheduler(3, period), Panel { period }, exact_chain(drawing))
-  _ = machine.measure(100)
+  _ = measure(edit machine, 100)
   machine.display.panel.period = second / new_rate
-  screens(machine.record(300))
+  screens(record(edit machine, 300))
 }
 
 test "after a change between usual rates, each refresh from the 9th shows a new frame" {
@@ -313,7 +264,7 @@ test "after a change between usual rates, the delay is the work and the margin f
 
 test "a slow first guess doesn't hold back the first frame" {
   var machine = Machine(Scheduler(3, second), Panel { period: second / 120 }, exact_chain())
-  events = machine.record(301)
+  events = record(edit machine, 301)
   shown = screens(events)
   expect shown[..8].all(frame => frame is none)
   expect shown[8] is some(first) and first.number == 0 and not first.is_late
@@ -337,43 +288,38 @@ test "noisy stamps don't hide that a resting display has sped up" {
   period = second / each(2, 10, 30)
   panel = Panel { period, noise: 200 * us, report_delay: 30 * us }
   var machine = Machine(Scheduler(3, period), panel, exact_chain(), seed: each(0..5))
-  _ = machine.measure(100)
+  _ = measure(edit machine, 100)
   machine.display.panel.period = second / 120
-  expect machine.measure(200).missed <= 8
+  expect measure(edit machine, 200).missed <= 8
 }
 
 test "a noisy display that goes from 60 to 90 Hz gets every frame, whatever its new phase" {
   var machine = machine_for(Panel { noise: ms })
   machine.display.panel.period = each(3..=19) * ms
-  _ = machine.measure(1)
+  _ = measure(edit machine, 1)
   machine.display.panel.period = second / 90
-  _ = machine.measure(60)
-  expect machine.measure(300).missed == 0
+  _ = measure(edit machine, 60)
+  expect measure(edit machine, 300).missed == 0
 }
 
 test "a stamp that was lost before a change of rate doesn't add to its cost" {
   period = second / 60
   var machine = Machine(Scheduler(3, period), Panel { period }, exact_chain(drawing: 18_600 * us))
-  _ = machine.measure(100)
+  _ = measure(edit machine, 100)
   machine.display.panel.lost = 1000
-  _ = machine.measure(1)
+  _ = measure(edit machine, 1)
   machine.display.panel.lost = 0
-  _ = machine.measure(4)
+  _ = measure(edit machine, 4)
   machine.display.panel.period = second / 50
-  expect machine.measure(200).missed <= 8
+  expect measure(edit machine, 200).missed <= 8
 }
 
 test "a change that's small enough to pass for drift costs a short chain no more" {
   period = second / each(2, 10, 60, 144)
   var machine = Machine(Scheduler(3, period), Panel { period }, exact_chain())
-  _ = machine.measure(100)
+  _ = measure(edit machine, 100)
   machine.display.panel.period = period + period * each(-8..=8) / 2000
-  expect machine.measure(500).missed <= 8
-}
-
-// A period from anywhere in the range, with short ones as likely as long ones.
-fn any_period(edit rng: random.Rng) -> Period {
-  rng.between(100 * us, max(100 * us, second >> rng.below(14)))
+  expect measure(edit machine, 500).missed <= 8
 }
 
 test "after any first guess, each refresh from the 9th shows a new frame" (seed: u32) {
@@ -382,8 +328,8 @@ test "after any first guess, each refresh from the 9th shows a new frame" (seed:
   margin = rng.between(1, period / 10)
   workloads = [Workload { least: rng.between(0, period - margin) }]
   var machine = Machine(Scheduler(1, any_period(edit rng), margin), Panel { period }, workloads)
-  _ = machine.measure(9)
-  expect machine.measure(40).missed == 0
+  _ = measure(edit machine, 9)
+  expect measure(edit machine, 40).missed == 0
 }
 
 // The change comes at any moment, so it finds the frame in hand at any stage. The chain may fit the
@@ -394,8 +340,8 @@ fn expect_changes_followed(seed: u32) {
     before = any_period(edit rng)
     after = any_period(edit rng)
 
-    // A smaller change is followed as drift, so there's no one refresh at which it's taken up.
-    if (after - before).abs() <= before / 250 { continue }
+    // What a fit of any age follows as drift has no one refresh at which it's taken up.
+    if may_pass_for_drift(before, after, age: 40) { continue }
 
     margin = rng.between(1, after / 10)
     work = rng.between(3, if rng.below(2) == 0 { after - margin } else { 6 * after })
@@ -405,7 +351,7 @@ fn expect_changes_followed(seed: u32) {
     workloads = runs.map(least => Workload { least })
     var machine = Machine(Scheduler(3, before, margin), Panel { period: before }, workloads)
     age = rng.between(8, 40)
-    var events = machine.record(age)
+    var events = record(edit machine, age)
 
     // The first new refresh may come at any phase of the old ones, short of passing for one.
     phase = rng.between(before / 100, before - before / 100)
@@ -415,18 +361,15 @@ fn expect_changes_followed(seed: u32) {
       after
     }
 
-    events.append(machine.record(1))
+    events.append(record(edit machine, 1))
     machine.display.panel.period = after
-    events.append(machine.record(7))
+    events.append(record(edit machine, 7))
 
-    // A young fit moves fast enough to follow up to 0.6% as drift, and the youngest 0.67%.
-    drift = before * (if age <= 9 { 67 } else { 60 }) / 10_000
-    may_be_drift = age < 16 and (after - before).abs() <= drift
-    if may_be_drift and not machine.scheduler.has_new_rate() { continue }
+    if may_pass_for_drift(before, after, age) and not machine.scheduler.has_new_rate() { continue }
     expect machine.scheduler.period() == after
 
     taken_up_at = machine.now
-    events.append(machine.record(40))
+    events.append(record(edit machine, 40))
     expect_no_refresh_wasted(events, runs, taken_up_at)
   }
 }
@@ -480,14 +423,14 @@ test "a noisy display's new rate is found, at any phase and in any simple ratio"
     panel = Panel { period: before, noise: rng.below(before / 8) }
     workloads = [Workload { least: shortest / 4 }]
     var machine = Machine(Scheduler(1, before), panel, workloads, rng.below(1 << 32))
-    _ = machine.measure(40)
+    _ = measure(edit machine, 40)
     machine.display.panel.period = rng.between(before, 2 * before)
-    _ = machine.measure(1)
+    _ = measure(edit machine, 1)
     machine.display.panel = Panel { period: after, noise: rng.below(shortest / 12) }
-    _ = machine.measure(60)
+    _ = measure(edit machine, 60)
 
     // Noise alone costs a refresh now and then. A wrong rate costs a steady share of them.
-    expect machine.measure(60).missed <= 3
+    expect measure(edit machine, 60).missed <= 3
     expect (machine.scheduler.period() - after).abs() <= after / 100
   }
 }
@@ -505,17 +448,17 @@ test "odd stamps that are over before a change of rate don't add to its cost" (s
     workloads = [Workload { least: (after - margin) >> rng.below(2) }]
     panel = Panel { period: before }
     var machine = Machine(Scheduler(1, before, margin), panel, workloads, rng.below(1 << 32))
-    _ = machine.measure(40)
+    _ = measure(edit machine, 40)
     machine.display.panel = Panel { ..panel, lost: rng.below(1000), strays: rng.below(1000) }
-    _ = machine.measure(rng.between(1, 3))
+    _ = measure(edit machine, rng.between(1, 3))
 
     // Two good stamps show that the old rate still holds.
     machine.display.panel = panel
-    _ = machine.measure(rng.between(2, 10))
+    _ = measure(edit machine, rng.between(2, 10))
     machine.display.panel.period = after
-    _ = machine.measure(8)
+    _ = measure(edit machine, 8)
     expect machine.scheduler.period() == after
-    expect machine.measure(40).missed == 0
+    expect measure(edit machine, 40).missed == 0
   }
 }
 
@@ -526,7 +469,7 @@ test "a machine settles on whatever display and scheduler it's given between run
   var machines = List.filled_by(2, _ => {
     panel = Panel { period: rng.between(ms, 30 * ms), lost: rng.below(300) }
     var machine = Machine(Scheduler(3, panel.period), panel, exact_chain(), rng.below(1 << 32))
-    _ = machine.measure(rng.below(60))
+    _ = measure(edit machine, rng.below(60))
     machine
   })
 
@@ -535,11 +478,11 @@ test "a machine settles on whatever display and scheduler it's given between run
   if rng.below(2) == 0 { machine.scheduler = machines[1].scheduler }
   machine.display.panel = Panel { period: 10 * ms }
   before = machine.now
-  _ = machine.measure(1)
+  _ = measure(edit machine, 1)
   expect machine.now > before
 
-  _ = machine.measure(200)
-  totals = machine.measure(20)
+  _ = measure(edit machine, 200)
+  totals = measure(edit machine, 20)
   expect totals.shown == 20 and totals.worst_delay is some(delay) and delay < 4400 * us
 }
 
@@ -548,7 +491,7 @@ test "a machine settles on whatever display and scheduler it's given between run
 // It has drawn continuously at 100 Hz, and switched to on demand at 1000 ms.
 fn resting_machine() -> Machine {
   var machine = Machine(Scheduler(3, 10 * ms), Panel { period: 10 * ms }, exact_chain())
-  _ = machine.measure(100)
+  _ = measure(edit machine, 100)
   machine.scheduler.set_mode(machine.now, :on_demand)
   machine
 }
@@ -560,46 +503,38 @@ test "a machine makes the requests that it's given, in any order, and rests betw
   }
 
   before = machine.background_time
-  totals = machine.measure(10)
+  totals = measure(edit machine, 10)
   expect (totals.shown, totals.missed, totals.idle) == (2, 0, 8)
   expect totals.worst_response == 13_500 * us and totals.mean_response() == 10_750 * us
   expect machine.background_time - before == 100 * ms - 8200 * us
 
   // The last one is kept for a later run.
-  expect machine.measure(100).shown == 1
+  expect measure(edit machine, 100).shown == 1
 }
 
 test "a request at the moment of a wakeup is served by that frame" {
   var machine = resting_machine()
   machine.request_at(1052 * ms)
   machine.request_at(1_055_700 * us)
-  expect machine.measure(10).shown == 1
+  expect measure(edit machine, 10).shown == 1
 }
 
 test "a request whose time has passed is made as the next run starts" {
   var machine = resting_machine()
   machine.request_at(0)
-  expect machine.measure(1).worst_response == 10 * ms
+  expect measure(edit machine, 1).worst_response == 10 * ms
 }
 
 test "a machine acts on a switch or a request that was made between runs" {
   var machine = resting_machine()
-  expect machine.measure(5).idle == 5
+  expect measure(edit machine, 5).idle == 5
   if each(true, false) {
     machine.scheduler.set_mode(machine.now, :continuous)
   } else {
     machine.scheduler.request(machine.now)
   }
 
-  expect machine.measure(1).worst_delay == 4300 * us
-}
-
-// Up to one request for each refresh, at any moments in the next `refreshes`.
-fn Machine.request_at_random(edit self, edit rng: random.Rng, refreshes: Int) -> List<Time> {
-  span = refreshes * @display.panel.period
-  times = List.filled_by(rng.between(0, refreshes), _ => Time(@now + rng.below(span)))
-  for time in times { @request_at(time) }
-  times
+  expect measure(edit machine, 1).worst_delay == 4300 * us
 }
 
 test "requests change no wakeup and no frame of a chain that draws continuously" (seed: u32) {
@@ -607,14 +542,14 @@ test "requests change no wakeup and no frame of a chain that draws continuously"
   panel = Panel { period: rng.between(3 * ms, 30 * ms), noise: 200 * us, lost: 50, strays: 50 }
   var machine = machine_for(panel, drag, seed)
   var left_alone = copy machine
-  _ = machine.request_at_random(edit rng, 100)
-  events = machine.record(100).map(event => match event {
+  _ = request_at_random(edit machine, edit rng, 100)
+  events = record(edit machine, 100).map(event => match event {
     :refreshed(refresh, some(frame)) =>
       Event.refreshed(refresh, Frame { ..frame, response_time: none })
     else => event
   })
 
-  expect events == left_alone.record(100)
+  expect events == record(edit left_alone, 100)
 }
 
 test "on demand, each request is served by the next frame to begin, and no other is drawn" (
@@ -626,8 +561,8 @@ test "on demand, each request is served by the next frame to begin, and no other
   var machine = Machine(Scheduler(3, period), Panel { ..panel, lost: rng.below(50) }, drag, seed)
   machine.preempt_delay = rng.below(period / 10)
   machine.scheduler.set_mode(0, :on_demand)
-  var unserved = machine.request_at_random(edit rng, 200).sorted(), earliest = 0
-  for event in machine.record(240) {
+  var unserved = request_at_random(edit machine, edit rng, 200).sorted(), earliest = 0
+  for event in record(edit machine, 240) {
     if event is :woke(now, wakeup) and wakeup.stage == 0 {
       expect unserved.first() is some(time) and time <= now
       earliest = unserved[0]
@@ -669,7 +604,7 @@ fn expect_stated_changes_followed(seed: u32) {
     workloads = [input, drawing, work - input - drawing].map(least => Workload { least })
     var machine = Machine(Scheduler(3, guess, margin), Panel { period: before }, workloads)
     age = rng.between(1, 40)
-    _ = machine.measure(age)
+    _ = measure(edit machine, age)
 
     // What can't be told from the old rate doesn't free the refresh that a slow chain was told.
     fitted = machine.scheduler.period()
@@ -679,10 +614,10 @@ fn expect_stated_changes_followed(seed: u32) {
 
     machine.scheduler.state_period(machine.now, after)
     machine.display.panel.period = rng.between(100 * us, min(second, before + after))
-    first = machine.measure(1)
+    first = measure(edit machine, 1)
     machine.display.panel.period = after
     expect machine.scheduler.period() == after
-    expect first.missed + machine.measure(40).missed <= limit
+    expect first.missed + measure(edit machine, 40).missed <= limit
   }
 }
 
@@ -727,15 +662,12 @@ test "restating a display's period at any time gets no task woken twice for a tr
   panel = Panel { period, noise: rng.below(2) * period / 200 }
   var machine = Machine(Scheduler(workloads.size, period), panel, workloads, seed)
   machine.scheduler.set_mode(0, if rng.below(2) == 0 { :continuous } else { :on_demand })
-  _ = machine.request_at_random(edit rng, 200)
-  var last = List.filled(workloads.size, 0)
+  _ = request_at_random(edit machine, edit rng, 200)
+  var events = List<Event>()
   for _ in 0..100 {
     machine.scheduler.state_period(machine.now, period)
-    for event in machine.record(rng.between(1, 1 << rng.below(5))) {
-      :woke(_, wakeup) = event else continue
-      nearest = (wakeup.refresh_at + period / 2) / period
-      expect nearest > last[wakeup.stage]
-      last[wakeup.stage] = nearest
-    }
+    events.append(record(edit machine, rng.between(1, 1 << rng.below(5))))
   }
+
+  expect repeated_wakeups(events, period) == 0
 }

@@ -1,7 +1,7 @@
 // Unannounced changes of rate that come soon after a first guess or a statement.
 import random
 import ./helpers/host { Host }
-import ./helpers/times { ms, second, us }
+import ./helpers/times { may_pass_for_drift, ms, second, us }
 
 test "a wrong first guess doesn't spoil a change after it has been corrected" {
   var host = Host(second / 60, work: 12 * ms)
@@ -47,10 +47,7 @@ fn other_period(edit rng: random.Rng, period: Int) -> Int {
 // change comes at any phase, and the chain may need all of the new period.
 fn expect_change_followed(edit rng: random.Rng, guess: Int, before: Int, age: Int) {
   after = other_period(edit rng, before)
-
-  // README.md's exception for drift, in parts of 10,000.
-  drift = if age > 16 { 40 } else if age is 8..=9 { 67 } else { 60 }
-  if (after - before).abs() <= before * drift / 10_000 { return }
+  if may_pass_for_drift(before, after, age) { return }
 
   room = after - 200 * us
   work = if rng.below(2) == 0 { room } else { rng.between(1200 * us, room) }
