@@ -278,21 +278,6 @@ test "a frame serves the requests made before it begins, and is timed from the e
   expect scheduler.tick(20_000)?.response_time == 13_900 * us
 }
 
-test "the worst and the mean response leave out frames that served no request" {
-  var host = Host.driving(Scheduler(1, 10 * ms), [4 * ms])
-  host.run_until(300 * ms)
-  expect host.scheduler.report.worst_response is none
-    and host.scheduler.report.mean_response() is none
-  host.request(300 * ms + 1)
-  host.request(340 * ms + 2)
-
-  // The mean is rounded down.
-  totals = host.report_at(380 * ms)
-  expect totals.worst_response == 10 * ms - 1 and totals.mean_response() == 10 * ms - 2
-  expect host.scheduler.report.worst_response is none
-    and host.scheduler.report.mean_response() is none
-}
-
 test "a request from the past is refused, and changes nothing" {
   var scheduler = trained()
   expect scheduler.request(at(0) - 1) fails :clock_went_back

@@ -1,6 +1,10 @@
 // Drawing on demand. The tasks take 0.3, 3 and 0.8 ms, and the display refreshes every 10.
-import framesched { Mode }
+import framesched { Frame, Mode, Scheduler }
+import random
+import framesched/display { Panel }
+import framesched/machine { Event, Machine }
 import ./helpers/host { Host, counts, resting, warmed_up }
+import ./helpers/simulation { drag, machine_for, record, request_at_random }
 import ./helpers/times { ms, us }
 
 test "several requests at rest get one frame, just in time, and then the chain rests again" {
@@ -67,6 +71,21 @@ test "a frame that has begun outlasts a switch, and going to continuous isn't a 
   ]
   expect host.responses() == [none, none, none, none, 7 * ms, none] and counts(report) == (6, 0, 4)
   expect report.worst_response == 7 * ms and report.mean_response() == 7 * ms
+}
+
+test "the worst and the mean response leave out frames that served no request" {
+  var host = Host.driving(Scheduler(1, 10 * ms), [4 * ms])
+  host.run_until(300 * ms)
+  expect host.scheduler.report.worst_response is none
+    and host.scheduler.report.mean_response() is none
+  host.request(300 * ms + 1)
+  host.request(340 * ms + 2)
+
+  // The mean is rounded down.
+  totals = host.report_at(380 * ms)
+  expect totals.worst_response == 10 * ms - 1 and totals.mean_response() == 10 * ms - 2
+  expect host.scheduler.report.worst_response is none
+    and host.scheduler.report.mean_response() is none
 }
 
 test "a new scheduler on demand wakes nothing without a request" {
@@ -335,4 +354,46 @@ test "one stamp before the end of a long rest leaves no doubt, even at a new pha
   var host = asleep_until(6057 * ms)
   host.request(6058 * ms)
   expect counts(host.report_at(6077 * ms)) == (1, 1, 1) and host.wakeups[0] == 6_065_700 * us
+}
+
+// On the simulated machine, with requests at random times.
+
+test "requests change no wakeup and no frame of a chain that draws continuously" (seed: u32) {
+  var rng = random.new(seed)
+  panel = Panel { period: rng.between(3 * ms, 30 * ms), noise: 200 * us, lost: 50, strays: 50 }
+  var machine = machine_for(panel, drag, seed)
+  var left_alone = copy machine
+  _ = request_at_random(edit machine, edit rng, 100)
+  events = record(edit machine, 100).map(event => match event {
+    :refreshed(refresh, some(frame)) =>
+      Event.refreshed(refresh, Frame { ..frame, response_time: none })
+    else => event
+  })
+
+  expect events == record(edit left_alone, 100)
+}
+
+test "on demand, each request is served by the next frame to begin, and no other is drawn" (
+  seed: u32,
+) {
+  var rng = random.new(seed)
+  period = rng.between(3 * ms, 30 * ms)
+  panel = Panel { period, noise: rng.below(period / 20), report_delay: rng.below(period / 4) }
+  var machine = Machine(Scheduler(3, period), Panel { ..panel, lost: rng.below(50) }, drag, seed)
+  machine.preempt_delay = rng.below(period / 10)
+  machine.scheduler.set_mode(0, :on_demand)
+  var unserved = request_at_random(edit machine, edit rng, 200).sorted(), earliest = 0
+  for event in record(edit machine, 240) {
+    if event is :woke(now, wakeup) and wakeup.stage == 0 {
+      expect unserved.first() is some(time) and time <= now
+      earliest = unserved[0]
+      unserved.retain(time => time > now)
+    }
+
+    if event is :refreshed(_, some(frame)) {
+      expect frame.response_time == frame.shown_at - earliest
+    }
+  }
+
+  expect unserved.is_empty() and machine.scheduler.is_resting()
 }

@@ -1,6 +1,13 @@
 // Stating the display's period. The tasks take 0.3, 3 and 0.8 ms.
+import framesched { Scheduler }
+import random
+import framesched/display { Panel }
+import framesched/machine { Event, Machine, Workload }
 import ./helpers/host { Host, counts, resting, warmed_up }
-import ./helpers/times { ms, us }
+import ./helpers/simulation {
+  drag, machine_for, measure, record, repeated_wakeups, request_at_random,
+}
+import ./helpers/times { any_period, ms, second, us }
 
 // The display has refreshed every 100 up to 9900. After 10,000 it will refresh every 10.
 fn before_last_slow_refresh() -> Host {
@@ -221,4 +228,99 @@ test "stating too long a period before every refresh doesn't run the chain far a
   expect host.frames.size >= 500
   _ = host.report_at(11_080 * ms)
   expect counts(host.report_at(12_080 * ms)) == (100, 0, 0)
+}
+
+// On the simulated machine, with random rates and chains.
+
+// The change finds the frame in hand at any stage, and the fit at any age. The first guess may have
+// been wrong, and the chain may have been too slow for the old rate.
+fn expect_stated_changes_followed(seed: u32) {
+  var rng = random.new(seed)
+  for _ in 0..20 {
+    before = any_period(edit rng)
+    after = match rng.below(3) {
+      0 => any_period(edit rng)
+      1 => rng.between(max(100 * us, before / 2), min(second, 2 * before))
+      else => rng.between(before, before + before / 100)
+    }
+
+    guess = match rng.below(3) {
+      0 => any_period(edit rng)
+      1 => rng.between(before, min(second, before + before / 3))
+      else => before
+    }
+
+    margin = rng.between(1, after / 10)
+    work = if rng.below(4) == 0 { after - margin } else { rng.between(3, after - margin) }
+    input = rng.between(1, work - 2)
+    drawing = rng.between(1, work - input - 1)
+    workloads = [input, drawing, work - input - drawing].map(least => Workload { least })
+    var machine = Machine(Scheduler(3, guess, margin), Panel { period: before }, workloads)
+    age = rng.between(1, 40)
+    _ = measure(edit machine, age)
+
+    // What can't be told from the old rate doesn't free the refresh that a slow chain was told.
+    fitted = machine.scheduler.period()
+    is_old_rate =
+      (after - fitted).abs() <= fitted / 512 or (age <= 4 and (after - guess).abs() <= guess / 512)
+    limit = if is_old_rate and work > fitted { 2 } else { 1 }
+
+    machine.scheduler.state_period(machine.now, after)
+    machine.display.panel.period = rng.between(100 * us, min(second, before + after))
+    first = measure(edit machine, 1)
+    machine.display.panel.period = after
+    expect machine.scheduler.period() == after
+    expect first.missed + measure(edit machine, 40).missed <= limit
+  }
+}
+
+test "a change of rate that's rightly stated costs at most one refresh" (seed: u32) {
+  expect_stated_changes_followed(seed)
+}
+
+test "a small one isn't hidden by the error that a wrong first guess has left" {
+  expect_stated_changes_followed(2_388_177_755)
+}
+
+test "a stated period is followed just as a new scheduler's first guess is" (seed: u32) {
+  var rng = random.new(seed)
+  period = rng.between(3 * ms, 30 * ms)
+  var machine = machine_for(Panel { period, noise: 200 * us, strays: 50 }, drag, seed)
+  stated = if rng.below(2) == 0 { any_period(edit rng) } else { period }
+  machine.scheduler.state_period(machine.now, stated)
+  var fresh = Scheduler(3, stated)
+  for _ in 0..40 {
+    machine.run(1, event => if event is :refreshed(refresh, _) {
+      _ = fresh.refresh(refresh.reported_at, refresh.stamp)
+    })
+
+    expect machine.scheduler.period() == fresh.period()
+  }
+}
+
+// The chain may be slow or spike, so that its frames often finish before the refresh they were
+// told.
+test "restating a display's period at any time gets no task woken twice for a true refresh" (
+  seed: u32,
+) {
+  var rng = random.new(seed)
+  period = rng.between(4 * ms, 40 * ms)
+  workloads = List.filled_by(rng.between(1, 3), _ => Workload {
+    least: rng.below(period / 4),
+    spread: rng.below(period / 2),
+    spike: rng.below(4 * period),
+    spikes: rng.below(600),
+  })
+
+  panel = Panel { period, noise: rng.below(2) * period / 200 }
+  var machine = Machine(Scheduler(workloads.size, period), panel, workloads, seed)
+  machine.scheduler.set_mode(0, if rng.below(2) == 0 { :continuous } else { :on_demand })
+  _ = request_at_random(edit machine, edit rng, 200)
+  var events = List<Event>()
+  for _ in 0..100 {
+    machine.scheduler.state_period(machine.now, period)
+    events.append(record(edit machine, rng.between(1, 1 << rng.below(5))))
+  }
+
+  expect repeated_wakeups(events, period) == 0
 }
