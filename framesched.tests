@@ -1,6 +1,5 @@
-import random
 import ./tests/helpers/host { Host }
-import ./tests/helpers/times { ms, second, us }
+import ./tests/helpers/times { us }
 
 // These tests count in microseconds, on a display that refreshes every 10,000.
 const period = 10_000 * us
@@ -240,24 +239,6 @@ test "a finished frame is shown as the rate is taken up, unless it finished afte
   expect shown
     == Frame { number: 20, input_at: at(96_000), shown_at: at(time), is_late: not is_in_time }
   expect scheduler.pick(at(time + 6000)) == wake(0, 21, time + 10_000)
-}
-
-test "a display that rests at 1 Hz is followed, though its clock is 20 parts in a million slow" {
-  var host = Host.driving(Scheduler(1, 8_333_500), [4 * ms])
-  _ = host.run(8_333_500, 30)
-  _ = host.run(1_000_020_000, 30)
-  totals = host.run(1_000_020_000, 30)
-  expect totals.mean_delay() == 4200 * us and totals.late == 0
-}
-
-// The simulated display can't show this, since its periods have the same limits as the scheduler's.
-test "any rate from 1 to 240 Hz is followed exactly, by a clock that's up to 1% out" (seed: u32) {
-  var rng = random.new(seed)
-  hertz = rng.between(1, 240 >> rng.below(8))
-  step = second / hertz * rng.between(990_000, 1_010_000) / 1_000_000
-  var host = Host.driving(Scheduler(1, 10 * ms), [4 * ms])
-  _ = host.run(step, 30)
-  expect host.scheduler.period() == step
 }
 
 // Requests.

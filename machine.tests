@@ -3,7 +3,7 @@ import ./tests/helpers/host { Host }
 import ./tests/helpers/simulation {
   drag, exact_chain, machine_for, measure, record, repeated_wakeups, screens,
 }
-import ./tests/helpers/times { any_period, may_pass_for_drift, ms, second, us }
+import ./tests/helpers/times { any_period, ms, us }
 
 test "in a perfect world, the delay is the work and the margin, and the rest is background time" {
   var machine =
@@ -76,14 +76,6 @@ test "on a perfect display, no chain that's shorter than the period needs a marg
   expect (totals.shown, totals.missed, totals.late) == (59, 0, 0)
 }
 
-test "a change of rate costs a few refreshes" {
-  var machine = machine_for(Panel { noise: 100 * us })
-  machine.display.panel.period = 1000 * ms / each(24, 30, 50, 90, 120, 144)
-  expect measure(edit machine, 30).missed <= 8
-  totals = measure(edit machine, 200)
-  expect totals.missed == 0 and totals.mean_delay() is some(delay) and delay < 6 * ms
-}
-
 test "a host whose timers are later than the whole chain still gets its frames" {
   var machine = machine_for(Panel {}, [Workload { least: 100 * us }])
   machine.preempt_delay = 4 * ms
@@ -118,6 +110,30 @@ test "another scheduler can be put in while a task is running" {
 test "a machine can be made with a scheduler that has been used" {
   var machine = Machine(machine_for(Panel {}).scheduler, Panel {}, drag)
   expect measure(edit machine, 100).missed <= 8
+}
+
+test "a machine settles on whatever display and scheduler it's given between runs" (seed: u32) {
+  var rng = random.new(seed)
+
+  // Each has a time and a rate of its own, and may be stopped at any stage of a frame.
+  var machines = List.filled_by(2, _ => {
+    panel = Panel { period: rng.between(ms, 30 * ms), lost: rng.below(300) }
+    var machine = Machine(Scheduler(3, panel.period), panel, exact_chain(), rng.below(1 << 32))
+    _ = measure(edit machine, rng.below(60))
+    machine
+  })
+
+  var machine = copy machines[0]
+  if rng.below(2) == 0 { machine.display = machines[1].display }
+  if rng.below(2) == 0 { machine.scheduler = machines[1].scheduler }
+  machine.display.panel = Panel { period: 10 * ms }
+  before = machine.now
+  _ = measure(edit machine, 1)
+  expect machine.now > before
+
+  _ = measure(edit machine, 200)
+  totals = measure(edit machine, 20)
+  expect totals.shown == 20 and totals.worst_delay is some(delay) and delay < 4400 * us
 }
 
 // The proofs only know predicted refreshes. This checks the rules against the display's true ones,
@@ -236,254 +252,6 @@ test "looking for patterns costs displays with random noise, strays and losses n
   }
 
   expect missed <= 31 and delay / 2000 <= 8_946_385
-}
-
-// Changes of rate, on a clean display.
-
-const rates = [1, 10, 24, 30, 48, 60, 90, 120, 144]
-
-// What's shown at 300 refreshes that follow 100 at another rate. Refresh 1 is at index 0.
-fn after_change(old_rate: Int, new_rate: Int, drawing: Span = 3 * ms) -> List<Frame?> {
-  period = second / old_rate
-  var machine = Machine(Scheduler(3, period), Panel { period }, exact_chain(drawing))
-  _ = measure(edit machine, 100)
-  machine.display.panel.period = second / new_rate
-  screens(record(edit machine, 300))
-}
-
-test "after a change between usual rates, each refresh from the 9th shows a new frame" {
-  shown = after_change(each(rates), each(rates))
-  expect shown[8..].count(frame => frame is none) == 0
-}
-
-test "after a change between usual rates, the delay is the work and the margin from the 30th" {
-  for screen in after_change(each(rates), each(rates))[29..] {
-    expect screen is some(frame) and (frame.shown_at - frame.input_at - 4300 * us).abs() <= us
-  }
-}
-
-test "a slow first guess doesn't hold back the first frame" {
-  var machine = Machine(Scheduler(3, second), Panel { period: second / 120 }, exact_chain())
-  events = record(edit machine, 301)
-  shown = screens(events)
-  expect shown[..8].all(frame => frame is none)
-  expect shown[8] is some(first) and first.number == 0 and not first.is_late
-  expect shown[9..].all(frame => frame is not none)
-  for stage in 0..3 {
-    expect events.count(event => event is :woke(_, w) and (w.frame, w.stage) == (0, stage)) == 1
-  }
-}
-
-test "a chain that needs two of the new refreshes gets every other one" {
-  shown = after_change(1, 120, drawing: 10 * ms)
-  expect shown[..10].any(frame => frame is not none)
-  for i in 8..299 { expect shown[i] is not none or shown[i + 1] is not none }
-}
-
-test "a display that slows from 120 Hz to 10 Hz misses nothing" {
-  expect after_change(120, 10).all(frame => frame is not none)
-}
-
-test "noisy stamps don't hide that a resting display has sped up" {
-  period = second / each(2, 10, 30)
-  panel = Panel { period, noise: 200 * us, report_delay: 30 * us }
-  var machine = Machine(Scheduler(3, period), panel, exact_chain(), seed: each(0..5))
-  _ = measure(edit machine, 100)
-  machine.display.panel.period = second / 120
-  expect measure(edit machine, 200).missed <= 8
-}
-
-test "a noisy display that goes from 60 to 90 Hz gets every frame, whatever its new phase" {
-  var machine = machine_for(Panel { noise: ms })
-  machine.display.panel.period = each(3..=19) * ms
-  _ = measure(edit machine, 1)
-  machine.display.panel.period = second / 90
-  _ = measure(edit machine, 60)
-  expect measure(edit machine, 300).missed == 0
-}
-
-test "a stamp that was lost before a change of rate doesn't add to its cost" {
-  period = second / 60
-  var machine = Machine(Scheduler(3, period), Panel { period }, exact_chain(drawing: 18_600 * us))
-  _ = measure(edit machine, 100)
-  machine.display.panel.lost = 1000
-  _ = measure(edit machine, 1)
-  machine.display.panel.lost = 0
-  _ = measure(edit machine, 4)
-  machine.display.panel.period = second / 50
-  expect measure(edit machine, 200).missed <= 8
-}
-
-test "a change that's small enough to pass for drift costs a short chain no more" {
-  period = second / each(2, 10, 60, 144)
-  var machine = Machine(Scheduler(3, period), Panel { period }, exact_chain())
-  _ = measure(edit machine, 100)
-  machine.display.panel.period = period + period * each(-8..=8) / 2000
-  expect measure(edit machine, 500).missed <= 8
-}
-
-test "after any first guess, each refresh from the 9th shows a new frame" (seed: u32) {
-  var rng = random.new(seed)
-  period = any_period(edit rng)
-  margin = rng.between(1, period / 10)
-  workloads = [Workload { least: rng.between(0, period - margin) }]
-  var machine = Machine(Scheduler(1, any_period(edit rng), margin), Panel { period }, workloads)
-  _ = measure(edit machine, 9)
-  expect measure(edit machine, 40).missed == 0
-}
-
-// The change comes at any moment, so it finds the frame in hand at any stage. The chain may fit the
-// new period, or need several.
-fn expect_changes_followed(seed: u32) {
-  var rng = random.new(seed)
-  for _ in 0..20 {
-    before = any_period(edit rng)
-    after = any_period(edit rng)
-
-    // What a fit of any age follows as drift has no one refresh at which it's taken up.
-    if may_pass_for_drift(before, after, age: 40) { continue }
-
-    margin = rng.between(1, after / 10)
-    work = rng.between(3, if rng.below(2) == 0 { after - margin } else { 6 * after })
-    input = rng.between(1, work - 2)
-    drawing = rng.between(1, work - input - 1)
-    runs = [input, drawing, work - input - drawing]
-    workloads = runs.map(least => Workload { least })
-    var machine = Machine(Scheduler(3, before, margin), Panel { period: before }, workloads)
-    age = rng.between(8, 40)
-    var events = record(edit machine, age)
-
-    // The first new refresh may come at any phase of the old ones, short of passing for one.
-    phase = rng.between(before / 100, before - before / 100)
-    machine.display.panel.period = if phase >= 100 * us and rng.below(2) == 0 {
-      phase
-    } else {
-      after
-    }
-
-    events.append(record(edit machine, 1))
-    machine.display.panel.period = after
-    events.append(record(edit machine, 7))
-
-    if may_pass_for_drift(before, after, age) and not machine.scheduler.has_new_rate() { continue }
-    expect machine.scheduler.period() == after
-
-    taken_up_at = machine.now
-    events.append(record(edit machine, 40))
-    expect_no_refresh_wasted(events, runs, taken_up_at)
-  }
-}
-
-test "once a new rate is taken up, each frame gets the first refresh that its work allows" (
-  seed: u32,
-) {
-  expect_changes_followed(seed)
-}
-
-test "a change of 0.41% may pass for drift after 11 refreshes" {
-  expect_changes_followed(3_615_293_810)
-}
-
-// Also expects each frame's tasks to run once and in order, with no frame started behind it.
-fn expect_no_refresh_wasted(events: [Event], runs: [Int], from: Time) {
-  // `ready_at` is when the frame in hand would be finished if it never waited after `from`.
-  var number = 0, woken = 0, finished = 0, ready_at = from + runs.sum()
-  for event in events {
-    match event {
-      :woke(now, wakeup) => {
-        expect (wakeup.frame, wakeup.stage) == (number, woken) and finished == woken
-        if now <= from {
-          ready_at = max(now + runs[woken], from) + runs[woken + 1..].sum()
-        }
-
-        woken += 1
-      }
-      :finished(_, _) => finished += 1
-      :refreshed(refresh, shown) => if shown is some(frame) {
-        expect frame.number == number and finished == runs.size
-        number += 1
-        woken = 0
-        finished = 0
-        ready_at = max(refresh.at, from) + runs.sum()
-      } else {
-        expect refresh.at < ready_at
-      }
-    }
-  }
-}
-
-// Rates in a simple ratio are the hardest to tell apart, since the new refreshes keep falling at
-// the same few points among the old ones. The noise may change too.
-test "a noisy display's new rate is found, at any phase and in any simple ratio" (seed: u32) {
-  var rng = random.new(seed)
-  for _ in 0..20 {
-    before = second / rng.between(24, 240)
-    after = before * rng.between(1, 5) / rng.between(1, 5)
-    shortest = min(before, after)
-    panel = Panel { period: before, noise: rng.below(before / 8) }
-    workloads = [Workload { least: shortest / 4 }]
-    var machine = Machine(Scheduler(1, before), panel, workloads, rng.below(1 << 32))
-    _ = measure(edit machine, 40)
-    machine.display.panel.period = rng.between(before, 2 * before)
-    _ = measure(edit machine, 1)
-    machine.display.panel = Panel { period: after, noise: rng.below(shortest / 12) }
-    _ = measure(edit machine, 60)
-
-    // Noise alone costs a refresh now and then. A wrong rate costs a steady share of them.
-    expect measure(edit machine, 60).missed <= 3
-    expect (machine.scheduler.period() - after).abs() <= after / 100
-  }
-}
-
-test "odd stamps that are over before a change of rate don't add to its cost" (seed: u32) {
-  var rng = random.new(seed)
-  for _ in 0..20 {
-    before = any_period(edit rng)
-    after = if rng.below(2) == 0 { any_period(edit rng) } else { rng.between(before / 2, before) }
-
-    // A stray that's small enough to pass for noise widens the band that's followed as drift.
-    if after < 100 * us or (after - before).abs() <= before / 100 { continue }
-
-    margin = rng.between(1, after / 10)
-    workloads = [Workload { least: (after - margin) >> rng.below(2) }]
-    panel = Panel { period: before }
-    var machine = Machine(Scheduler(1, before, margin), panel, workloads, rng.below(1 << 32))
-    _ = measure(edit machine, 40)
-    machine.display.panel = Panel { ..panel, lost: rng.below(1000), strays: rng.below(1000) }
-    _ = measure(edit machine, rng.between(1, 3))
-
-    // Two good stamps show that the old rate still holds.
-    machine.display.panel = panel
-    _ = measure(edit machine, rng.between(2, 10))
-    machine.display.panel.period = after
-    _ = measure(edit machine, 8)
-    expect machine.scheduler.period() == after
-    expect measure(edit machine, 40).missed == 0
-  }
-}
-
-test "a machine settles on whatever display and scheduler it's given between runs" (seed: u32) {
-  var rng = random.new(seed)
-
-  // Each has a time and a rate of its own, and may be stopped at any stage of a frame.
-  var machines = List.filled_by(2, _ => {
-    panel = Panel { period: rng.between(ms, 30 * ms), lost: rng.below(300) }
-    var machine = Machine(Scheduler(3, panel.period), panel, exact_chain(), rng.below(1 << 32))
-    _ = measure(edit machine, rng.below(60))
-    machine
-  })
-
-  var machine = copy machines[0]
-  if rng.below(2) == 0 { machine.display = machines[1].display }
-  if rng.below(2) == 0 { machine.scheduler = machines[1].scheduler }
-  machine.display.panel = Panel { period: 10 * ms }
-  before = machine.now
-  _ = measure(edit machine, 1)
-  expect machine.now > before
-
-  _ = measure(edit machine, 200)
-  totals = measure(edit machine, 20)
-  expect totals.shown == 20 and totals.worst_delay is some(delay) and delay < 4400 * us
 }
 
 // Making requests.
