@@ -1,13 +1,14 @@
+// Tests that make each call by hand. Those in tests/ let a host or a machine make them.
 import ./tests/helpers/host { Host }
 import ./tests/helpers/times { us }
 
 // These tests count in microseconds, on a display that refreshes every 10,000.
 const period = 10_000 * us
 
-const resting_period = 100_000 * us
+const slow_period = 100_000 * us
 
 // Training ends with this refresh, and the helpers count time from it.
-const start = 20 * resting_period
+const start = 20 * slow_period
 
 fn at(time: Int) -> Int { start + time * us }
 
@@ -139,7 +140,7 @@ test "a stamp from the far future is taken as now" {
   expect scheduler.pick(at(10_000)) == :background_until(at(16_000))
 }
 
-test "it works at the very end of the clock" {
+test "a frame is drawn and shown at the very end of the clock" {
   var scheduler = trained()
   end = 1 << 62
   for stage in 0..3 {
@@ -183,10 +184,12 @@ test "the report has the input delay and the misses since it was last taken" {
   expect totals.worst_delay == 24_000 * us and totals.mean_delay() == 17_000 * us
 }
 
-// A resting display has sped up, and the new rate will be taken up at `time`. Frame 20 was planned
+// The frame in hand when a new rate is taken up.
+
+// A slow display has sped up, and the new rate will be taken up at `time`. Frame 20 was planned
 // for 100,000, with its first wakeup at 96,000.
 fn before_new_rate_at(time: Int) -> Scheduler {
-  var scheduler = trained(resting_period)
+  var scheduler = trained(slow_period)
   for n in reverse 1..8 { expect scheduler.tick(time - n * 10_000) is none }
   scheduler
 }

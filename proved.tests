@@ -24,7 +24,7 @@ test "the proof about true refreshes covers a display with many stray and lost s
   expect is_covered(exact_stamps().filter(stamp => stamp / step % 3 != 1))
 }
 
-test "it doesn't cover noise, an early stray, a burst of four, or half the rate" {
+test "the proof about true refreshes leaves out noise, an early stray, four in a row, or half rate" {
   var stamps = exact_stamps()
   (from, count, error) = each((50, 1, 39_000), (6, 1, step / 3), (50, 4, step / 3))
   for i in from..from + count { stamps[i] += error }

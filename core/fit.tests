@@ -37,7 +37,7 @@ test "the first 64 stamps give the least-squares line, to the nanosecond" (seed:
   }
 }
 
-test "it keeps the fraction of a nanosecond in a period" {
+test "a fit keeps the fraction of a nanosecond in a period" {
   var fit = Fit(0, hz60)
   for n in 1..=600 { _ = fit.observe(n * 1_000_000_000 / 60) }
 
@@ -69,13 +69,13 @@ test "a stamp that's repeated, old or far from any refresh is a stray" {
   expect fit == steady_fit(hz60, 20)
 }
 
-test "it predicts across the whole range of the clock" {
+test "a fit predicts across the whole range of the clock" {
   period = each(min_period, hz60, max_period)
   time = each(0, 1 << 47, 1 << 62)
   expect steady_fit(period, 20).next_after(time) == (time / period + 1) * period
 }
 
-test "it follows a clock that drifts by 1% in a few minutes" {
+test "a fit follows a clock that drifts by 1% in a few minutes" {
   var fit = steady_fit(hz60, 100), time = 100 * hz60
   for n in 1..=16_000 {
     time += hz60 + 10 * n

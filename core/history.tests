@@ -4,7 +4,7 @@ fn history_of(runs: [Int]) -> History {
   history
 }
 
-test "it agrees with a list of every run" (more: List<u32>) {
+test "a history agrees with a list of every run" (more: List<u32>) {
   var runs = List.filled(16, 700), history = history_of(runs)
   for run in more {
     runs.push(run)

@@ -33,7 +33,7 @@ test "a chain aims at the first refresh that it has time for" {
   expect refresh_for([task(400_000), task(700_000)]) == 2 * period
 }
 
-test "it takes two slow runs in a row to give up a refresh, and one quick one to get it back" {
+test "a chain gives up a refresh after two slow runs in a row, and gets it back after a quick one" {
   expect refresh_for([task(100, [1_500_000])]) == period
   expect refresh_for([task(100, [1_500_000, 1_500_000])]) == 2 * period
   expect refresh_for([task(1_500_000, [100])]) == period

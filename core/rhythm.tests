@@ -13,7 +13,7 @@ fn Rhythm.error_after(self, refresh: Int, period: Int) -> Int {
   (@next_after(refresh + period / 4) - (refresh + period)).abs()
 }
 
-test "it finds a new rate within 16 refreshes" {
+test "the rhythm finds a new rate within 16 refreshes" {
   before = second / each(24, 60, 120, 240)
   after = second / each(1, 30, 59, 60, 61, 90, 120, 144, 360, 10_000)
   var rhythm = Rhythm(0, before)
@@ -23,7 +23,7 @@ test "it finds a new rate within 16 refreshes" {
   expect rhythm.uncertainty() == 0
 }
 
-test "it finds the rate from noisy stamps and a wrong first guess" {
+test "the rhythm finds the rate from noisy stamps and a wrong first guess" {
   period = second / each(30, 60, 144)
   var rhythm = Rhythm(0, second / each(1, 50, 60, 120, 1000))
   end = rhythm.follow(0, period, 100, noise: 300_000)
@@ -48,7 +48,7 @@ test "whatever the first guess, exact stamps are soon predicted to the nanosecon
   expect rhythm.error_after(end, period) == 0
 }
 
-test "after the display sleeps, it's unsure until it has the new phase" {
+test "after the display sleeps, the rhythm is in doubt until it has the new phase" {
   period = second / 60
   var rhythm = Rhythm(0, period)
   asleep = rhythm.follow(0, period, 100)
@@ -97,7 +97,7 @@ test "a burst of strays doesn't put a worse fit in the place of a good one" {
   }
 }
 
-test "it widens its margin when a clean display turns noisy" {
+test "the rhythm's uncertainty widens when a clean display turns noisy" {
   period = second / 60
   var rhythm = Rhythm(0, period)
   change = rhythm.follow(0, period, 100)
@@ -105,7 +105,7 @@ test "it widens its margin when a clean display turns noisy" {
   expect rhythm.uncertainty() is some(spread) and 1_000_000 < spread < 2_500_000
 }
 
-test "it recovers from any stamps at all" (gaps: List<u32>, guess: Period) {
+test "the rhythm recovers from any stamps at all" (gaps: List<u32>, guess: Period) {
   period = second / 60
   var rhythm = Rhythm(0, guess), time = 0
   for gap in gaps {
@@ -199,7 +199,7 @@ test "a change of 0.4% to 5% is followed, wherever it crosses the old rhythm" (s
   expect_small_change_followed(seed)
 }
 
-test "one that a young fit takes for drift is followed too" {
+test "a small change that a young fit takes for drift is still followed" {
   expect_small_change_followed(16_777_220)
 }
 
@@ -234,7 +234,7 @@ test "a noisy display's own period is no new rate, however young the fit is" {
   }
 }
 
-test "nor is it once it has been learned from a wrong first guess" {
+test "a noisy display's own period is no new rate, once it's learned from a wrong first guess" {
   period = second / 60
   age = each(16..30)
   for start in 0..50 {

@@ -11,7 +11,7 @@ fn Rounding.follow(edit self, start: Int, period: Int, count: Int) -> Int {
   start + count * period
 }
 
-test "its fit is given up when the rate changes, even to one with the same gaps, or twice them" {
+test "a rounded fit is given up when the rate changes, even to the same gaps, or twice them" {
   var rounding = Rounding(0)
   change = rounding.follow(0, hz144, each(100..118))
   expect rounding.fit() is some(fit) and (fit.period() - hz144).abs() < hz144 / 500

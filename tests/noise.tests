@@ -96,11 +96,11 @@ fn expect_rules_hold(seed: u32) {
 
 test "the rules hold at the display's true refreshes" (seed: u32) { expect_rules_hold(seed) }
 
-test "they hold when a burst of strays leaves the period a little out, and it's corrected" {
+test "the rules hold when a burst of strays leaves the period a little out, and it's corrected" {
   expect_rules_hold(each(143_819, 449_450, 905_502, 2_258_667_167))
 }
 
-test "they hold when a few strays come close together on a noisy display" {
+test "the rules hold when a few strays come close together on a noisy display" {
   expect_rules_hold(each(297_753, 365_037))
 }
 

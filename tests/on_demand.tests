@@ -1,4 +1,4 @@
-// Drawing on demand. The tasks take 0.3, 3 and 0.8 ms, and the display refreshes every 10.
+// Drawing on demand. A Host's tasks take 0.3, 3 and 0.8 ms, and its display's period is 10 ms.
 import framesched { Frame, Mode, Scheduler }
 import random
 import framesched/display { Panel }
@@ -233,7 +233,7 @@ test "a refresh that the frame was aimed past is idle, though it brings a faster
   expect counts(host.report_at(3090 * ms)) == (1, 0, 28) and host.screens() == [(100, 3090 * ms)]
 }
 
-test "so is one that brings a slower rate" {
+test "a refresh that the frame was aimed past is idle, though it brings a slower rate" {
   var host = resting()
   host.next_refresh = 1100 * ms
   host.period = 100 * ms
@@ -301,7 +301,7 @@ test "the rhythm is only in doubt if the last stamp is over 8 periods old" {
   expect host.wakeups[0] == first_wakeup and host.screens() == [(100, 1090 * ms)]
 }
 
-test "the doubt outlasts a stray stamp and another rest" {
+test "the doubt from a long sleep outlasts a stray stamp and another rest" {
   var host = asleep_until(6057 * ms)
   host.request(6052 * ms)
   expect host.is_resting_at(6058 * ms)
@@ -342,7 +342,7 @@ test "one more stamp after each frame keeps the rate, however evenly the frames 
 }
 
 // README.md gives these two as limits.
-test "without it, 8 evenly spaced frames pass for a slow display" {
+test "with the interrupt off between them, 8 evenly spaced frames pass for a slow display" {
   var host = blinking(8, extra: 0)
   expect host.scheduler.period() == 500 * ms
   host.next_refresh = 5110 * ms

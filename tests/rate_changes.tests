@@ -49,7 +49,7 @@ test "a display that rests at 1 Hz is followed, though its clock is 20 parts in 
   expect totals.mean_delay() == 4200 * us and totals.late == 0
 }
 
-test "a change that's small enough to pass for drift costs a short chain no more" {
+test "a change that's small enough to pass for drift costs a short chain at most 8" {
   period = second / each(2, 10, 60, 144)
   var machine = Machine(Scheduler(3, period), Panel { period }, exact_chain())
   _ = measure(edit machine, 100)
@@ -59,7 +59,7 @@ test "a change that's small enough to pass for drift costs a short chain no more
 
 // The change comes at any moment, so it finds the frame in hand at any stage. The chain may fit the
 // new period, or need several.
-fn expect_changes_followed(seed: u32) {
+fn expect_changes_taken_up(seed: u32) {
   var rng = random.new(seed)
   for _ in 0..20 {
     before = any_period(edit rng)
@@ -102,11 +102,11 @@ fn expect_changes_followed(seed: u32) {
 test "once a new rate is taken up, each frame gets the first refresh that its work allows" (
   seed: u32,
 ) {
-  expect_changes_followed(seed)
+  expect_changes_taken_up(seed)
 }
 
 test "a change of 0.41% may pass for drift after 11 refreshes" {
-  expect_changes_followed(3_615_293_810)
+  expect_changes_taken_up(3_615_293_810)
 }
 
 // Also expects each frame's tasks to run once and in order, with no frame started behind it.
@@ -269,13 +269,13 @@ test "a wrong first guess doesn't spoil a change after it has been corrected" {
   expect host.run(second / 72, 300).missed <= 8
 }
 
-test "nor does it on a fast display" {
+test "on a fast display, a wrong first guess doesn't spoil a change after it has been corrected" {
   var host = Host(second / 165)
   _ = host.run(second / 219, 26)
   expect host.run(second / 211, 300).missed <= 8
 }
 
-test "nor does a wrong statement" {
+test "a wrong statement doesn't spoil a change after it has been corrected" {
   var host = Host(second / 75, work: 12 * ms)
   _ = host.run(second / 75, 1000)
   host.state_period(host.last_refresh() + ms, second / 60)
@@ -305,7 +305,7 @@ fn other_period(edit rng: random.Rng, period: Int) -> Int {
 
 // The old rate has `age` refreshes after the guess, which is a new scheduler's or a statement. The
 // change comes at any phase, and the chain may need all of the new period.
-fn expect_change_followed(edit rng: random.Rng, guess: Int, before: Int, age: Int) {
+fn expect_early_change_is_cheap(edit rng: random.Rng, guess: Int, before: Int, age: Int) {
   after = other_period(edit rng, before)
   if may_pass_for_drift(before, after, age) { return }
 
@@ -329,7 +329,7 @@ test "from 16 refreshes after any wrong guess, a change costs at most 8" (seed: 
     before = second / rng.between(10, 240)
     guess = other_period(edit rng, before)
     age = rng.between(16, 40)
-    expect_change_followed(edit rng, guess, before, age)
+    expect_early_change_is_cheap(edit rng, guess, before, age)
   }
 }
 
@@ -337,6 +337,6 @@ test "however soon after a right guess, a change costs at most 8" (seed: u32) {
   var rng = random.new(seed)
   for age in 1..=16 {
     before = second / rng.between(10, 240)
-    expect_change_followed(edit rng, before, before, age)
+    expect_early_change_is_cheap(edit rng, before, before, age)
   }
 }

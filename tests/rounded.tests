@@ -18,7 +18,7 @@ test "rounded stamps cost a steady display no refresh, and little delay" {
   expect_settled(edit host, period, each(ms, 100 * us))
 }
 
-test "nor do they after a change of rate" {
+test "after a change of rate, rounded stamps cost no refresh, and little delay" {
   tick = each(ms, 100 * us)
   var host = Host(second / 60)
   _ = host.run(second / 60, 2005, tick)
@@ -62,7 +62,7 @@ test "rounding does no more harm than noise, at any rate and phase, and after an
   expect_as_good_as_noise(host, report, period, tick, 1200 * us)
 }
 
-test "nor does rounding to the nearest tick, which puts some stamps in the future" {
+test "rounding to the nearest tick does no more harm than noise, though stamps are in the future" {
   period = second / each(60, 72, 75, 90, 120, 144, 165)
   var host = Host(period)
   host.next_refresh += each(0..5) * 200 * us
@@ -104,7 +104,7 @@ test "rounding is still found among stray or lost stamps" {
   expect host.take_report().missed == 0 and (host.scheduler.period() - period).abs() <= period / 500
 }
 
-test "a little noise before the rounding does no harm either" {
+test "a little noise before the rounding does no harm" {
   period = 21_304_982
   var rng = random.new(each(0..40)), host = Host(second / 166)
   host.set_period(period)

@@ -1,4 +1,4 @@
-// Stating the display's period. The tasks take 0.3, 3 and 0.8 ms.
+// Stating the display's period. A Host's tasks take 0.3, 3 and 0.8 ms.
 import framesched { Scheduler }
 import random
 import framesched/display { Panel }
@@ -62,7 +62,7 @@ test "a statement waits through a refresh that's stamped at the time of the call
   expect_one_miss(edit host)
 }
 
-test "it waits through one that's ignored" {
+test "a statement waits through a refresh that's ignored" {
   var host = at_last_slow_refresh()
   host.state_period(10_000_010 * us, 10 * ms)
   host.refresh(10_000_040 * us, 10_000_040 * us)
@@ -70,7 +70,7 @@ test "it waits through one that's ignored" {
   expect_one_miss(edit host)
 }
 
-test "it waits through an old refresh that's reported late, or is stamped in the future" {
+test "a statement waits through an old refresh that's reported late, or is stamped in the future" {
   var host = before_last_slow_refresh()
   host.next_refresh = 10_010 * ms
   host.state_period(10_001 * ms, 10 * ms)
@@ -177,7 +177,7 @@ test "restating the period costs a steady chain no refresh, however often it's d
   expect counts(report) == (100, 0, 0) and report.late == 0
 }
 
-test "a finished frame is shown early, but no task is woken again for the refresh it was told" {
+test "restating shows a finished frame early, but wakes no task again for the refresh it was told" {
   var host = resting()
   host.next_refresh = 6062 * ms
   host.state_period(6057 * ms, each(10 * ms, 10_010 * us))
@@ -188,7 +188,7 @@ test "a finished frame is shown early, but no task is woken again for the refres
   expect host.told[0] == 6070 * ms and host.told[1] / ms == 6082
 }
 
-test "a new rate does free the refresh that was told" {
+test "a stated new rate lets a task be woken again for the time that it was told" {
   var host = resting()
   host.next_refresh = 6062 * ms
   host.period = 8 * ms
@@ -278,7 +278,7 @@ test "a change of rate that's rightly stated costs at most one refresh" (seed: u
   expect_stated_changes_followed(seed)
 }
 
-test "a small one isn't hidden by the error that a wrong first guess has left" {
+test "a small stated change isn't hidden by the error that a wrong first guess has left" {
   expect_stated_changes_followed(2_388_177_755)
 }
 

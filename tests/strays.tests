@@ -59,7 +59,9 @@ fn after_guess_or_statement(edit rng: random.Rng, period: Int) -> Host {
   host
 }
 
-test "100 refreshes after a right guess, it's just as if clean stamps had come first" (seed: u32) {
+test "100 refreshes after a right guess, regular strays cost what they do after clean stamps" (
+  seed: u32,
+) {
   var rng = random.new(seed)
   period = second / rng.between(10, 240)
   strays = any_strays(edit rng, period)
@@ -67,7 +69,9 @@ test "100 refreshes after a right guess, it's just as if clean stamps had come f
   expect run_with_strays(edit host, period, strays) == run_with_strays(edit settled, period, strays)
 }
 
-test "with noise as well, strays that are too late to pass for it add no more delay" (seed: u32) {
+test "among noise, very late regular strays add no more delay for being there from the start" (
+  seed: u32,
+) {
   var rng = random.new(seed)
   period = second / rng.between(10, 240)
   lateness = rng.between(period * 30 / 100, period * 45 / 100)
@@ -78,7 +82,7 @@ test "with noise as well, strays that are too late to pass for it add no more de
     and delay <= usual + strays.noise
 }
 
-test "a regular stray doesn't hide a new rate or phase either" (seed: u32) {
+test "a regular stray doesn't hide a new rate or phase" (seed: u32) {
   var rng = random.new(seed)
   period = second / rng.between(10, 120)
   before = [period, period / 2, 2 * period, period * 9 / 10, period * 4 / 3][rng.below(5)]
