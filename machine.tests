@@ -103,3 +103,16 @@ test "a machine acts on a switch or a request that was made between runs" {
 
   expect measure(edit machine, 1).worst_delay == 4300 * us
 }
+
+test "a scheduler call that's dated ahead of a machine moves its display, and request_at doesn't" {
+  var machine =
+    Machine(Scheduler(1, 10 * ms), Panel { period: 10 * ms }, [Workload { least: 9 * ms }])
+  _ = measure(edit machine, 100)
+  expect machine.now == 1000 * ms
+  is_direct = each(true, false)
+  if is_direct { machine.scheduler.request(1002 * ms) } else { machine.request_at(1002 * ms) }
+
+  var times = List<Int>()
+  machine.run(2, event => if event is :refreshed(refresh, _) { times.push(refresh.at) })
+  expect times == if is_direct { [1012 * ms, 1022 * ms] } else { [1010 * ms, 1020 * ms] }
+}

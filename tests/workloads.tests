@@ -3,6 +3,7 @@ import framesched { Scheduler }
 import random
 import framesched/display { Panel }
 import framesched/machine { Machine, Workload }
+import ./helpers/host { Host }
 import ./helpers/simulation { drag, machine_for, measure, record, screens }
 import ./helpers/times { any_period, ms, us }
 
@@ -21,6 +22,20 @@ test "a chain that's slower than the display settles on every other refresh" {
   totals = measure(edit machine, 100)
   expect (totals.shown, totals.missed, totals.late) == (50, 50, 0)
   expect totals.worst_delay == 20_200 * us
+}
+
+test "a task that needs over 4 refreshes is told the 4th, and is late with every frame" {
+  var host = Host.driving(Scheduler(1, 10 * ms), [45 * ms])
+  host.next_refresh = 0
+  _ = host.report_at(2000 * ms)
+  expect host.screens().last() == (39, 2000 * ms)
+  expect host.wakeups.last() == 2000 * ms and host.told.last() == 2040 * ms
+  host.forget()
+
+  totals = host.report_at(3000 * ms)
+  expect host.screens()[0] == (40, 2050 * ms) and host.frames[0].is_late
+  expect (totals.shown, totals.missed, totals.late) == (20, 80, 20)
+  expect totals.worst_delay == 50 * ms
 }
 
 test "a chain that takes exactly one period gets every refresh" {
