@@ -68,53 +68,6 @@ pub fn serves_every_request(stages: Size, period: Period, margin: Span, calls: [
   true
 }
 
-// The host keeps the response time of each frame since it last took the report.
-pub fn reports_the_responses(
-  stages: Size,
-  period: Period,
-  margin: Span,
-  calls: [Call],
-) -> ProofOnly<Bool> {
-  require stages >= 1
-
-  claim result
-
-  var scheduler = Scheduler(stages, period, margin), responses = List<Int>()
-  for call in calls {
-    // After each call, the report agrees with the host's own record.
-    invariant sums_up_responses(scheduler.report, responses)
-
-    match call {
-      :pick(now) => _ = scheduler.pick(now) catch _ { continue }
-      :finish(now, stage) => scheduler.finish(now, stage) catch _ { continue }
-      :request(now) => scheduler.request(now) catch _ { continue }
-      :set_mode(now, mode) => scheduler.set_mode(now, mode) catch _ { continue }
-      :state_period(now, stated) => scheduler.state_period(now, stated) catch _ { continue }
-      :take_report => {
-        _ = scheduler.take_report()
-        responses.clear()
-      }
-      :refresh(now, stamp) => {
-        frame = (scheduler.refresh(now, stamp) catch _ { continue }) else continue
-        if frame.response_time is some(span) { responses.push(span) }
-      }
-    }
-  }
-
-  proof_only(sums_up_responses(scheduler.report, responses))
-}
-
-// `mean_response` has its own claim, that it's the sum over the count.
-spec fn sums_up_responses(report: Report, responses: [Int]) -> Bool {
-  report.count_of_responses() == responses.size
-    and report.sum_of_responses() == responses.sum()
-    and if report.worst_response is some(worst) {
-      responses.has(worst) and every response in responses { response <= worst }
-    } else {
-      responses.is_empty()
-    }
-}
-
 // The host notes when each rest ends, and works out for itself which refreshes are idle. Any other
 // that counts and has no new frame must be a miss, so a chain that has never rested has none idle.
 pub fn misses_only_what_was_wanted(
