@@ -4,8 +4,11 @@ part proofs/budget, proofs/frames, proofs/on_demand, proofs/rates, proofs/report
 part proofs/stated, proofs/steady
 
 import ./core/history { History, is_budget_for }
-import ./core/rhythm { Rhythm, is_subset, shift_in, shifting_keeps_subsets }
+import ./core/rhythm { Rhythm }
 import ./framesched { Frame, Mode, Period, Report, Scheduler, Span, Stage, Time }
+import ./proofs/bits {
+  is_subset, latest_run, shift_in, shifting_keeps_subsets, shifting_lengthens_the_run,
+}
 
 // A call that a host can make.
 pub type Call =

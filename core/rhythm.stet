@@ -5,6 +5,7 @@
 // explains them better. Rounded stamps would mislead one rival after another, so they have a fit of
 // their own. And a clean streak of stamps can replace a fit that was misled before it settled, or
 // one that's lost while regular strays keep any rival from settling.
+import ../proofs/bits { is_subset, shift_in, subset_is_smaller }
 import ./fit { Fit, Verdict, is_stray }
 import ./rounding { Rounding }
 import ./streak { Streak }
@@ -358,23 +359,4 @@ pub spec fn Rhythm.guessed_period(self) -> Int { @first_guess }
 // How many stamps speak for another rhythm.
 pub spec fn Rhythm.rival_stamps(self) -> Int {
   if @surprises == 0 { 0 } else if @rival is some(rival) { rival.stamps_seen() } else { 1 }
-}
-
-pub spec fn shift_in(bits: u8, bit: Bool) -> u8 { (bits <<% 1) | u8(bit) }
-pub spec fn is_subset(a: u8, b: u8) -> Bool { (a & ~b) == 0 }
-
-proof fn subset_is_smaller(a: u8, b: u8) {
-  require is_subset(a, b)
-
-  claim a.count_ones() <= b.count_ones()
-}
-
-pub proof fn shifting_keeps_subsets(a: u8, b: u8, bit: Bool) {
-  require is_subset(a, b)
-
-  claim is_subset(shift_in(a, bit), shift_in(b, bit))
-  claim shift_in(a, bit).count_ones() <= shift_in(b, bit).count_ones()
-  claim every c: u8 {
-    if is_subset(c, shift_in(a, bit)) { is_subset(c, shift_in(b, bit)) }
-  }
 }

@@ -79,17 +79,3 @@ pub fn finds_only_real_rates(
 fn refreshes_counted(scheduler: Scheduler) -> Int {
   scheduler.report.shown + scheduler.report.missed + scheduler.report.idle
 }
-
-// How many of the newest bits are set.
-spec fn latest_run(bits: u8) -> Int {
-  opaque
-
-  claim result >= 0
-
-  (~bits).trailing_zeros()
-}
-
-proof fn shifting_lengthens_the_run(bits: u8) {
-  claim latest_run(shift_in(bits, true)) == min(latest_run(bits) + 1, 8)
-  claim shift_in(bits, true).count_ones() >= min(latest_run(bits) + 1, 8)
-}

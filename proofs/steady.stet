@@ -158,8 +158,6 @@ proof fn stays_locked(
     elapsed = stamp - before.last_true
     is_stray = elapsed.floor_mod(before.period) != 0
     is_break = elapsed != before.period
-    has_no_more_bits(old_rhythm.recent_strays(), before.strays)
-    has_no_more_bits(old_rhythm.recent_surprises(), before.breaks)
     shifting_keeps_subsets(old_rhythm.recent_strays(), before.strays, is_stray)
     shifting_keeps_subsets(old_rhythm.recent_surprises(), before.breaks, is_break)
     prove after.strays == shift_in(before.strays, is_stray)
@@ -171,16 +169,6 @@ proof fn stays_locked(
 spec fn Steady.has_heard(self, before: Steady, stamp: Time) -> Bool {
   var display = before
   display.hear(stamp) and display == self
-}
-
-proof fn has_no_more_bits(a: u8, b: u8) {
-  require is_subset(a, b)
-
-  claim every bit: Bool {
-    is_subset(shift_in(a, bit), shift_in(b, bit))
-      and shift_in(a, bit).count_ones() <= shift_in(b, bit).count_ones()
-      and (shift_in(a, bit) != 0xff or shift_in(b, bit) == 0xff)
-  }
 }
 
 proof fn has_the_same_refreshes(before: Steady, after: Steady, time: Int) {
