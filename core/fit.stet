@@ -10,6 +10,9 @@ const one = 1 << 16
 
 const memory = 64
 
+// The mean error is a moving average over about this many stamps.
+const noise_memory = 16
+
 // It takes this many stamps to judge the period and the noise.
 const enough_stamps = 8
 
@@ -118,7 +121,7 @@ inline fn Fit.learn(edit self, stamp: Time, tolerance: Int) -> Verdict {
   correction = if n == 2 { error } else { 6 * share }
   per_period = if periods == 1 { correction } else { correction / periods }
   @step = (@step + per_period).clamp(min_period * one, max_period * one)
-  @noise += (error.abs() - @noise) / min(@count, 16)
+  @noise += (error.abs() - @noise) / min(@count, noise_memory)
   @count = n
   if periods == 1 { :next } else { :after_gap }
 }

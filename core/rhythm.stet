@@ -4,7 +4,10 @@
 // while stamps surprise the fit, a rival is fitted to them from scratch, and it takes over if it
 // explains them better. Rounded stamps would mislead one rival after another, so they have a fit of
 // their own. And a clean streak of stamps can replace a fit that was misled before it settled, or
-// one that's lost while regular strays keep any rival from settling.
+// one that's broken while regular strays keep any rival from settling.
+//
+// Throughout core/, a `stamp` has been cut back to the time of its report, if it was later than
+// that. A `raw_stamp` is as the display gave it.
 import ../proofs/bits { is_subset, shift_in, subset_is_smaller }
 import ./fit { Fit, Verdict, is_stray }
 import ./rounding { Rounding }
@@ -19,11 +22,22 @@ const strays_to_switch = 4
 // period either way, so it can settle where it accepts two in three stamps of another rate.
 const strays_to_switch_if_closer = 2
 
-// A young fit was misled if its mean error is over this many times a streak's.
+// A fit on trial was misled if its mean error is over this many times a streak's.
 const misled_error_ratio = 8
 
 // Two periods are the same rate if they differ by no more than one part in this many, or 0.2%.
-const same_rate = 512
+const same_rate_parts = 512
+
+// Until it settles, a fit's period may be over the guess by one part in this many, or 3%.
+const early_growth_parts = 32
+
+// A fit bears the guess out if it has this many stamps, and agrees to one part in 128, or 0.8%.
+const stamps_to_bear_out = 3
+const bear_out_parts = 128
+
+// The fit that grew from the guess is on trial while it has at most this many stamps. It took its
+// first 8 on trust, and a change of rate among those has had 8 more by then.
+const trial_stamps = 16
 
 // After a rest, a last stamp that's more than this many periods old can't vouch for the rhythm.
 const periods_until_stale = 8
@@ -31,7 +45,7 @@ const periods_until_stale = 8
 // No rate is given up until this many stamps after it was taken up.
 const stamps_between_rates = 8
 
-type Age = Int where 0 <= it <= stamps_between_rates
+type StampsAtRate = Int where 0 <= it <= stamps_between_rates
 
 pub type Rhythm {
   fit: Fit,
@@ -40,7 +54,7 @@ pub type Rhythm {
   streak: Streak?,
   first_guess: Period,
   is_first_fit: Bool = true,  // Whether `fit` grew from the guess, and didn't take over.
-  age: Age = 0,               // The stamps since the first, or since the last new rate.
+  pub readonly stamps_at_rate: StampsAtRate = 0,  // Since the first, or the last new rate.
   pub readonly last_stamp: Time,
 
   // Whether the last stamp made it take up a new rate. A jump in phase alone isn't one, and nor is
@@ -103,13 +117,13 @@ pub fn Rhythm.restart(edit self, stamp: Time, period: Period) {
   claim @restarts(old self, stamp, period)
 
   // The fit's errors may only show that its guess was wrong, unless the host stands by that guess.
-  noise = if @fit.is_noisy() or @is_first_guess(period) { @fit.jitter() } else { 0 }
+  noise = if @fit.is_noisy() or is_same_rate(@first_guess, period) { @fit.jitter() } else { 0 }
   has_new_rate = is_new_rate(@period(), period, noise)
   self = Rhythm { ..Rhythm(stamp, period), has_new_rate }
 }
 
-// Learns from a refresh. `uncut` is the display's own stamp, if `stamp` was cut back from that.
-pub fn Rhythm.observe(edit self, stamp: Time, uncut: Time? = none) {
+// Learns from a refresh. Without a `raw_stamp`, the stamp is taken to be uncut.
+pub fn Rhythm.observe(edit self, stamp: Time, raw_stamp: Time? = none) {
   claim @last_stamp == stamp
   claim @can_follow(old self, stamp)
 
@@ -135,15 +149,14 @@ pub fn Rhythm.observe(edit self, stamp: Time, uncut: Time? = none) {
 
   // Two stamps a period apart show that the rhythm still holds, so the surprises before them are
   // forgotten. A rival that began with those would mix this rhythm up with any that follows.
-  is_a_period_on = (stamp - @last_stamp - old_period).abs() <= old_period / same_rate
-  if verdict is :next and is_a_period_on and @fit.is_settled() {
+  if verdict is :next and is_same_rate(old_period, stamp - @last_stamp) and @fit.is_settled() {
     @surprises = 0
     @strays = 0
   }
 
-  @rounding.observe(stamp, uncut else stamp, is_surprised: @surprises != 0)
+  @rounding.observe(stamp, raw_stamp else stamp, is_surprised: @surprises != 0)
   @last_stamp = stamp
-  @age = min(@age + 1, stamps_between_rates)
+  @stamps_at_rate = min(@stamps_at_rate + 1, stamps_between_rates)
   @has_new_rate = false
 
   spec unexpected = shift_in(old @surprises, not (old self).expects(stamp))
@@ -161,53 +174,53 @@ fn Rhythm.consider_other_fits(edit self, old_period: Period, old_jitter: Size) {
   // A fit with no error is kept unless it's adrift.
   claim if old_jitter == 0 and not (old self).is_adrift() { self == old self }
 
-  if @rounding.fit() is some(rounded) and @is_of_age() and @is_adrift() {
+  if @rounding.fit() is some(rounded) and @may_change_rate() and @is_adrift() {
     @take_up(rounded, old_period)
   } else if @rival is some(rival) and @loses_to_rival(rival, old_jitter) {
     @take_up(rival, old_period)
   } else if @streak?.settled_fit() is some(clean) and @loses_to_streak(clean, old_jitter) {
     // If the streak bears the guess out, the old period was only as good as its stamps.
-    @take_up(clean, old_period, noise: if @is_first_guess(clean.period()) { old_jitter } else { 0 })
+    @take_up(
+      clean,
+      old_period,
+      noise: if is_same_rate(@first_guess, clean.period()) { old_jitter } else { 0 },
+    )
   }
 }
 
-fn Rhythm.may_give_way(self) -> Bool { @surprises != 0 or @is_young() }
+fn Rhythm.may_give_way(self) -> Bool { @surprises != 0 or @is_on_trial() }
 
-// Whether the fit may still show what it took on trust before it settled. A change of rate among
-// its first 8 stamps has had 8 more by the 16th.
-fn Rhythm.is_young(self) -> Bool { @is_first_fit and @fit.stamps_seen() <= 16 }
+fn Rhythm.is_on_trial(self) -> Bool { @is_first_fit and @fit.stamps_seen() <= trial_stamps }
 
-fn Rhythm.is_of_age(self) -> Bool { @age == stamps_between_rates }
-
-fn Rhythm.is_first_guess(self, period: Period) -> Bool {
-  (period - @first_guess).abs() <= @first_guess / same_rate
-}
+fn Rhythm.may_change_rate(self) -> Bool { @stamps_at_rate == stamps_between_rates }
 
 // A display that halves its rate gives no strays, but every stamp follows a gap.
-fn Rhythm.is_lost(self) -> Bool {
+fn Rhythm.is_broken(self) -> Bool {
   @strays.count_ones() >= strays_to_switch or @surprises == 0xff
 }
 
-// Whether it's lost, or strays are keeping its fit from settling.
-fn Rhythm.is_adrift(self) -> Bool { @is_lost() or (not @fit.is_settled() and (@strays & 1) == 1) }
+// Whether it's broken, or strays are keeping its fit from settling.
+fn Rhythm.is_adrift(self) -> Bool {
+  @is_broken() or (not @fit.is_settled() and (@strays & 1) == 1)
+}
 
 fn Rhythm.loses_to_rival(self, rival: Fit, old_jitter: Size) -> Bool {
-  (@is_lost() and rival.can_replace(@fit))
+  (@is_broken() and rival.can_replace(@fit))
     or (@strays.count_ones() >= strays_to_switch_if_closer
       and rival.is_much_closer_than(old_jitter))
 }
 
 fn Rhythm.loses_to_streak(self, clean: Fit, old_jitter: Size) -> Bool {
-  was_misled = @is_young() and old_jitter > misled_error_ratio * clean.jitter()
+  was_misled = @is_on_trial() and old_jitter > misled_error_ratio * clean.jitter()
 
   // Gaps with no strays may only mean that the host has the interrupt off.
-  @is_of_age() and (was_misled or (@is_adrift() and @strays != 0))
+  @may_change_rate() and (was_misled or (@is_adrift() and @strays != 0))
 }
 
 // A new rate has to stand out from the fit's own mean error, and from any other `noise`.
 fn Rhythm.take_up(edit self, fit: Fit, old_period: Period, noise: Size = 0) {
   @has_new_rate = is_new_rate(old_period, fit.period(), max(fit.jitter(), noise))
-  if @has_new_rate { @age = 0 }
+  if @has_new_rate { @stamps_at_rate = 0 }
   @fit = fit
   @is_first_fit = false
   @is_stale = false
@@ -215,8 +228,13 @@ fn Rhythm.take_up(edit self, fit: Fit, old_period: Period, noise: Size = 0) {
   @strays = 0
 }
 
-fn is_new_rate(old_period: Period, period: Period, jitter: Size) -> Bool {
-  (period - old_period).abs() > max(old_period / same_rate, 3 * jitter)
+fn is_same_rate(period: Period, other: Int) -> Bool {
+  slack = period / same_rate_parts
+  period - slack <= other <= period + slack
+}
+
+fn is_new_rate(old_period: Period, period: Period, noise: Size) -> Bool {
+  not is_same_rate(old_period, period) and (period - old_period).abs() > 3 * noise
 }
 
 // Until the fit has settled, it can't tell a stray from a refresh, and one that it learns from can
@@ -230,7 +248,8 @@ fn Rhythm.train_fit(edit self, stamp: Time) -> Verdict {
   if @fit.is_settled() { return @fit.observe(stamp) }
   var trained = @fit
   verdict = trained.observe(stamp)
-  if verdict is not :stray and trained.period() <= @first_guess + @first_guess / 32 {
+  if verdict is not :stray
+      and trained.period() <= @first_guess + @first_guess / early_growth_parts {
     if trained.is_settled() { trained.forget_guess(@first_guess) }
     @fit = trained
     return verdict
@@ -246,8 +265,8 @@ fn Rhythm.train_fit(edit self, stamp: Time) -> Verdict {
 // Starting again at every stray would never end if they came under 8 stamps apart. So a further one
 // is passed over if it's alone and late, and the fit has 3 stamps that bear the guess out to 0.8%.
 fn Rhythm.is_regular_stray(self, stamp: Time) -> Bool {
-  bears_guess_out =
-    @fit.stamps_seen() >= 3 and (@period() - @first_guess).abs() <= @first_guess / 128
+  bears_guess_out = @fit.stamps_seen() >= stamps_to_bear_out
+    and (@period() - @first_guess).abs() <= @first_guess / bear_out_parts
   @strays != 0 and (@surprises & 1) == 0 and bears_guess_out and @fit.is_clearly_late(stamp)
 }
 
@@ -270,13 +289,13 @@ pub spec fn Rhythm.can_follow(self, before: Rhythm, stamp: Int) -> Bool {
   change = (@period() - before.period()).abs()
   is_subset(@surprises, unexpected)
     and @rival_stamps() <= before.rival_stamps() + 1
-    and @age <= before.age + 1
+    and @stamps_at_rate <= before.stamps_at_rate + 1
     and (before.is_first_fit or not @is_first_fit)
     and (before.fit.stamps_seen() < 8 or @fit.stamps_seen() >= 8)
     and if @has_new_rate {
       @has_evidence(before, unexpected.count_ones())
         and @rival_stamps() == 0
-        and @age == 0
+        and @stamps_at_rate == 0
         and not @is_first_fit
         and change > before.period() / 512
         and change > 3 * @fit.jitter()
@@ -292,7 +311,7 @@ spec fn Rhythm.has_evidence(self, before: Rhythm, unexpected: Int) -> Bool {
   seen = before.fit.stamps_seen()
   was_misled = before.is_first_fit and seen <= 16 and 8 * @fit.jitter() < before.fit.jitter()
   (before.rival_stamps() >= 7 and unexpected >= (if is_much_closer { 2 } else { 4 }))
-    or (before.age >= 7 and (unexpected >= 4 or seen < 8 or was_misled))
+    or (before.stamps_at_rate >= 7 and (unexpected >= 4 or seen < 8 or was_misled))
 }
 
 // A statement leaves it just like a new rhythm. It's a new rate if the period moves by over 0.2%,
@@ -352,7 +371,6 @@ pub spec fn Rhythm.expects(self, stamp: Int) -> Bool { @fit.expects(stamp) }
 pub spec fn Rhythm.recent_surprises(self) -> u8 { @surprises }
 pub spec fn Rhythm.recent_strays(self) -> u8 { @strays }
 pub spec fn Rhythm.current_fit(self) -> Fit { @fit }
-pub spec fn Rhythm.stamps_at_rate(self) -> Int { @age }
 pub spec fn Rhythm.has_first_fit(self) -> Bool { @is_first_fit }
 pub spec fn Rhythm.guessed_period(self) -> Int { @first_guess }
 

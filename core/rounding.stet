@@ -16,20 +16,20 @@ type Gap = Int where -(1 << 62) <= it <= 1 << 62
 type Tick = Int where -max_period / 2 <= it <= max_period / 2
 type Run = Int where 0 <= it <= longest_run
 
-pub type Rounding { last_stamp: Time, last_gap: Gap = 0, pattern: Pattern? = none }
+pub type Rounding { last_raw_stamp: Time, last_gap: Gap = 0, pattern: Pattern? = none }
 
 // Each gap is the usual one, or is off it by `tick`, which may be negative. `run` counts the usual
 // gaps since the last odd one.
 type Pattern {
   fit: Fit,
-  last_stamp: Time,
+  last_raw_stamp: Time,
   usual_gap: Period,
   tick: Tick,
   run: Run = 0,
   follows_loss: Bool = false,
 }
 
-pub fn Rounding.new(stamp: Time) -> Rounding { Rounding { last_stamp: stamp } }
+pub fn Rounding.new(raw_stamp: Time) -> Rounding { Rounding { last_raw_stamp: raw_stamp } }
 
 // The fit to the stamps, once it's clear that they're rounded.
 pub fn Rounding.fit(self) -> Fit? {
@@ -37,26 +37,26 @@ pub fn Rounding.fit(self) -> Fit? {
   if pattern.fit.stamps_seen() >= stamps_to_convince { pattern.fit } else { none }
 }
 
-// Learns from a refresh at `at`. The pattern is looked for in the display's own `stamp`, since one
-// that was rounded up may have been cut back to the time of its report. A new pattern is only
-// looked for if the rhythm `is_surprised`, which spares a well-fitted display the work.
-pub fn Rounding.observe(edit self, at: Time, stamp: Time, is_surprised: Bool) {
-  gap = stamp - replace(edit @last_stamp, stamp)
+// Learns from a refresh. The pattern is looked for in the raw stamps, since cutting back one that
+// was rounded up would hide it. A new pattern is only looked for if the rhythm `is_surprised`,
+// which spares a well-fitted display the work.
+pub fn Rounding.observe(edit self, stamp: Time, raw_stamp: Time, is_surprised: Bool) {
+  gap = raw_stamp - replace(edit @last_raw_stamp, raw_stamp)
   gap_before = replace(edit @last_gap, gap)
-  if edit @pattern is some(pattern) and pattern.follow(at, stamp) { return }
+  if edit @pattern is some(pattern) and pattern.follow(stamp, raw_stamp) { return }
   @pattern = none
   if not is_surprised { return }
 
   usual_gap = Period.of(gap_before) else return
   tick = gap - usual_gap
   if 0 < tick.abs() <= usual_gap / 2 {
-    @pattern = Pattern { fit: Fit(at, usual_gap), last_stamp: stamp, usual_gap, tick }
+    @pattern = Pattern { fit: Fit(stamp, usual_gap), last_raw_stamp: raw_stamp, usual_gap, tick }
   }
 }
 
 // Returns false if the stamp breaks the pattern. One that's lost or late doesn't, by itself.
-fn Pattern.follow(edit self, at: Time, stamp: Time) -> Bool {
-  elapsed = stamp - @last_stamp
+fn Pattern.follow(edit self, stamp: Time, raw_stamp: Time) -> Bool {
+  elapsed = raw_stamp - @last_raw_stamp
   gaps = if elapsed == 2 * @usual_gap or elapsed == 2 * @usual_gap + @tick { 2 } else { 1 }
 
   // Two losses in a row may mean that the rate has halved.
@@ -71,9 +71,9 @@ fn Pattern.follow(edit self, at: Time, stamp: Time) -> Bool {
     return is_late
   }
 
-  @last_stamp = stamp
+  @last_raw_stamp = raw_stamp
   @follows_loss = gaps == 2
 
   // Rounding explains an error of about a tick. A nearby rate may have the same two gaps.
-  @fit.observe_within(at, 3 * @tick.abs() / 2) is not :stray
+  @fit.observe_within(stamp, 3 * @tick.abs() / 2) is not :stray
 }

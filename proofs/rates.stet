@@ -22,14 +22,14 @@ pub fn finds_only_real_rates(
     invariant is_kept
     invariant scheduler.display_rhythm().rival_stamps() <= stamps_at_this_rate
     invariant is_subset(scheduler.display_rhythm().recent_surprises(), unexpected)
-    invariant scheduler.display_rhythm().stamps_at_rate() <= stamps_at_this_rate
+    invariant scheduler.display_rhythm().stamps_at_rate <= stamps_at_this_rate
     invariant if has_found_rate {
       scheduler.has_started() and not scheduler.display_rhythm().has_first_fit()
     }
 
     // A fit that hasn't settled has expected none of its stamps.
     invariant if scheduler.display_rhythm().current_fit().stamps_seen() < 8 {
-      latest_run(unexpected) >= scheduler.display_rhythm().stamps_at_rate()
+      latest_run(unexpected) >= scheduler.display_rhythm().stamps_at_rate
     }
 
     match call {
