@@ -10,6 +10,7 @@
 // that. A `raw_stamp` is as the display gave it.
 import ../proofs/bits { is_subset, shift_in, subset_is_smaller }
 import ./fit { Fit, Verdict, is_stray }
+import ./rival { Rival }
 import ./rounding { Rounding }
 import ./streak { Streak }
 import ./units { Period, Time, max_period }
@@ -49,9 +50,9 @@ type StampsAtRate = Int where 0 <= it <= stamps_between_rates
 
 pub type Rhythm {
   fit: Fit,
-  rival: Fit? = none,
+  rival: Rival,
   rounding: Rounding,
-  streak: Streak?,
+  streak: Streak,
   first_guess: Period,
   is_first_fit: Bool = true,  // Whether `fit` grew from the guess, and didn't take over.
   pub readonly stamps_at_rate: StampsAtRate = 0,  // Since the first, or the last new rate.
@@ -75,6 +76,7 @@ pub type Rhythm {
 pub fn Rhythm.new(stamp: Time, period: Period) -> Rhythm {
   Rhythm {
     fit: Fit(stamp, period),
+    rival: Rival(),
     rounding: Rounding(stamp),
     streak: Streak(stamp, period),
     first_guess: period,
@@ -138,10 +140,8 @@ pub fn Rhythm.observe(edit self, stamp: Time, raw_stamp: Time? = none) {
 
   old_period = @period()
   old_jitter = @fit.jitter()
-
-  // A rival starts from the first surprising stamp, since the one before it had the old rhythm.
-  if @surprises == 0 { @rival = none } else { @train_rival(stamp) }
-  if @may_give_way() { @train_streak(stamp) } else { @streak = none }
+  was_surprised = @surprises != 0
+  was_on_trial = @is_on_trial()
   verdict = @train_fit(stamp)
   @surprises = (@surprises <<% 1) | u8(verdict is not :next)
   @strays = (@strays <<% 1) | u8(verdict is :stray)
@@ -154,7 +154,7 @@ pub fn Rhythm.observe(edit self, stamp: Time, raw_stamp: Time? = none) {
     @strays = 0
   }
 
-  @rounding.observe(stamp, raw_stamp else stamp, is_surprised: @surprises != 0)
+  @train_challengers(stamp, raw_stamp else stamp, was_surprised, was_on_trial)
   @last_stamp = stamp
   @stamps_at_rate = min(@stamps_at_rate + 1, stamps_between_rates)
   @has_new_rate = false
@@ -176,9 +176,9 @@ fn Rhythm.consider_other_fits(edit self, old_period: Period, old_jitter: Size) {
 
   if @rounding.fit() is some(rounded) and @may_change_rate() and @is_adrift() {
     @take_up(rounded, old_period)
-  } else if @rival is some(rival) and @loses_to_rival(rival, old_jitter) {
+  } else if @rival.fit() is some(rival) and @loses_to_rival(rival, old_jitter) {
     @take_up(rival, old_period)
-  } else if @streak?.settled_fit() is some(clean) and @loses_to_streak(clean, old_jitter) {
+  } else if @streak.fit() is some(clean) and @loses_to_streak(clean, old_jitter) {
     // If the streak bears the guess out, the old period was only as good as its stamps.
     @take_up(
       clean,
@@ -270,15 +270,17 @@ fn Rhythm.is_regular_stray(self, stamp: Time) -> Bool {
   @strays != 0 and (@surprises & 1) == 0 and bears_guess_out and @fit.is_clearly_late(stamp)
 }
 
-// A rival has to explain every stamp, or it starts again from the last two.
-fn Rhythm.train_rival(edit self, stamp: Time) {
-  if edit @rival is some(rival) and rival.observe(stamp) is :next { return }
-  @rival = Fit.through(@last_stamp, stamp)
-}
-
-fn Rhythm.train_streak(edit self, stamp: Time) {
-  if edit @streak is some(streak) and streak.follow(stamp) { return }
-  @streak = Streak.through(@last_stamp, stamp)
+// A rival or a streak starts from the last stamp, so it goes by how the fit stood then.
+fn Rhythm.train_challengers(
+  edit self,
+  stamp: Time,
+  raw_stamp: Time,
+  was_surprised: Bool,
+  was_on_trial: Bool,
+) {
+  @rival.observe(@last_stamp, stamp, is_wanted: was_surprised)
+  @streak.observe(@last_stamp, stamp, is_wanted: was_surprised or was_on_trial)
+  @rounding.observe(stamp, raw_stamp, is_wanted: @surprises != 0)
 }
 
 // The rest is only for claims.
@@ -376,5 +378,5 @@ pub spec fn Rhythm.guessed_period(self) -> Int { @first_guess }
 
 // How many stamps speak for another rhythm.
 pub spec fn Rhythm.rival_stamps(self) -> Int {
-  if @surprises == 0 { 0 } else if @rival is some(rival) { rival.stamps_seen() } else { 1 }
+  if @surprises == 0 { 0 } else if @rival.fit() is some(rival) { rival.stamps_seen() } else { 1 }
 }

@@ -38,14 +38,14 @@ pub fn Rounding.fit(self) -> Fit? {
 }
 
 // Learns from a refresh. The pattern is looked for in the raw stamps, since cutting back one that
-// was rounded up would hide it. A new pattern is only looked for if the rhythm `is_surprised`,
-// which spares a well-fitted display the work.
-pub fn Rounding.observe(edit self, stamp: Time, raw_stamp: Time, is_surprised: Bool) {
+// was rounded up would hide it. A new pattern is only looked for if it `is_wanted`, which spares a
+// well-fitted display the work, but one that has been found is followed until it breaks.
+pub fn Rounding.observe(edit self, stamp: Time, raw_stamp: Time, is_wanted: Bool) {
   gap = raw_stamp - replace(edit @last_raw_stamp, raw_stamp)
   gap_before = replace(edit @last_gap, gap)
   if edit @pattern is some(pattern) and pattern.follow(stamp, raw_stamp) { return }
   @pattern = none
-  if not is_surprised { return }
+  if not is_wanted { return }
 
   usual_gap = Period.of(gap_before) else return
   tick = gap - usual_gap

@@ -5,7 +5,7 @@ const hz144 = 6_944_444
 fn Rounding.follow(edit self, start: Int, period: Int, count: Int) -> Int {
   for n in 1..=count {
     stamp = (start + n * period) / ms * ms
-    @observe(stamp, stamp, is_surprised: true)
+    @observe(stamp, stamp, is_wanted: true)
   }
 
   start + count * period

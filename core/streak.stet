@@ -9,29 +9,37 @@ import ./units { Period, Time }
 // A stamp may be out by one part in this many of the period.
 const evenness = 512
 
-pub type Streak { fit: Fit, standing: Standing }
+pub type Streak { run: Run? }
 
-// It's confirmed if its last stamp came a period after the one before, as it had predicted. It's
-// interrupted if it passed that stamp over.
+type Run { fit: Fit, standing: Standing }
+
+// A run is confirmed if its last stamp came a period after the one before, as it had predicted.
+// It's interrupted if it passed that stamp over.
 type Standing = unconfirmed | confirmed | interrupted
 
 // Starts from a stamp and the host's guess, which counts as a confirmation.
 pub fn Streak.new(stamp: Time, guess: Period) -> Streak {
-  Streak { fit: Fit(stamp, guess), standing: :confirmed }
-}
-
-// Starts from two stamps in a row.
-pub fn Streak.through(first: Time, second: Time) -> Streak? {
-  Streak { fit: try Fit.through(first, second), standing: :unconfirmed }
+  Streak { run: Run { fit: Fit(stamp, guess), standing: :confirmed } }
 }
 
 // Its fit, once that has settled and is confirmed.
-pub fn Streak.settled_fit(self) -> Fit? {
-  if @fit.is_settled() and @standing is :confirmed { @fit } else { none }
+pub fn Streak.fit(self) -> Fit? {
+  run = try @run
+  if run.fit.is_settled() and run.standing is :confirmed { run.fit } else { none }
+}
+
+// Learns from a refresh. The run is dropped as soon as it isn't wanted.
+pub fn Streak.observe(edit self, last_stamp: Time, stamp: Time, is_wanted: Bool) {
+  if is_wanted and edit @run is some(run) and run.follow(stamp) { return }
+  @run = if is_wanted { Run.through(last_stamp, stamp) } else { none }
+}
+
+fn Run.through(first: Time, second: Time) -> Run? {
+  Run { fit: try Fit.through(first, second), standing: :unconfirmed }
 }
 
 // Returns false if it has to start again from the last two stamps.
-pub fn Streak.follow(edit self, stamp: Time) -> Bool {
+fn Run.follow(edit self, stamp: Time) -> Bool {
   verdict = @fit.observe_within(stamp, @fit.period() / evenness)
   match (@standing, verdict) {
     (:unconfirmed | :confirmed, :next) => @standing = :confirmed
@@ -41,7 +49,7 @@ pub fn Streak.follow(edit self, stamp: Time) -> Bool {
     (:confirmed, :stray) if @fit.is_late(stamp) => @standing = :interrupted
 
     // The stamp before this one had the old rhythm, so it's no part of the new one.
-    (:confirmed, :stray) => self = Streak { fit: Fit(stamp, @fit.period()), standing: :unconfirmed }
+    (:confirmed, :stray) => self = Run { fit: Fit(stamp, @fit.period()), standing: :unconfirmed }
     else => return false
   }
 
