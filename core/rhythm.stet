@@ -10,6 +10,7 @@
 // that. A `raw_stamp` is as the display gave it.
 import ../proofs/bits { is_subset, shift_in, subset_is_smaller }
 import ./fit { Fit, Verdict, is_stray }
+import ./recent { Recent }
 import ./rival { Rival }
 import ./rounding { Rounding }
 import ./streak { Streak }
@@ -65,13 +66,17 @@ pub type Rhythm {
   // Whether a rest ended long after the last stamp, and nothing has confirmed the rhythm since.
   pub readonly is_stale: Bool = false,
 
-  // These have a bit for each of the last 8 stamps since the rhythm last held, newest lowest. A
-  // stamp is a surprise unless it's the very next refresh, so a stray makes one of the good stamp
-  // after it.
-  surprises: u8 = 0,
-  strays: u8 = 0,
+  pub readonly recent: Recent = Recent(),  // This is cleared whenever the rhythm is seen to hold.
 }
-  claim is_subset(@strays, @surprises)
+
+// How the rhythm stood before a stamp. A copy of all of it would add a tenth to a frame's work.
+data Snapshot {
+  last_stamp: Time,
+  period: Period,
+  jitter: Size,
+  has_surprise: Bool,
+  is_on_trial: Bool,
+}
 
 pub fn Rhythm.new(stamp: Time, period: Period) -> Rhythm {
   Rhythm {
@@ -100,9 +105,9 @@ pub fn Rhythm.next_after(self, time: Int) -> Int {
 // stale, or the last two stamps have both surprised it.
 pub fn Rhythm.uncertainty(self) -> Size? {
   claim if result is some(spread) { spread <= 3 * max_period and spread == 3 * @fit.jitter() }
-  claim (result is none) == (@fit.stamps_seen() < 8 or @is_stale or @surprises % 4 == 3)
+  claim (result is none) == (@fit.stamps_seen() < 8 or @is_stale or @recent.surprises % 4 == 3)
 
-  if not @fit.is_settled() or @is_stale or (@surprises & 0b11) == 0b11 { return none }
+  if not @fit.is_settled() or @is_stale or @recent.ends_with_two_surprises() { return none }
   3 * @fit.jitter()
 }
 
@@ -138,35 +143,19 @@ pub fn Rhythm.observe(edit self, stamp: Time, raw_stamp: Time? = none) {
     @keeps_exact(old self, stamp)
   }
 
-  old_period = @period()
-  old_jitter = @fit.jitter()
-  was_surprised = @surprises != 0
-  was_on_trial = @is_on_trial()
+  before = @snapshot()
   verdict = @train_fit(stamp)
-  @surprises = (@surprises <<% 1) | u8(verdict is not :next)
-  @strays = (@strays <<% 1) | u8(verdict is :stray)
-  if verdict is not :stray { @is_stale = false }
+  @keep_records(stamp, verdict, before.period)
+  @train_challengers(before, raw_stamp else stamp)
 
-  // Two stamps a period apart show that the rhythm still holds, so the surprises before them are
-  // forgotten. A rival that began with those would mix this rhythm up with any that follows.
-  if verdict is :next and is_same_rate(old_period, stamp - @last_stamp) and @fit.is_settled() {
-    @surprises = 0
-    @strays = 0
+  spec unexpected = shift_in(old @recent.surprises, not (old self).expects(stamp))
+  proof subset_is_smaller(@recent.strays, @recent.surprises)
+  proof subset_is_smaller(@recent.surprises, unexpected)
+  prove if (old @fit).is_exact() and before.period == @first_guess and (old self).can_bear(stamp) {
+    before.jitter == 0 and not @is_adrift() and @keeps_exact(old self, stamp)
   }
 
-  @train_challengers(stamp, raw_stamp else stamp, was_surprised, was_on_trial)
-  @last_stamp = stamp
-  @stamps_at_rate = min(@stamps_at_rate + 1, stamps_between_rates)
-  @has_new_rate = false
-
-  spec unexpected = shift_in(old @surprises, not (old self).expects(stamp))
-  proof subset_is_smaller(@strays, @surprises)
-  proof subset_is_smaller(@surprises, unexpected)
-  prove if (old @fit).is_exact() and old_period == @first_guess and (old self).can_bear(stamp) {
-    old_jitter == 0 and not @is_adrift() and @keeps_exact(old self, stamp)
-  }
-
-  if @may_give_way() { @consider_other_fits(old_period, old_jitter) }
+  if @may_give_way() { @consider_other_fits(before.period, before.jitter) }
 }
 
 // Takes up another fit if there's cause to. The period and mean error are from before this stamp.
@@ -188,7 +177,7 @@ fn Rhythm.consider_other_fits(edit self, old_period: Period, old_jitter: Size) {
   }
 }
 
-fn Rhythm.may_give_way(self) -> Bool { @surprises != 0 or @is_on_trial() }
+fn Rhythm.may_give_way(self) -> Bool { @recent.has_surprise() or @is_on_trial() }
 
 fn Rhythm.is_on_trial(self) -> Bool { @is_first_fit and @fit.stamps_seen() <= trial_stamps }
 
@@ -196,17 +185,17 @@ fn Rhythm.may_change_rate(self) -> Bool { @stamps_at_rate == stamps_between_rate
 
 // A display that halves its rate gives no strays, but every stamp follows a gap.
 fn Rhythm.is_broken(self) -> Bool {
-  @strays.count_ones() >= strays_to_switch or @surprises == 0xff
+  @recent.stray_count() >= strays_to_switch or @recent.has_only_surprises()
 }
 
 // Whether it's broken, or strays are keeping its fit from settling.
 fn Rhythm.is_adrift(self) -> Bool {
-  @is_broken() or (not @fit.is_settled() and (@strays & 1) == 1)
+  @is_broken() or (not @fit.is_settled() and @recent.ends_with_stray())
 }
 
 fn Rhythm.loses_to_rival(self, rival: Fit, old_jitter: Size) -> Bool {
   (@is_broken() and rival.can_replace(@fit))
-    or (@strays.count_ones() >= strays_to_switch_if_closer
+    or (@recent.stray_count() >= strays_to_switch_if_closer
       and rival.is_much_closer_than(old_jitter))
 }
 
@@ -214,7 +203,7 @@ fn Rhythm.loses_to_streak(self, clean: Fit, old_jitter: Size) -> Bool {
   was_misled = @is_on_trial() and old_jitter > misled_error_ratio * clean.jitter()
 
   // Gaps with no strays may only mean that the host has the interrupt off.
-  @may_change_rate() and (was_misled or (@is_adrift() and @strays != 0))
+  @may_change_rate() and (was_misled or (@is_adrift() and @recent.has_stray()))
 }
 
 // A new rate has to stand out from the fit's own mean error, and from any other `noise`.
@@ -224,8 +213,7 @@ fn Rhythm.take_up(edit self, fit: Fit, old_period: Period, noise: Size = 0) {
   @fit = fit
   @is_first_fit = false
   @is_stale = false
-  @surprises = 0
-  @strays = 0
+  @recent = Recent()
 }
 
 fn is_same_rate(period: Period, other: Int) -> Bool {
@@ -267,29 +255,51 @@ fn Rhythm.train_fit(edit self, stamp: Time) -> Verdict {
 fn Rhythm.is_regular_stray(self, stamp: Time) -> Bool {
   bears_guess_out = @fit.stamps_seen() >= stamps_to_bear_out
     and (@period() - @first_guess).abs() <= @first_guess / bear_out_parts
-  @strays != 0 and (@surprises & 1) == 0 and bears_guess_out and @fit.is_clearly_late(stamp)
+  @recent.has_stray()
+    and not @recent.ends_with_surprise()
+    and bears_guess_out
+    and @fit.is_clearly_late(stamp)
 }
 
-// A rival or a streak starts from the last stamp, so it goes by how the fit stood then.
-fn Rhythm.train_challengers(
-  edit self,
-  stamp: Time,
-  raw_stamp: Time,
-  was_surprised: Bool,
-  was_on_trial: Bool,
-) {
-  @rival.observe(@last_stamp, stamp, is_wanted: was_surprised)
-  @streak.observe(@last_stamp, stamp, is_wanted: was_surprised or was_on_trial)
-  @rounding.observe(stamp, raw_stamp, is_wanted: @surprises != 0)
+fn Rhythm.snapshot(self) -> Snapshot {
+  Snapshot {
+    last_stamp: @last_stamp,
+    period: @period(),
+    jitter: @fit.jitter(),
+    has_surprise: @recent.has_surprise(),
+    is_on_trial: @is_on_trial(),
+  }
+}
+
+fn Rhythm.keep_records(edit self, stamp: Time, verdict: Verdict, old_period: Period) {
+  // Two stamps a period apart show that the rhythm still holds, so the surprises before them are
+  // forgotten. A rival that began with those would mix this rhythm up with any that follows.
+  holds = verdict is :next and is_same_rate(old_period, stamp - @last_stamp) and @fit.is_settled()
+  if holds { @recent = Recent() } else { @recent.add(verdict) }
+  if verdict is not :stray { @is_stale = false }
+  @last_stamp = stamp
+  @stamps_at_rate = min(@stamps_at_rate + 1, stamps_between_rates)
+  @has_new_rate = false
+}
+
+// A rival or a streak starts from the stamp before this one, so it goes by how the fit stood then.
+fn Rhythm.train_challengers(edit self, before: Snapshot, raw_stamp: Time) {
+  @rival.observe(before.last_stamp, @last_stamp, is_wanted: before.has_surprise)
+  @streak.observe(
+    before.last_stamp,
+    @last_stamp,
+    is_wanted: before.has_surprise or before.is_on_trial,
+  )
+  @rounding.observe(@last_stamp, raw_stamp, is_wanted: @recent.has_surprise())
 }
 
 // The rest is only for claims.
 
 // What one stamp may do. A new rate needs evidence, and a period that's really different.
 pub spec fn Rhythm.can_follow(self, before: Rhythm, stamp: Int) -> Bool {
-  unexpected = shift_in(before.surprises, not before.expects(stamp))
+  unexpected = shift_in(before.recent.surprises, not before.expects(stamp))
   change = (@period() - before.period()).abs()
-  is_subset(@surprises, unexpected)
+  is_subset(@recent.surprises, unexpected)
     and @rival_stamps() <= before.rival_stamps() + 1
     and @stamps_at_rate <= before.stamps_at_rate + 1
     and (before.is_first_fit or not @is_first_fit)
@@ -342,16 +352,16 @@ pub spec fn Rhythm.keeps_exact(self, before: Rhythm, stamp: Int) -> Bool {
   elapsed = stamp - before.fit.exact_stamp()
   is_true = elapsed.floor_mod(period) == 0
   seen = before.fit.stamps_seen()
-  strays = shift_in(before.strays, not is_true)
-  surprises = shift_in(before.surprises, elapsed != period)
+  strays = shift_in(before.recent.strays, not is_true)
+  surprises = shift_in(before.recent.surprises, elapsed != period)
   if before.can_bear(stamp) {
     not @has_new_rate
       and @fit.is_exact()
       and @period() == period
       and @fit.exact_stamp() == (if is_true { stamp } else { before.fit.exact_stamp() })
       and min(@fit.stamps_seen(), 8) == min(seen + Int(is_true), 8)
-      and is_subset(@strays, strays)
-      and is_subset(@surprises, surprises)
+      and is_subset(@recent.strays, strays)
+      and is_subset(@recent.surprises, surprises)
   }
 }
 
@@ -362,21 +372,25 @@ pub spec fn Rhythm.can_bear(self, stamp: Int) -> Bool {
   is_true = elapsed.floor_mod(period) == 0
   elapsed > 0
     and (is_true or (@fit.stamps_seen() >= 8 and is_stray(elapsed, period)))
-    and shift_in(@strays, not is_true).count_ones() <= 3
-    and shift_in(@surprises, elapsed != period) != 0xff
+    and shift_in(@recent.strays, not is_true).count_ones() <= 3
+    and shift_in(@recent.surprises, elapsed != period) != 0xff
 }
 
 // The first predicted refresh after a time.
 pub spec fn Rhythm.first_after(self, time: Int) -> Int { @fit.first_after(time) }
 
 pub spec fn Rhythm.expects(self, stamp: Int) -> Bool { @fit.expects(stamp) }
-pub spec fn Rhythm.recent_surprises(self) -> u8 { @surprises }
-pub spec fn Rhythm.recent_strays(self) -> u8 { @strays }
 pub spec fn Rhythm.current_fit(self) -> Fit { @fit }
 pub spec fn Rhythm.has_first_fit(self) -> Bool { @is_first_fit }
 pub spec fn Rhythm.guessed_period(self) -> Int { @first_guess }
 
 // How many stamps speak for another rhythm.
 pub spec fn Rhythm.rival_stamps(self) -> Int {
-  if @surprises == 0 { 0 } else if @rival.fit() is some(rival) { rival.stamps_seen() } else { 1 }
+  if @recent.surprises == 0 {
+    0
+  } else if @rival.fit() is some(rival) {
+    rival.stamps_seen()
+  } else {
+    1
+  }
 }

@@ -21,7 +21,7 @@ pub fn finds_only_real_rates(
   for call in calls {
     invariant is_kept
     invariant scheduler.display_rhythm().rival_stamps() <= stamps_at_this_rate
-    invariant is_subset(scheduler.display_rhythm().recent_surprises(), unexpected)
+    invariant is_subset(scheduler.display_rhythm().recent.surprises, unexpected)
     invariant scheduler.display_rhythm().stamps_at_rate <= stamps_at_this_rate
     invariant if has_found_rate {
       scheduler.has_started() and not scheduler.display_rhythm().has_first_fit()
@@ -47,7 +47,7 @@ pub fn finds_only_real_rates(
         if refreshes_counted(scheduler) == counted { continue }
         spec stamps_at_this_rate += 1
         spec is_unexpected = not before.expects(min(stamp, now))
-        proof shifting_keeps_subsets(before.recent_surprises(), unexpected, is_unexpected)
+        proof shifting_keeps_subsets(before.recent.surprises, unexpected, is_unexpected)
         proof shifting_lengthens_the_run(unexpected)
         spec unexpected = shift_in(unexpected, is_unexpected)
         spec has_found_rate = has_found_rate and not is_stated

@@ -158,11 +158,11 @@ proof fn stays_locked(
     elapsed = stamp - before.last_true
     is_stray = elapsed.floor_mod(before.period) != 0
     is_break = elapsed != before.period
-    shifting_keeps_subsets(old_rhythm.recent_strays(), before.strays, is_stray)
-    shifting_keeps_subsets(old_rhythm.recent_surprises(), before.breaks, is_break)
+    shifting_keeps_subsets(old_rhythm.recent.strays, before.strays, is_stray)
+    shifting_keeps_subsets(old_rhythm.recent.surprises, before.breaks, is_break)
     prove after.strays == shift_in(before.strays, is_stray)
     prove after.breaks == shift_in(before.breaks, is_break)
-    prove is_subset(rhythm.recent_strays(), shift_in(old_rhythm.recent_strays(), is_stray))
+    prove is_subset(rhythm.recent.strays, shift_in(old_rhythm.recent.strays, is_stray))
   }
 }
 
@@ -193,6 +193,6 @@ spec fn is_rhythm_locked(rhythm: Rhythm, display: Steady) -> Bool {
     and display.last_true <= display.last_stamp
     and rhythm.last_stamp == display.last_stamp
     and min(fit.stamps_seen(), 8) == display.true_stamps
-    and is_subset(rhythm.recent_strays(), display.strays)
-    and is_subset(rhythm.recent_surprises(), display.breaks)
+    and is_subset(rhythm.recent.strays, display.strays)
+    and is_subset(rhythm.recent.surprises, display.breaks)
 }
