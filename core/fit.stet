@@ -59,16 +59,8 @@ pub fn Fit.is_settled(self) -> Bool { @count >= enough_stamps }
 // only be left over from a wrong first guess.
 pub fn Fit.is_noisy(self) -> Bool { @is_settled() and @offset.abs() >= one }
 
-// Whether there's enough evidence to trust this fit over another. One whose usual error the other
-// would call a stray may have been fitted to a burst of strays, so it needs twice the stamps.
-pub fn Fit.can_replace(self, other: Fit) -> Bool {
-  @count >= if @noise <= other.tolerance() { enough_stamps } else { 2 * enough_stamps }
-}
-
-// Whether its mean error is under half of `jitter`, over too many stamps for that to be luck.
-pub fn Fit.is_much_closer_than(self, jitter: Int) -> Bool {
-  @count >= 2 * enough_stamps and 2 * @jitter() < jitter
-}
+// Whether it would put another fit's usual error down to noise, and not call it a stray.
+pub fn Fit.tolerates_noise_of(self, other: Fit) -> Bool { other.noise <= @tolerance() }
 
 // Predicts the first refresh after a time.
 pub fn Fit.next_after(self, time: Int) -> Int {

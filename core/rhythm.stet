@@ -1,10 +1,8 @@
 // Follows a display's refreshes, even when their rate or phase jumps.
 //
 // One odd stamp shouldn't move the fit, but a run of them means that the display has changed. So
-// while stamps surprise the fit, a rival is fitted to them from scratch, and it takes over if it
-// explains them better. Rounded stamps would mislead one rival after another, so they have a fit of
-// their own. And a clean streak of stamps can replace a fit that was misled before it settled, or
-// one that's broken while regular strays keep any rival from settling.
+// three challengers are trained beside it: a rival, a streak and a fit to rounded stamps.
+// `Rhythm.successor` alone decides when one of them takes over.
 //
 // Throughout core/, a `stamp` has been cut back to the time of its report, if it was later than
 // that. A `raw_stamp` is as the display gave it.
@@ -16,13 +14,19 @@ import ./rounding { Rounding }
 import ./streak { Streak }
 import ./units { Period, Time, max_period }
 
-// A rival wins if this many of the last 8 stamps were strays. When a display doubles its rate,
-// every other stamp is one.
-const strays_to_switch = 4
+// The rhythm is broken if this many of the last 8 stamps were strays. When a display doubles its
+// rate, every other stamp is one.
+const strays_to_break = 4
 
 // A rival that's much closer to the stamps needs only this many. A noisy fit allows a quarter of a
 // period either way, so it can settle where it accepts two in three stamps of another rate.
-const strays_to_switch_if_closer = 2
+const strays_if_closer = 2
+
+// A rival is much closer if the old mean error is over this many times its own.
+const closer_error_ratio = 2
+
+// A rival that has explained this many stamps in a row hasn't done so by luck.
+const stamps_beyond_luck = 16
 
 // A fit on trial was misled if its mean error is over this many times a streak's.
 const misled_error_ratio = 8
@@ -77,6 +81,9 @@ data Snapshot {
   has_surprise: Bool,
   is_on_trial: Bool,
 }
+
+// A fit that takes over. To be a new rate, it has to stand out from `old_noise` as well as its own.
+data Successor { fit: Fit, old_noise: Size = 0 }
 
 pub fn Rhythm.new(stamp: Time, period: Period) -> Rhythm {
   Rhythm {
@@ -151,78 +158,17 @@ pub fn Rhythm.observe(edit self, stamp: Time, raw_stamp: Time? = none) {
   spec unexpected = shift_in(old @recent.surprises, not (old self).expects(stamp))
   proof subset_is_smaller(@recent.strays, @recent.surprises)
   proof subset_is_smaller(@recent.surprises, unexpected)
-  prove if (old @fit).is_exact() and before.period == @first_guess and (old self).can_bear(stamp) {
-    before.jitter == 0 and not @is_adrift() and @keeps_exact(old self, stamp)
+  if @successor(before.jitter) is some(successor) { @take_up(successor, before.period) }
+}
+
+fn Rhythm.snapshot(self) -> Snapshot {
+  Snapshot {
+    last_stamp: @last_stamp,
+    period: @period(),
+    jitter: @fit.jitter(),
+    has_surprise: @recent.has_surprise(),
+    is_on_trial: @is_on_trial(),
   }
-
-  if @may_give_way() { @consider_other_fits(before.period, before.jitter) }
-}
-
-// Takes up another fit if there's cause to. The period and mean error are from before this stamp.
-fn Rhythm.consider_other_fits(edit self, old_period: Period, old_jitter: Size) {
-  // A fit with no error is kept unless it's adrift.
-  claim if old_jitter == 0 and not (old self).is_adrift() { self == old self }
-
-  if @rounding.fit() is some(rounded) and @may_change_rate() and @is_adrift() {
-    @take_up(rounded, old_period)
-  } else if @rival.fit() is some(rival) and @loses_to_rival(rival, old_jitter) {
-    @take_up(rival, old_period)
-  } else if @streak.fit() is some(clean) and @loses_to_streak(clean, old_jitter) {
-    // If the streak bears the guess out, the old period was only as good as its stamps.
-    @take_up(
-      clean,
-      old_period,
-      noise: if is_same_rate(@first_guess, clean.period()) { old_jitter } else { 0 },
-    )
-  }
-}
-
-fn Rhythm.may_give_way(self) -> Bool { @recent.has_surprise() or @is_on_trial() }
-
-fn Rhythm.is_on_trial(self) -> Bool { @is_first_fit and @fit.stamps_seen() <= trial_stamps }
-
-fn Rhythm.may_change_rate(self) -> Bool { @stamps_at_rate == stamps_between_rates }
-
-// A display that halves its rate gives no strays, but every stamp follows a gap.
-fn Rhythm.is_broken(self) -> Bool {
-  @recent.stray_count() >= strays_to_switch or @recent.has_only_surprises()
-}
-
-// Whether it's broken, or strays are keeping its fit from settling.
-fn Rhythm.is_adrift(self) -> Bool {
-  @is_broken() or (not @fit.is_settled() and @recent.ends_with_stray())
-}
-
-fn Rhythm.loses_to_rival(self, rival: Fit, old_jitter: Size) -> Bool {
-  (@is_broken() and rival.can_replace(@fit))
-    or (@recent.stray_count() >= strays_to_switch_if_closer
-      and rival.is_much_closer_than(old_jitter))
-}
-
-fn Rhythm.loses_to_streak(self, clean: Fit, old_jitter: Size) -> Bool {
-  was_misled = @is_on_trial() and old_jitter > misled_error_ratio * clean.jitter()
-
-  // Gaps with no strays may only mean that the host has the interrupt off.
-  @may_change_rate() and (was_misled or (@is_adrift() and @recent.has_stray()))
-}
-
-// A new rate has to stand out from the fit's own mean error, and from any other `noise`.
-fn Rhythm.take_up(edit self, fit: Fit, old_period: Period, noise: Size = 0) {
-  @has_new_rate = is_new_rate(old_period, fit.period(), max(fit.jitter(), noise))
-  if @has_new_rate { @stamps_at_rate = 0 }
-  @fit = fit
-  @is_first_fit = false
-  @is_stale = false
-  @recent = Recent()
-}
-
-fn is_same_rate(period: Period, other: Int) -> Bool {
-  slack = period / same_rate_parts
-  period - slack <= other <= period + slack
-}
-
-fn is_new_rate(old_period: Period, period: Period, noise: Size) -> Bool {
-  not is_same_rate(old_period, period) and (period - old_period).abs() > 3 * noise
 }
 
 // Until the fit has settled, it can't tell a stray from a refresh, and one that it learns from can
@@ -261,16 +207,6 @@ fn Rhythm.is_regular_stray(self, stamp: Time) -> Bool {
     and @fit.is_clearly_late(stamp)
 }
 
-fn Rhythm.snapshot(self) -> Snapshot {
-  Snapshot {
-    last_stamp: @last_stamp,
-    period: @period(),
-    jitter: @fit.jitter(),
-    has_surprise: @recent.has_surprise(),
-    is_on_trial: @is_on_trial(),
-  }
-}
-
 fn Rhythm.keep_records(edit self, stamp: Time, verdict: Verdict, old_period: Period) {
   // Two stamps a period apart show that the rhythm still holds, so the surprises before them are
   // forgotten. A rival that began with those would mix this rhythm up with any that follows.
@@ -291,6 +227,73 @@ fn Rhythm.train_challengers(edit self, before: Snapshot, raw_stamp: Time) {
     is_wanted: before.has_surprise or before.is_on_trial,
   )
   @rounding.observe(@last_stamp, raw_stamp, is_wanted: @recent.has_surprise())
+}
+
+// Decides whether the fit gives way, and to which challenger. `old_jitter` is its mean error from
+// before the last stamp.
+fn Rhythm.successor(self, old_jitter: Size) -> Successor? {
+  // A fit with no error is kept, unless the rhythm is broken or a stray comes before it settles.
+  claim if old_jitter == 0 and result is not none {
+    @recent.strays.count_ones() >= 4
+      or @recent.surprises == 0xff
+      or (@fit.stamps_seen() < 8 and @recent.strays % 2 == 1)
+  }
+
+  // Nothing below could apply, so a steady display is spared the work.
+  if not @recent.has_surprise() and not @is_on_trial() { return none }
+
+  // A display that halves its rate gives no strays, but every stamp follows a gap.
+  is_broken = @recent.stray_count() >= strays_to_break or @recent.has_only_surprises()
+  cannot_settle = not @fit.is_settled() and @recent.ends_with_stray()
+  may_change_rate = @stamps_at_rate == stamps_between_rates
+
+  // Rounded stamps would mislead one rival after another, so their fit comes first.
+  if @rounding.fit() is some(fit) and may_change_rate and (is_broken or cannot_settle) {
+    return Successor { fit }
+  }
+
+  if @rival.fit() is some(fit) {
+    // One that's far noisier than the old fit may only have been fitted to a burst of strays.
+    is_beyond_luck = fit.stamps_seen() >= stamps_beyond_luck
+    is_credible = is_beyond_luck or (fit.is_settled() and @fit.tolerates_noise_of(fit))
+    if is_broken and is_credible { return Successor { fit } }
+
+    is_much_closer = is_beyond_luck and closer_error_ratio * fit.jitter() < old_jitter
+    if is_much_closer and @recent.stray_count() >= strays_if_closer { return Successor { fit } }
+  }
+
+  // A streak can settle where regular strays keep any rival from doing so.
+  if @streak.fit() is some(fit) and may_change_rate {
+    // Gaps with no strays may only mean that the host has the interrupt off.
+    is_beaten_by_strays = (is_broken or cannot_settle) and @recent.has_stray()
+    was_misled = @is_on_trial() and old_jitter > misled_error_ratio * fit.jitter()
+
+    // If the streak has the guessed rate, the old period was only as good as its stamps.
+    old_noise = if is_same_rate(@first_guess, fit.period()) { old_jitter } else { 0 }
+    if is_beaten_by_strays or was_misled { return Successor { fit, old_noise } }
+  }
+
+  none
+}
+
+fn Rhythm.take_up(edit self, successor: Successor, old_period: Period) {
+  @fit = successor.fit
+  @has_new_rate = is_new_rate(old_period, @period(), max(@fit.jitter(), successor.old_noise))
+  if @has_new_rate { @stamps_at_rate = 0 }
+  @is_first_fit = false
+  @is_stale = false
+  @recent = Recent()
+}
+
+fn Rhythm.is_on_trial(self) -> Bool { @is_first_fit and @fit.stamps_seen() <= trial_stamps }
+
+fn is_same_rate(period: Period, other: Int) -> Bool {
+  slack = period / same_rate_parts
+  period - slack <= other <= period + slack
+}
+
+fn is_new_rate(old_period: Period, period: Period, noise: Size) -> Bool {
+  not is_same_rate(old_period, period) and (period - old_period).abs() > 3 * noise
 }
 
 // The rest is only for claims.
