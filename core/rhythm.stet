@@ -73,15 +73,6 @@ pub type Rhythm {
   pub readonly recent: Recent = Recent(),  // This is cleared whenever the rhythm is seen to hold.
 }
 
-// How the rhythm stood before a stamp. A copy of all of it would add a tenth to a frame's work.
-data Snapshot {
-  last_stamp: Time,
-  period: Period,
-  jitter: Size,
-  has_surprise: Bool,
-  is_on_trial: Bool,
-}
-
 // A fit that takes over. To be a new rate, it has to stand out from `old_noise` as well as its own.
 data Successor { fit: Fit, old_noise: Size = 0 }
 
@@ -150,25 +141,23 @@ pub fn Rhythm.observe(edit self, stamp: Time, raw_stamp: Time? = none) {
     @keeps_exact(old self, stamp)
   }
 
-  before = @snapshot()
+  old_period = @period()
+  old_jitter = @fit.jitter()
+  @train_rival_and_streak(stamp)
   verdict = @train_fit(stamp)
-  @keep_records(stamp, verdict, before.period)
-  @train_challengers(before, raw_stamp else stamp)
+  @keep_records(stamp, verdict, old_period)
+  @rounding.observe(stamp, raw_stamp else stamp, is_wanted: @recent.has_surprise())
 
   spec unexpected = shift_in(old @recent.surprises, not (old self).expects(stamp))
   proof subset_is_smaller(@recent.strays, @recent.surprises)
   proof subset_is_smaller(@recent.surprises, unexpected)
-  if @successor(before.jitter) is some(successor) { @take_up(successor, before.period) }
+  if @successor(old_jitter) is some(successor) { @take_up(successor, old_period) }
 }
 
-fn Rhythm.snapshot(self) -> Snapshot {
-  Snapshot {
-    last_stamp: @last_stamp,
-    period: @period(),
-    jitter: @fit.jitter(),
-    has_surprise: @recent.has_surprise(),
-    is_on_trial: @is_on_trial(),
-  }
+// These two start from the stamp before this one, so they go by how the fit stood then.
+fn Rhythm.train_rival_and_streak(edit self, stamp: Time) {
+  if @recent.has_surprise() { @rival.observe(@last_stamp, stamp) } else { @rival.clear() }
+  if @is_open_to_challenge() { @streak.observe(@last_stamp, stamp) } else { @streak.clear() }
 }
 
 // Until the fit has settled, it can't tell a stray from a refresh, and one that it learns from can
@@ -210,23 +199,16 @@ fn Rhythm.is_regular_stray(self, stamp: Time) -> Bool {
 fn Rhythm.keep_records(edit self, stamp: Time, verdict: Verdict, old_period: Period) {
   // Two stamps a period apart show that the rhythm still holds, so the surprises before them are
   // forgotten. A rival that began with those would mix this rhythm up with any that follows.
-  holds = verdict is :next and is_same_rate(old_period, stamp - @last_stamp) and @fit.is_settled()
-  if holds { @recent = Recent() } else { @recent.add(verdict) }
+  if verdict is :next and is_same_rate(old_period, stamp - @last_stamp) and @fit.is_settled() {
+    @recent = Recent()
+  } else {
+    @recent.add(verdict)
+  }
+
   if verdict is not :stray { @is_stale = false }
   @last_stamp = stamp
-  @stamps_at_rate = min(@stamps_at_rate + 1, stamps_between_rates)
+  if @stamps_at_rate < stamps_between_rates { @stamps_at_rate += 1 }
   @has_new_rate = false
-}
-
-// A rival or a streak starts from the stamp before this one, so it goes by how the fit stood then.
-fn Rhythm.train_challengers(edit self, before: Snapshot, raw_stamp: Time) {
-  @rival.observe(before.last_stamp, @last_stamp, is_wanted: before.has_surprise)
-  @streak.observe(
-    before.last_stamp,
-    @last_stamp,
-    is_wanted: before.has_surprise or before.is_on_trial,
-  )
-  @rounding.observe(@last_stamp, raw_stamp, is_wanted: @recent.has_surprise())
 }
 
 // Decides whether the fit gives way, and to which challenger. `old_jitter` is its mean error from
@@ -240,17 +222,15 @@ fn Rhythm.successor(self, old_jitter: Size) -> Successor? {
   }
 
   // Nothing below could apply, so a steady display is spared the work.
-  if not @recent.has_surprise() and not @is_on_trial() { return none }
+  if not @is_open_to_challenge() { return none }
 
   // A display that halves its rate gives no strays, but every stamp follows a gap.
   is_broken = @recent.stray_count() >= strays_to_break or @recent.has_only_surprises()
-  cannot_settle = not @fit.is_settled() and @recent.ends_with_stray()
+  is_failing = is_broken or (not @fit.is_settled() and @recent.ends_with_stray())
   may_change_rate = @stamps_at_rate == stamps_between_rates
 
   // Rounded stamps would mislead one rival after another, so their fit comes first.
-  if @rounding.fit() is some(fit) and may_change_rate and (is_broken or cannot_settle) {
-    return Successor { fit }
-  }
+  if is_failing and @rounding.fit() is some(fit) and may_change_rate { return Successor { fit } }
 
   if @rival.fit() is some(fit) {
     // One that's far noisier than the old fit may only have been fitted to a burst of strays.
@@ -265,7 +245,7 @@ fn Rhythm.successor(self, old_jitter: Size) -> Successor? {
   // A streak can settle where regular strays keep any rival from doing so.
   if @streak.fit() is some(fit) and may_change_rate {
     // Gaps with no strays may only mean that the host has the interrupt off.
-    is_beaten_by_strays = (is_broken or cannot_settle) and @recent.has_stray()
+    is_beaten_by_strays = is_failing and @recent.has_stray()
     was_misled = @is_on_trial() and old_jitter > misled_error_ratio * fit.jitter()
 
     // If the streak has the guessed rate, the old period was only as good as its stamps.
@@ -285,11 +265,11 @@ fn Rhythm.take_up(edit self, successor: Successor, old_period: Period) {
   @recent = Recent()
 }
 
+fn Rhythm.is_open_to_challenge(self) -> Bool { @recent.has_surprise() or @is_on_trial() }
 fn Rhythm.is_on_trial(self) -> Bool { @is_first_fit and @fit.stamps_seen() <= trial_stamps }
 
-fn is_same_rate(period: Period, other: Int) -> Bool {
-  slack = period / same_rate_parts
-  period - slack <= other <= period + slack
+inline fn is_same_rate(period: Period, other: Int) -> Bool {
+  (other - period).abs() <= period / same_rate_parts
 }
 
 fn is_new_rate(old_period: Period, period: Period, noise: Size) -> Bool {

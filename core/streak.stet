@@ -28,11 +28,13 @@ pub fn Streak.fit(self) -> Fit? {
   if run.fit.is_settled() and run.standing is :confirmed { run.fit } else { none }
 }
 
-// Learns from a refresh. The run is dropped as soon as it isn't wanted.
-pub fn Streak.observe(edit self, last_stamp: Time, stamp: Time, is_wanted: Bool) {
-  if is_wanted and edit @run is some(run) and run.follow(stamp) { return }
-  @run = if is_wanted { Run.through(last_stamp, stamp) } else { none }
+// Learns from a refresh.
+pub fn Streak.observe(edit self, last_stamp: Time, stamp: Time) {
+  if edit @run is some(run) and run.follow(stamp) { return }
+  @run = Run.through(last_stamp, stamp)
 }
+
+pub fn Streak.clear(edit self) { @run = none }
 
 fn Run.through(first: Time, second: Time) -> Run? {
   Run { fit: try Fit.through(first, second), standing: :unconfirmed }
