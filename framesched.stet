@@ -72,29 +72,31 @@ type Forecast = Int where 0 <= it <= (1 << 62) + 7 * max_period
 
 pub type Scheduler {
   tasks: List<Task>,
-  rhythm: Rhythm,
+  internal readonly rhythm: Rhythm,
   margin: Span,
   clock: Time = 0,
   pub readonly report: Report = Report(),
   mode: Mode = :continuous,
   waiting_request: Time? = none,  // The earliest that no frame has begun to serve.
-  rest_ended_at: Time? = none,  // This is kept until a refresh is stamped later, or shows a frame.
-  statement: Statement? = none,  // The latest, until a refresh takes it up.
+  statement: Statement? = none,   // The latest, until a refresh takes it up.
 
-  frame: Size = 0,
+  // This is kept until a refresh is stamped later, or shows a frame.
+  internal readonly rest_ended_at: Time? = none,
+
+  // The frame in hand.
+  internal readonly frame: Size = 0,
   progress: Progress = :not_started,
-  input_at: Time = 0,
-  served_request: Time? = none,  // The earliest that was waiting at `input_at`.
-  planned_for: Forecast = 0,
-  latest_plan: Forecast = 0,  // This starts as `planned_for`, and moves if it's planned again.
-  aim: Forecast = 0,          // This moves with a miss too.
+  internal readonly input_at: Time = 0,
+  internal readonly served_request: Time? = none,  // The earliest that was waiting at `input_at`.
 
-  // The latest refresh that a task has been told at this rate. Only a statement puts `aim` before
-  // it.
-  woken_for: Forecast = 0,
+  // The refresh that it's aimed at. All three are the same when it starts.
+  internal readonly aim: Forecast = 0,               // A miss or a new plan moves this.
+  internal readonly aim_when_planned: Forecast = 0,  // Only a new plan moves this.
+  internal readonly first_aim: Forecast = 0,         // Nothing moves this.
 
-  // A prediction up to this time is of the last frame's refresh, or an earlier one.
-  drawn_until: Int = 0,
+  // These outlast a frame, so that no task is woken twice for a refresh. A new rate clears them.
+  internal readonly furthest_told: Forecast = 0,  // The furthest refresh that any task was told.
+  aim_floor: Int = 0,  // Earlier frames have used up the refreshes that are predicted up to here.
 }
   claim @tasks.size >= 1
   claim match @progress {
@@ -105,12 +107,12 @@ pub type Scheduler {
 
   claim @input_at <= @clock
   claim (@waiting_request else 0) <= @clock and (@served_request else 0) <= @input_at
-  claim @rhythm.last_stamp <= @clock and @drawn_until <= @clock + 5 * max_period
-  claim if @progress is :not_started { @drawn_until == 0 }
+  claim @rhythm.last_stamp <= @clock and @aim_floor <= @clock + 5 * max_period
+  claim if @progress is :not_started { @aim_floor == 0 }
 
   // A time that's over 4 periods ahead is only there to follow the last frame's refresh.
-  claim max(@aim, @woken_for) <= max(@clock + 4 * max_period, @drawn_until + max_period) + 1
-  claim @woken_for <= max(@clock + 4 * max_period, @aim + max_period) + 1
+  claim max(@aim, @furthest_told) <= max(@clock + 4 * max_period, @aim_floor + max_period) + 1
+  claim @furthest_told <= max(@clock + 4 * max_period, @aim + max_period) + 1
 
 // Makes a scheduler for a chain of `stages` tasks. `period` is only a first guess, such as the
 // display mode's. Frames are planned to finish `margin` before their refresh, on top of what's
@@ -277,7 +279,8 @@ pub fn Scheduler.pick(edit self, now: Time) -> Pick fails Misuse {
     @served_request = @waiting_request.take()
   }
 
-  if @aim > @woken_for { @woken_for = @aim }  // `max` makes a whole frame's calls 3% slower.
+  // `max` makes a whole frame's calls 3% slower.
+  if @aim > @furthest_told { @furthest_told = @aim }
   @progress = :running(stage, due)
   :wake(Wakeup { stage, frame: @frame, refresh_at: @aim })
 }
@@ -381,9 +384,9 @@ pub fn Scheduler.refresh(edit self, now: Time, stamp: Time) -> Frame? fails Misu
       == if is_first or (is_new and @has_new_rate()) {
         @first_in_reach(now, time + half)
       } else if result is not none {
-        @first_in_reach(now, @drawn_until)
+        @first_in_reach(now, @aim_floor)
       } else if is_stated {
-        @first_in_reach(now, max(time + half, old @drawn_until))
+        @first_in_reach(now, max(time + half, old @aim_floor))
       } else if is_new and old @aim <= time + half {
         @rhythm.first_after(max(now, time + half))
       } else {
@@ -397,7 +400,7 @@ pub fn Scheduler.refresh(edit self, now: Time, stamp: Time) -> Frame? fails Misu
 
   // A frame is aimed past the refresh that the last one was drawn for, and stays so.
   claim if succeeds and @progress is not :resting {
-    if result is not none or old @aim > old @drawn_until { @aim > @drawn_until }
+    if result is not none or old @aim > old @aim_floor { @aim > @aim_floor }
   }
 
   // A new rate leaves the chain aiming at one of the next few refreshes, whatever the old one was.
@@ -417,18 +420,18 @@ pub fn Scheduler.refresh(edit self, now: Time, stamp: Time) -> Frame? fails Misu
 
   // A frame that isn't shown keeps its progress, and the refresh that its lateness is judged by.
   claim if succeeds and not is_first and result is none {
-    @progress == old @progress and @planned_for == old @planned_for
+    @progress == old @progress and @first_aim == old @first_aim
   }
 
   // A frame is late if the refresh first planned for it is over half a period before this one.
   claim if succeeds and result is some(frame) {
-    frame.shown_at == time and frame.is_late == (time - old @planned_for > @period() / 2)
+    frame.shown_at == time and frame.is_late == (time - old @first_aim > @period() / 2)
   }
 
   // The next frame is planned at once if it's wanted, and otherwise the chain rests.
   claim if succeeds and (is_first or result is not none) {
     if is_wanted {
-      @progress == :waiting(0, now) and @planned_for == @aim
+      @progress == :waiting(0, now) and @first_aim == @aim
     } else {
       @progress is :resting
     }
@@ -438,14 +441,14 @@ pub fn Scheduler.refresh(edit self, now: Time, stamp: Time) -> Frame? fails Misu
   claim if succeeds {
     has_new_rate = is_new and @has_new_rate()
     aim = if @brings_forward(old self, is_stated) { time } else { old @aim }
-    @woken_for == (if has_new_rate { 0 } else { old @woken_for })
-      and @drawn_until
+    @furthest_told == (if has_new_rate { 0 } else { old @furthest_told })
+      and @aim_floor
         == if result is not none {
-          max(time, max(aim, @woken_for)) + @period() / 2
+          max(time, max(aim, @furthest_told)) + @period() / 2
         } else if has_new_rate {
           0
         } else {
-          old @drawn_until
+          old @aim_floor
         }
   }
 
@@ -478,14 +481,14 @@ pub fn Scheduler.refresh(edit self, now: Time, stamp: Time) -> Frame? fails Misu
   // this frame or the next.
   if @has_new_rate() {
     @aim = at
-    @woken_for = 0
-    @drawn_until = 0
+    @furthest_told = 0
+    @aim_floor = 0
   }
 
   // A statement of the same rate lets this frame be shown early too, but the next is still aimed
   // past what this one's tasks were told. Without a limit, a run of them could push that ever
   // further out.
-  if stated is not none and @woken_for <= at + max_refreshes_ahead * @period() { @aim = at }
+  if stated is not none and @furthest_told <= at + max_refreshes_ahead * @period() { @aim = at }
 
   if @progress is :resting {
     @report.add_idle()
@@ -496,13 +499,13 @@ pub fn Scheduler.refresh(edit self, now: Time, stamp: Time) -> Frame? fails Misu
   half = @period() / 2
   is_due = @aim <= at + half
   if is_due and @progress is :ready(finished_at) and finished_at <= at {
-    is_late = @planned_for < at - half
+    is_late = @first_aim < at - half
     response_time = @served_request.map(requested_at => Span(at - requested_at))
     shown = Frame { number: @frame, input_at: @input_at, shown_at: at, is_late, response_time }
     @report.add_frame(at - @input_at, is_late)
     if response_time is some(span) { @report.add_response(span) }
     @frame += 1
-    @drawn_until = max(at, max(@aim, @woken_for)) + half
+    @aim_floor = max(at, max(@aim, @furthest_told)) + half
     @rest_ended_at = none
     @start_frame_or_rest()
     return shown
@@ -536,7 +539,7 @@ fn Scheduler.count_without_frame(edit self, at: Time, old_period: Period) {
     // An overrun may have moved `aim` past this refresh before it was reported, and that's a miss.
     // If this refresh brings a new rate, it's enough to have been aimed past it by either rate.
     period = if @has_new_rate() { min(old_period, @period()) } else { @period() }
-    is_idle = at <= end or @latest_plan > at + period / 2
+    is_idle = at <= end or @aim_when_planned > at + period / 2
     if at > end { @rest_ended_at = none }
   }
 
@@ -558,18 +561,18 @@ fn Scheduler.end_rest(edit self) {
 // Plans a new frame, whose lateness is judged by that plan.
 fn Scheduler.start_frame(edit self) {
   claim @is_planned_at(@clock)
-  claim @aim == @first_in_reach(@clock, max(@rhythm.last_stamp + @period() / 2, @drawn_until))
+  claim @aim == @first_in_reach(@clock, max(@rhythm.last_stamp + @period() / 2, @aim_floor))
 
   @progress = :waiting(0, @clock)
   @plan_frame()
-  @planned_for = @aim
+  @first_aim = @aim
 }
 
 // Aims the frame in hand at the first refresh that its remaining work allows, after the last one
 // reported and the last frame's.
 inline fn Scheduler.plan_frame(edit self) {
   claim @is_planned_at(@clock)
-  claim @aim == @first_in_reach(@clock, max(@rhythm.last_stamp + @period() / 2, @drawn_until))
+  claim @aim == @first_in_reach(@clock, max(@rhythm.last_stamp + @period() / 2, @aim_floor))
 
   // A running task may finish at any moment, so no refresh is given up for it.
   next_stage = match @progress {
@@ -579,9 +582,9 @@ inline fn Scheduler.plan_frame(edit self) {
     :ready(_) => @tasks.size
   }
 
-  floor = max(@rhythm.last_stamp + @period() / 2, @drawn_until)
+  floor = max(@rhythm.last_stamp + @period() / 2, @aim_floor)
   @aim = choose_refresh(@tasks[next_stage..], @rhythm, @clock, floor)
-  @latest_plan = @aim
+  @aim_when_planned = @aim
 
   // While the rhythm is in doubt, no wait is safe.
   deadline = if @rhythm.uncertainty() is some(spread) {
@@ -594,7 +597,7 @@ inline fn Scheduler.plan_frame(edit self) {
   set_wakeups(edit @tasks, @clock, deadline)
 }
 
-// The rest is only for claims, here and in proved.stet.
+// The rest is only for claims, here and in proofs/.
 
 // Each task wakes at the last moment that leaves the margins, and a budget for each task from it
 // on. That's always before the frame's refresh, or `pick` would give the refresh up. So if the last
@@ -615,12 +618,12 @@ spec fn Scheduler.is_planned_at(self, now: Int) -> Bool {
 // Whether a rest has just ended. If the first refresh has come, the next frame is planned from now,
 // for a later refresh than the last one reported and the last frame's.
 spec fn Scheduler.ends_rest(self, before: Scheduler) -> Bool {
-  floor = max(@rhythm.last_stamp + @period() / 2, @drawn_until)
+  floor = max(@rhythm.last_stamp + @period() / 2, @aim_floor)
   @rest_ended_at == @clock
     and @frame == before.frame
     and @report == before.report
     and @margin == before.margin
-    and @drawn_until == before.drawn_until
+    and @aim_floor == before.aim_floor
     and @tasks.size == before.tasks.size
     and every i, task in @tasks { task.history == before.tasks[i].history }
     and if before.progress is :not_started {
@@ -629,7 +632,7 @@ spec fn Scheduler.ends_rest(self, before: Scheduler) -> Bool {
       @progress == :waiting(0, @clock)
         and @rhythm.resumes(before.rhythm, @clock)
         and @aim == @first_in_reach(@clock, floor)
-        and @planned_for == @aim
+        and @first_aim == @aim
         and @is_planned_at(@clock)
     }
 }
@@ -652,7 +655,7 @@ internal spec fn Scheduler.period_stated_before(self, time: Int) -> Period? {
 // Whether the last refresh could show a frame that was aimed past it. It could if it brought a new
 // rate, or took up a statement when no task had been told a time over 4 periods after it.
 spec fn Scheduler.brings_forward(self, before: Scheduler, is_stated: Bool) -> Bool {
-  @has_new_rate() or (is_stated and before.woken_for <= @rhythm.last_stamp + 4 * @period())
+  @has_new_rate() or (is_stated and before.furthest_told <= @rhythm.last_stamp + 4 * @period())
 }
 
 // The first refresh after `floor` that the tasks yet to be woken have time for.
@@ -662,14 +665,9 @@ spec fn Scheduler.first_in_reach(self, now: Int, floor: Int) -> Int {
 
 spec fn Scheduler.wakeups(self) -> [Int] { @tasks.map(task => task.wake_at) }
 
-internal spec fn Scheduler.display_rhythm(self) -> Rhythm { @rhythm }
-internal spec fn Scheduler.aimed_at(self) -> Int { @aim }
-internal spec fn Scheduler.first_planned_for(self) -> Int { @planned_for }
-internal spec fn Scheduler.input_read_at(self) -> Int { @input_at }
 internal spec fn Scheduler.has_started(self) -> Bool { @progress is not :not_started }
 internal spec fn Scheduler.has_frame(self) -> Bool { @progress is not :not_started | :resting }
 internal spec fn Scheduler.stages(self) -> Int { @tasks.size }
-internal spec fn Scheduler.frame_number(self) -> Int { @frame }
 
 internal spec fn Scheduler.stages_finished(self) -> Int {
   match @progress {
@@ -698,19 +696,17 @@ internal spec fn Scheduler.is_after(self, time: Int) -> Bool {
 // even if their frame is planned again.
 internal spec fn Scheduler.aims_from(self, time: Int) -> Bool {
   @progress is not :not_started
-    and (@progress is :resting or @aim > @drawn_until)
-    and @drawn_until + 1 >= time
+    and (@progress is :resting or @aim > @aim_floor)
+    and @aim_floor + 1 >= time
 }
-
-internal spec fn Scheduler.latest_told(self) -> Int { @woken_for }
 
 // Whether this frame and any later one are aimed no earlier than what a task has been told.
 internal spec fn Scheduler.keeps_up_with_what_was_told(self) -> Bool {
   match @progress {
-    :not_started => @woken_for == 0
-    :resting => @woken_for <= @drawn_until
-    :waiting(0, _) => @woken_for <= min(@drawn_until, @aim)
-    else => @woken_for <= @aim
+    :not_started => @furthest_told == 0
+    :resting => @furthest_told <= @aim_floor
+    :waiting(0, _) => @furthest_told <= min(@aim_floor, @aim)
+    else => @furthest_told <= @aim
   }
 }
 
@@ -728,7 +724,3 @@ internal spec fn Scheduler.follows_demand(self, mode: Mode, request: Time?) -> B
     and (@progress is not :resting or not is_wanted)
     and (@progress is not :waiting(0, _) or is_wanted)
 }
-
-internal spec fn Scheduler.earliest_served(self) -> Time? { @served_request }
-internal spec fn Scheduler.end_of_rest(self) -> Time? { @rest_ended_at }
-internal spec fn Scheduler.last_planned_for(self) -> Int { @latest_plan }

@@ -32,13 +32,13 @@ pub fn keeps_the_rules(
 
   var scheduler = Scheduler(stages, period, margin), seen = Seen {}
   for call in calls {
-    invariant scheduler.stages() == stages and scheduler.frame_number() == seen.frames
+    invariant scheduler.stages() == stages and scheduler.frame == seen.frames
     invariant scheduler.stages_woken() == seen.woken
       and scheduler.stages_finished() == seen.finished
     invariant if seen.finished == stages { scheduler.finished_at() == seen.finished_at }
     invariant scheduler.is_after(seen.shown_at)
     invariant if seen.woken_for is some(time) {
-      scheduler.latest_told() >= time
+      scheduler.furthest_told >= time
         and (seen.woken > watched or scheduler.aims_from(time + seen.half_period + 1))
     }
 

@@ -15,7 +15,7 @@ pub fn serves_every_request(stages: Size, period: Period, margin: Span, calls: [
     invariant scheduler.follows_demand(mode, waiting)
     invariant scheduler.has_started() == has_refreshed
     invariant (scheduler.stages_woken() > 0) == has_begun
-    invariant if has_begun { scheduler.earliest_served() == served }
+    invariant if has_begun { scheduler.served_request == served }
 
     // It rests exactly when it's on demand, with no frame begun and no request waiting.
     is_wanted = mode is :continuous or waiting is not none
@@ -87,10 +87,10 @@ pub fn misses_only_what_was_wanted(
   for call in calls {
     invariant is_kept
     invariant scheduler.has_started() == (last_refresh is not none)
-    invariant if last_refresh is some(time) { scheduler.display_rhythm().last_stamp == time }
+    invariant if last_refresh is some(time) { scheduler.rhythm.last_stamp == time }
     invariant scheduler.has_started() == scheduler.has_frame() or scheduler.is_resting()
-    invariant scheduler.end_of_rest() == rest_end
-    invariant if scheduler.has_frame() { scheduler.last_planned_for() == plan }
+    invariant scheduler.rest_ended_at == rest_end
+    invariant if scheduler.has_frame() { scheduler.aim_when_planned == plan }
 
     was_resting = scheduler.is_resting()
     before = scheduler.report
@@ -101,14 +101,14 @@ pub fn misses_only_what_was_wanted(
         scheduler.request(now) catch _ { continue }
         if was_resting {
           rest_end = now
-          spec plan = scheduler.aimed_at()
+          spec plan = scheduler.aim
         }
       }
       :set_mode(now, mode) => {
         scheduler.set_mode(now, mode) catch _ { continue }
         if was_resting and mode is :continuous {
           rest_end = now
-          spec plan = scheduler.aimed_at()
+          spec plan = scheduler.aim
         }
       }
       :state_period(now, stated) => scheduler.state_period(now, stated) catch _ { continue }
@@ -134,7 +134,7 @@ pub fn misses_only_what_was_wanted(
         if not is_first and not is_new { continue }
         last_refresh = time
         spec is_planned = is_first or answer is not none or has_new_rate or is_stated
-        spec plan = if is_planned { scheduler.aimed_at() } else { plan }
+        spec plan = if is_planned { scheduler.aim } else { plan }
 
         is_past_rest = rest_end is some(end) and time > end and (is_first or not was_resting)
         if is_past_rest or answer is not none { rest_end = none }

@@ -20,16 +20,16 @@ pub fn finds_only_real_rates(
   spec var unexpected: u8 = 0      // A bit for each of the last 8 stamps.
   for call in calls {
     invariant is_kept
-    invariant scheduler.display_rhythm().rival_stamps() <= stamps_at_this_rate
-    invariant is_subset(scheduler.display_rhythm().recent.surprises, unexpected)
-    invariant scheduler.display_rhythm().stamps_at_rate <= stamps_at_this_rate
+    invariant scheduler.rhythm.rival_stamps() <= stamps_at_this_rate
+    invariant is_subset(scheduler.rhythm.recent.surprises, unexpected)
+    invariant scheduler.rhythm.stamps_at_rate <= stamps_at_this_rate
     invariant if has_found_rate {
-      scheduler.has_started() and not scheduler.display_rhythm().has_first_fit()
+      scheduler.has_started() and not scheduler.rhythm.has_first_fit()
     }
 
     // A fit that hasn't settled has expected none of its stamps.
-    invariant if scheduler.display_rhythm().current_fit().stamps_seen() < 8 {
-      latest_run(unexpected) >= scheduler.display_rhythm().stamps_at_rate
+    invariant if scheduler.rhythm.current_fit().stamps_seen() < 8 {
+      latest_run(unexpected) >= scheduler.rhythm.stamps_at_rate
     }
 
     match call {
@@ -40,7 +40,7 @@ pub fn finds_only_real_rates(
       :state_period(now, stated) => scheduler.state_period(now, stated) catch _ { continue }
       :take_report => _ = scheduler.take_report()
       :refresh(now, stamp) => {
-        spec before = scheduler.display_rhythm()
+        spec before = scheduler.rhythm
         spec is_stated = scheduler.period_stated_before(min(stamp, now)) is not none
         counted = refreshes_counted(scheduler)
         _ = scheduler.refresh(now, stamp) catch _ { continue }
@@ -58,7 +58,7 @@ pub fn finds_only_real_rates(
         // if the mean error is halved. None is needed if it's cut to under an eighth, by the first
         // rate that's found after a guess, while the fit has at most 16 stamps.
         spec old_fit = before.current_fit()
-        spec jitter = scheduler.display_rhythm().current_fit().jitter()
+        spec jitter = scheduler.rhythm.current_fit().jitter()
         spec is_much_closer = stamps_at_this_rate >= 16 and 2 * jitter < old_fit.jitter()
         spec was_misled =
           not has_found_rate and old_fit.stamps_seen() <= 16 and 8 * jitter < old_fit.jitter()

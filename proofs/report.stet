@@ -22,11 +22,11 @@ pub fn reports_what_happened(
     invariant is_kept and sums_up(scheduler.report, delays, repeats, late)
     invariant scheduler.has_started() == (last_refresh is not none)
     invariant if last_refresh is some(time) {
-      scheduler.display_rhythm().last_stamp == time
-        and (not scheduler.has_frame() or scheduler.first_planned_for() == first_plan)
+      scheduler.rhythm.last_stamp == time
+        and (not scheduler.has_frame() or scheduler.first_aim == first_plan)
     }
 
-    invariant if scheduler.stages_woken() > 0 { scheduler.input_read_at() == input_at }
+    invariant if scheduler.stages_woken() > 0 { scheduler.input_at == input_at }
 
     match call {
       :pick(now) => {
@@ -37,12 +37,12 @@ pub fn reports_what_happened(
       :request(now) => {
         was_resting = scheduler.is_resting()
         scheduler.request(now) catch _ { continue }
-        spec first_plan = if was_resting { scheduler.aimed_at() } else { first_plan }
+        spec first_plan = if was_resting { scheduler.aim } else { first_plan }
       }
       :set_mode(now, mode) => {
         ends_rest = scheduler.is_resting() and mode is :continuous
         scheduler.set_mode(now, mode) catch _ { continue }
-        spec first_plan = if ends_rest { scheduler.aimed_at() } else { first_plan }
+        spec first_plan = if ends_rest { scheduler.aim } else { first_plan }
       }
       :state_period(now, stated) => scheduler.state_period(now, stated) catch _ { continue }
       :take_report => {
@@ -62,14 +62,14 @@ pub fn reports_what_happened(
             and frame.input_at == input_at
             and frame.shown_at == time
             and frame.is_late == (time - first_plan > scheduler.period() / 2)
-          spec first_plan = scheduler.aimed_at()
+          spec first_plan = scheduler.aim
           delays.push(time - input_at)
           late += Int(frame.is_late)
         } else if last_refresh is some(last) {
           if time - last < 50_000 { continue }
           repeats += 1
         } else {
-          spec first_plan = scheduler.aimed_at()
+          spec first_plan = scheduler.aim
         }
 
         last_refresh = time

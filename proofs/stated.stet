@@ -18,8 +18,8 @@ pub fn takes_up_each_statement(
   spec var is_kept = true
   for call in calls {
     invariant scheduler.has_started() == (last_refresh is not none)
-    invariant if last_refresh is some(time) { scheduler.display_rhythm().last_stamp == time }
-    invariant scheduler.waiting_statement() == waiting and scheduler.latest_told() == told
+    invariant if last_refresh is some(time) { scheduler.rhythm.last_stamp == time }
+    invariant scheduler.waiting_statement() == waiting and scheduler.furthest_told == told
 
     // Without a statement no task was told a time past the frame's aim, so that holds nothing back.
     invariant has_stated or (waiting is none and scheduler.keeps_up_with_what_was_told())
@@ -53,7 +53,7 @@ pub fn takes_up_each_statement(
         spec is_finished = finished_at is some(end) and end <= time
         spec is_kept = is_kept
           and scheduler.period() == stated
-          and scheduler.display_rhythm().starts_from(time, stated)
+          and scheduler.rhythm.starts_from(time, stated)
           and if is_finished and told <= time + 4 * stated { answer is not none }
       }
     }

@@ -57,9 +57,9 @@ pub fn wakes_once_for_a_true_refresh(
   _ = scheduler.refresh(start, start) catch _ { return false }
   for call in calls {
     invariant display.period == period and is_locked(scheduler, display)
-    invariant display.is_true_refresh(scheduler.aimed_at())
+    invariant display.is_true_refresh(scheduler.aim)
     invariant if woken_for is some(time) {
-      scheduler.latest_told() >= time
+      scheduler.furthest_told >= time
         and (scheduler.stages_woken() > watched or scheduler.aims_from(time + 1))
     }
 
@@ -90,8 +90,8 @@ pub fn wakes_once_for_a_true_refresh(
       }
       :take_report => _ = scheduler.take_report()
       :refresh(now, stamp) => {
-        spec old_aim = scheduler.aimed_at()
-        spec rhythm = scheduler.display_rhythm()
+        spec old_aim = scheduler.aim
+        spec rhythm = scheduler.rhythm
         _ = scheduler.refresh(now, stamp) catch _ { continue }
         spec before = display
         at = min(stamp, now)
@@ -99,12 +99,12 @@ pub fn wakes_once_for_a_true_refresh(
           if (at - display.last_true).floor_mod(period) != 0 { return true }
           display = Steady { period, last_stamp: at, last_true: at }
           stated_at = none
-          proof restarts_locked(rhythm, scheduler.display_rhythm(), before, display)
+          proof restarts_locked(rhythm, scheduler.rhythm, before, display)
         } else {
           if not display.hear(at) { return true }
 
           // The fit is still exact, and remembers no odd stamp that the display didn't give.
-          proof stays_locked(rhythm, scheduler.display_rhythm(), before, display, at)
+          proof stays_locked(rhythm, scheduler.rhythm, before, display, at)
         }
 
         proof predicts_true_refreshes(scheduler, display)
@@ -120,9 +120,7 @@ pub fn wakes_once_for_a_true_refresh(
 proof fn predicts_true_refreshes(scheduler: Scheduler, display: Steady) {
   require is_locked(scheduler, display)
 
-  claim every time: Int {
-    display.is_true_refresh(scheduler.display_rhythm().first_after(time))
-  }
+  claim every time: Int { display.is_true_refresh(scheduler.rhythm.first_after(time)) }
 }
 
 // Stating the display's own period is no new rate, and leaves the rhythm locked to it.
@@ -180,7 +178,7 @@ proof fn has_the_same_refreshes(before: Steady, after: Steady, time: Int) {
 }
 
 spec fn is_locked(scheduler: Scheduler, display: Steady) -> Bool {
-  scheduler.has_started() and is_rhythm_locked(scheduler.display_rhythm(), display)
+  scheduler.has_started() and is_rhythm_locked(scheduler.rhythm, display)
 }
 
 spec fn is_rhythm_locked(rhythm: Rhythm, display: Steady) -> Bool {
