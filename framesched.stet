@@ -67,6 +67,10 @@ type Progress = not_started | resting | waiting(Stage, Time) | running(Stage, Ti
 // What the host has said the display's period is, and when it said so.
 data Statement { period: Period, made_at: Time }
 
+// What a refresh did to the rhythm. It's restated if a statement started it afresh at the same
+// rate. A new rate may have been stated or found.
+type RhythmChange = followed | restated | new_rate
+
 // A predicted time, which may be a few periods past the end of the clock.
 type Forecast = Int where 0 <= it <= (1 << 62) + 7 * max_period
 
@@ -89,7 +93,8 @@ pub type Scheduler {
   internal readonly input_at: Time = 0,
   internal readonly served_request: Time? = none,  // The earliest that was waiting at `input_at`.
 
-  // The refresh that it's aimed at. All three are the same when it starts.
+  // The refresh that it's aimed at. All three are the same when it starts. `aim` is cleared once
+  // it's spent, by the frame being shown or the rate changing.
   internal readonly aim: Forecast = 0,               // A miss or a new plan moves this.
   internal readonly aim_when_planned: Forecast = 0,  // Only a new plan moves this.
   internal readonly first_aim: Forecast = 0,         // Nothing moves this.
@@ -395,7 +400,7 @@ pub fn Scheduler.refresh(edit self, now: Time, stamp: Time) -> Frame? fails Misu
   }
 
   claim if succeeds and @progress is :resting and not @has_new_rate() {
-    @aim == if is_new and @brings_forward(old self, is_stated) { time } else { old @aim }
+    @aim == if result is none { old @aim } else { 0 }
   }
 
   // A frame is aimed past the refresh that the last one was drawn for, and stays so.
@@ -465,62 +470,48 @@ pub fn Scheduler.refresh(edit self, now: Time, stamp: Time) -> Frame? fails Misu
   // A refresh is only reported once it has happened, so any excess in its stamp is noise.
   at = min(stamp, now)
   if @progress is :not_started {
-    @rhythm = Rhythm(at, @take_stated_period(at) else @period())
-    if @rest_ended_at is some(end) and at > end { @rest_ended_at = none }
-    @start_frame_or_rest()
+    @start_chain(at)
     return none
   }
 
   // No display is this fast, so the report is a repeat, or has been overtaken by a later one.
   if at - @rhythm.last_stamp < min_period / 2 { return none }
   old_period = @period()
-  stated = @take_stated_period(at)
-  if stated is some(period) { @rhythm.restart(at, period) } else { @rhythm.observe(at, stamp) }
-
-  // A time that was predicted by the old rate no longer stands for a refresh, so it can't hold back
-  // this frame or the next.
-  if @has_new_rate() {
-    @aim = at
-    @furthest_told = 0
-    @aim_floor = 0
-  }
-
-  // A statement of the same rate lets this frame be shown early too, but the next is still aimed
-  // past what this one's tasks were told. Without a limit, a run of them could push that ever
-  // further out.
-  if stated is not none and @furthest_told <= at + max_refreshes_ahead * @period() { @aim = at }
-
+  change = @follow_rhythm(at, stamp)
   if @progress is :resting {
     @report.add_idle()
     return none
   }
 
-  // A prediction is of this refresh, or an earlier one, if it's less than halfway to the next.
-  half = @period() / 2
-  is_due = @aim <= at + half
-  if is_due and @progress is :ready(finished_at) and finished_at <= at {
-    is_late = @first_aim < at - half
-    response_time = @served_request.map(requested_at => Span(at - requested_at))
-    shown = Frame { number: @frame, input_at: @input_at, shown_at: at, is_late, response_time }
-    @report.add_frame(at - @input_at, is_late)
-    if response_time is some(span) { @report.add_response(span) }
-    @frame += 1
-    @aim_floor = max(at, max(@aim, @furthest_told)) + half
-    @rest_ended_at = none
-    @start_frame_or_rest()
-    return shown
-  }
-
+  if @can_show_frame(at, change) { return @show_frame(at, change) }
   @count_without_frame(at, old_period)
-  if @has_new_rate() or stated is not none {
-    @plan_frame()
-  } else if is_due {
-    // The frame goes on to the next refresh, and no other is started behind it. Its wakeups stay as
-    // they were, since putting them off could starve the chain on a slow host.
-    @aim = @rhythm.next_after(max(now, at + half))
+  @carry_frame_over(at, change)
+  none
+}
+
+fn Scheduler.start_chain(edit self, at: Time) {
+  proved require at <= @clock
+
+  @rhythm = Rhythm(at, @take_stated_period(at) else @period())
+  if @rest_ended_at is some(end) and at > end { @rest_ended_at = none }
+  @start_frame_or_rest()
+}
+
+// Starts the rhythm afresh if a statement is waiting, and otherwise has it learn from the refresh.
+fn Scheduler.follow_rhythm(edit self, at: Time, raw_stamp: Time) -> RhythmChange {
+  proved require at <= @clock
+
+  stated = @take_stated_period(at)
+  if stated is some(period) { @rhythm.restart(at, period) } else { @rhythm.observe(at, raw_stamp) }
+  if not @has_new_rate() {
+    return if stated is none { :followed } else { :restated }
   }
 
-  none
+  // A time that was predicted by the old rate no longer stands for a refresh.
+  @aim = 0
+  @furthest_told = 0
+  @aim_floor = 0
+  :new_rate
 }
 
 // Takes the waiting statement, if it was made before a refresh at `at`.
@@ -529,6 +520,49 @@ fn Scheduler.take_stated_period(edit self, at: Time) -> Period? {
   if at <= statement.made_at { return none }
   @statement = none
   statement.period
+}
+
+// A finished frame is held for the refresh that it's aimed at, unless it's brought forward.
+fn Scheduler.can_show_frame(self, at: Time, change: RhythmChange) -> Bool {
+  @progress is :ready(finished_at)
+    and finished_at <= at
+    and (@has_reached_aim(at) or @is_brought_forward(at, change))
+}
+
+// A prediction is of this refresh, or an earlier one, if it's less than halfway to the next.
+fn Scheduler.has_reached_aim(self, at: Time) -> Bool { @aim <= at + @period() / 2 }
+
+// Whether the frame in hand may be shown at this refresh, whatever it was aimed at.
+fn Scheduler.is_brought_forward(self, at: Time, change: RhythmChange) -> Bool {
+  match change {
+    :followed => false
+    :new_rate => true
+
+    // The next frame is still aimed past what this one's tasks were told. Without a limit, a run of
+    // statements could push that ever further out.
+    :restated => @furthest_told <= at + max_refreshes_ahead * @period()
+  }
+}
+
+// Counts the finished frame as shown, and moves on to the next.
+fn Scheduler.show_frame(edit self, at: Time, change: RhythmChange) -> Frame {
+  proved require at <= @clock and @can_show_frame(at, change)
+  proved require change is not :new_rate or @furthest_told == 0
+
+  half = @period() / 2
+  is_late = @first_aim < at - half
+  response_time = @served_request.map(requested_at => Span(at - requested_at))
+  shown = Frame { number: @frame, input_at: @input_at, shown_at: at, is_late, response_time }
+  @report.add_frame(at - @input_at, is_late)
+  if response_time is some(span) { @report.add_response(span) }
+
+  drawn_for = if @is_brought_forward(at, change) { at } else { max(at, @aim) }
+  @aim_floor = max(drawn_for, @furthest_told) + half
+  @aim = 0
+  @frame += 1
+  @rest_ended_at = none
+  @start_frame_or_rest()
+  shown
 }
 
 // Counts a refresh that the frame in hand wasn't shown at. It's a miss, unless it came before the
@@ -544,6 +578,18 @@ fn Scheduler.count_without_frame(edit self, at: Time, old_period: Period) {
   }
 
   if is_idle { @report.add_idle() } else { @report.add_miss() }
+}
+
+// Keeps the frame in hand for a later refresh. No other is started behind it.
+fn Scheduler.carry_frame_over(edit self, at: Time, change: RhythmChange) {
+  proved require at <= @clock
+
+  if change is not :followed {
+    @plan_frame()
+  } else if @has_reached_aim(at) {
+    // Its wakeups stay as they were, since putting them off could starve the chain on a slow host.
+    @aim = @rhythm.next_after(max(@clock, at + @period() / 2))
+  }
 }
 
 fn Scheduler.start_frame_or_rest(edit self) {

@@ -151,6 +151,25 @@ pub fn Rhythm.observe(edit self, stamp: Time, raw_stamp: Time? = none) {
   spec unexpected = shift_in(old @recent.surprises, not (old self).expects(stamp))
   proof subset_is_smaller(@recent.strays, @recent.surprises)
   proof subset_is_smaller(@recent.surprises, unexpected)
+
+  // An exact fit judges the stamp rightly, so it has no cause to give way.
+  spec elapsed = stamp - (old @fit).exact_stamp()
+  spec is_exact =
+    (old @fit).is_exact() and old_period == @first_guess and (old self).can_bear(stamp)
+  proof subset_is_smaller(@recent.strays, shift_in(old @recent.strays, verdict is :stray))
+  prove if is_exact {
+    (verdict is :stray) == (elapsed.floor_mod(old_period) != 0)
+      and (verdict is :next) == (elapsed == old_period)
+  }
+
+  prove if is_exact {
+    old_jitter == 0
+      and @keeps_exact(old self, stamp)
+      and @recent.strays.count_ones() < 4
+      and @recent.surprises != 0xff
+      and (@fit.stamps_seen() >= 8 or @recent.strays % 2 == 0)
+  }
+
   if @successor(old_jitter) is some(successor) { @take_up(successor, old_period) }
 }
 
@@ -164,6 +183,7 @@ fn Rhythm.train_rival_and_streak(edit self, stamp: Time) {
 // leave it drifting past the true refreshes for dozens of frames. So it starts again from the first
 // guess if it can't explain a stamp, or if its period grows by 3%, as a late stamp makes it do.
 fn Rhythm.train_fit(edit self, stamp: Time) -> Verdict {
+  claim if (old self).expects(stamp) { result is :next }
   claim if (old @fit).is_exact() and (old self).period() == @first_guess {
     @fit.keeps_exact(old @fit, stamp, result)
   }
@@ -197,6 +217,9 @@ fn Rhythm.is_regular_stray(self, stamp: Time) -> Bool {
 }
 
 fn Rhythm.keep_records(edit self, stamp: Time, verdict: Verdict, old_period: Period) {
+  claim is_subset(@recent.surprises, shift_in(old @recent.surprises, verdict is not :next))
+  claim is_subset(@recent.strays, shift_in(old @recent.strays, verdict is :stray))
+
   // Two stamps a period apart show that the rhythm still holds, so the surprises before them are
   // forgotten. A rival that began with those would mix this rhythm up with any that follows.
   if verdict is :next and is_same_rate(old_period, stamp - @last_stamp) and @fit.is_settled() {

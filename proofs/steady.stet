@@ -57,7 +57,7 @@ pub fn wakes_once_for_a_true_refresh(
   _ = scheduler.refresh(start, start) catch _ { return false }
   for call in calls {
     invariant display.period == period and is_locked(scheduler, display)
-    invariant display.is_true_refresh(scheduler.aim)
+    invariant if scheduler.has_frame() { display.is_true_refresh(scheduler.aim) }
     invariant if woken_for is some(time) {
       scheduler.furthest_told >= time
         and (scheduler.stages_woken() > watched or scheduler.aims_from(time + 1))
@@ -170,11 +170,9 @@ spec fn Steady.has_heard(self, before: Steady, stamp: Time) -> Bool {
 }
 
 proof fn has_the_same_refreshes(before: Steady, after: Steady, time: Int) {
-  require after.period == before.period,
-    before.is_true_refresh(after.last_true),
-    before.is_true_refresh(time)
+  require after.period == before.period, before.is_true_refresh(after.last_true)
 
-  claim after.is_true_refresh(time)
+  claim if before.is_true_refresh(time) { after.is_true_refresh(time) }
 }
 
 spec fn is_locked(scheduler: Scheduler, display: Steady) -> Bool {
