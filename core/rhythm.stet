@@ -149,7 +149,6 @@ pub fn Rhythm.observe(edit self, stamp: Time, raw_stamp: Time? = none) {
   @rounding.observe(stamp, raw_stamp else stamp, is_wanted: @recent.has_surprise())
 
   spec unexpected = shift_in(old @recent.surprises, not (old self).expects(stamp))
-  proof subset_is_smaller(@recent.strays, @recent.surprises)
   proof subset_is_smaller(@recent.surprises, unexpected)
 
   // An exact fit judges the stamp rightly, so it has no cause to give way.

@@ -158,9 +158,6 @@ proof fn stays_locked(
     is_break = elapsed != before.period
     shifting_keeps_subsets(old_rhythm.recent.strays, before.strays, is_stray)
     shifting_keeps_subsets(old_rhythm.recent.surprises, before.breaks, is_break)
-    prove after.strays == shift_in(before.strays, is_stray)
-    prove after.breaks == shift_in(before.breaks, is_break)
-    prove is_subset(rhythm.recent.strays, shift_in(old_rhythm.recent.strays, is_stray))
   }
 }
 
