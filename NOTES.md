@@ -37,8 +37,8 @@ These are the ones that neither SPEC.md nor README.md gives.
   needs longer is late with every frame.
 - A late frame's remaining stages keep their wakeups, so they run at once, unless it's planned
   again.
-- A frame that has been planned keeps its wakeups when the rhythm falls into doubt or comes out of
-  it, and when a new phase is taken up with no new rate or statement.
+- Only a new rate or a statement has a frame planned again. It keeps its wakeups through a jump in
+  phase, and when the rhythm merely falls into doubt or comes out of it.
 - A frame that's planned again keeps its number. It gets the first refresh that its tasks yet to be
   woken have time for, so none is given up for a running task.
 - If the display sleeps, the waiting frame is shown when it wakes, and its input delay includes the
