@@ -592,7 +592,7 @@ fn Scheduler.carry_frame_over(edit self, at: Time, change: RhythmChange) {
   }
 }
 
-fn Scheduler.start_frame_or_rest(edit self) {
+inline fn Scheduler.start_frame_or_rest(edit self) {
   if @wants_frame() { @start_frame() } else { @progress = :resting }
 }
 
@@ -605,7 +605,7 @@ fn Scheduler.end_rest(edit self) {
 }
 
 // Plans a new frame, whose lateness is judged by that plan.
-fn Scheduler.start_frame(edit self) {
+inline fn Scheduler.start_frame(edit self) {
   claim @is_planned_at(@clock)
   claim @aim == @first_in_reach(@clock, max(@rhythm.last_stamp + @period() / 2, @aim_floor))
 
